@@ -1,0 +1,21 @@
+# Notes
+
+## Open questions about the spec
+- **How close in time do two differing captures have to be to conflict?** The same second. Any
+  further apart, they're a change, and the time between them is uncertain.
+- **Whose day is "a date"?** Taiwan's (UTC+8), and the whole of it. If the captures of that day
+  differ, the day is uncertain and all of them are offered.
+- **Does discounting take a file down?** No. It takes the capture out of every history, but the
+  capture and its bytes stay public. Anyone may join and upload, so an owner who has to remove
+  unlawful files needs a takedown, which the spec doesn't describe.
+
+## Rules that must always hold
+1. What I uploaded is never lost or altered, and nobody can upload in my name.
+2. The order in which captures were uploaded never changes the history.
+3. A date between two differing captures is uncertain, and I'm offered both. I'm never told that
+   an address held something on a date when a capture of that date says otherwise.
+4. Content that changes and later returns forms separate periods, and an unbroken run of identical
+   captures forms one.
+5. However often one volunteer captures the same thing, they're one witness.
+6. Only a moderator can discount a capture or restore it, and a discounted capture supports no
+   answer.
