@@ -1,0 +1,23 @@
+// The steps that scenes share. A scene runs the real server on a simulated network, disk and clock,
+// which starts on 2027-03-01 just after 09:00 UTC.
+import server/scenarios { Reply, TestClient, anonymous, as_user }
+import ./main as server
+
+pub const budget = "https://data.gov.tw/budget.csv"
+
+pub fn with_server(scene: fn()) { scenarios.run(server.main, scene) }
+
+pub fn sign_up(name: Str) -> TestClient {
+  as_user(name).with_login(anonymous().post("/join", "name={name}&password={name}+password", :form))
+}
+
+// 10:00 in Taiwan, on a day of January 2027.
+pub fn january(day: Int) -> Text { "2027-01-{day.zero_pad(2)}T02:00:00Z" }
+
+pub fn fetch_query(address: Str, at: Str) -> Text {
+  "address={address.percent_encode()}&fetched_at={at.percent_encode()}"
+}
+
+pub fn report_absence(volunteer: TestClient, address: Str, at: Str) -> Reply {
+  volunteer.post("/absences?{fetch_query(address, at)}", "")
+}

@@ -1,0 +1,44 @@
+import tasks
+import server/scenarios { anonymous, kill, start }
+import ./scenes { budget, january, report_absence, sign_up, with_server }
+
+with scenarios
+
+test "an absence is saved once, and survives a crash" {
+  with_server(() => {
+    ann = sign_up("ann")
+    first = report_absence(ann, budget, january(1))
+    expect first.status() == 201 and first.text_at("volunteer") == "ann"
+
+    kill()
+    start([])
+    again = report_absence(ann, budget, "2027-01-01T10:00:00.750+08:00")
+    expect again.status() == 200 and again.body == first.body
+    expect report_absence(sign_up("bo"), budget, january(1)).status() == 201
+  })
+}
+
+test "a report needs a member, and a time that has come" {
+  with_server(() => {
+    ann = sign_up("ann")
+    expect report_absence(anonymous(), budget, january(1)).status() == 401
+    expect report_absence(ann, budget, "2027-03-01T09:04:00Z").status() == 201
+    for at in [
+      "2027-03-01T09:06:00Z", "9999-12-31T23:59:59Z", "2027-01-01T10:00:00", "2027-01-01", "",
+    ] {
+      refused = report_absence(ann, budget, at)
+      expect refused.status() == 400 and refused.text_at("field") == "fetched_at"
+    }
+  })
+}
+
+test "when the same report is sent twice at once, one of them saves it" {
+  with_server(() => {
+    ann = sign_up("ann")
+    statuses = simulate(
+      only: [],
+      () => tasks.map_index(2, _ => report_absence(ann, budget, january(1)).status()),
+    )
+    expect statuses.sorted() == [200, 201]
+  })
+}
