@@ -4,14 +4,15 @@ import json
 import sha256
 import server/saved_state { Tx }
 import server/store
+import ./address { Address }
 import ./sighting { Sighting }
 
-pub data Capture { address: Text, sighting: Sighting, uploader_id: Text, uploaded_at: Moment }
+pub data Capture { address: Address, sighting: Sighting, uploader_id: Text, uploaded_at: Moment }
 
 // The id comes from what the capture says, so the same report is only ever stored once.
 pub fn Capture.id(self) -> Text {
   Sighting { at, content, volunteer } = @sighting
-  parts: List<Text> = [@address, "{at.seconds()}", content.digest() else "", volunteer]
+  parts: List<Text> = [@address.url, "{at.seconds()}", content.digest() else "", volunteer]
   codec.hex(sha256.sha256(json.encode(parts))[..16])
 }
 

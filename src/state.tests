@@ -1,9 +1,11 @@
 // These tests break each rule in `State.rules` on purpose. The routes never do, so nothing else
 // would notice if a rule were weakened or removed.
 
+fn address_of(url: Str) -> Address { address.parse(url) else panic("it's valid") }
+
 fn absence_by(volunteer: Str) -> Capture {
   Capture {
-    address: "https://data.gov.tw/",
+    address: address_of("https://data.gov.tw/"),
     sighting: Sighting { at: Moment.epoch(), content: :absent, volunteer },
     uploader_id: volunteer,
     uploaded_at: Moment.epoch(),
@@ -23,7 +25,7 @@ fn is_allowed(user_id: Str, make_edit: fn(edit State)) -> Bool {
 
 test "a capture is never altered or removed, even by its uploader" {
   expect not is_allowed("ann", state => state.captures.remove("first"))
-  moved = Capture { ..absence_by("ann"), address: "https://example.tw/" }
+  moved = Capture { ..absence_by("ann"), address: address_of("https://example.tw/") }
   expect not is_allowed("ann", state => state.captures.put("first", moved))
 }
 

@@ -42,3 +42,22 @@ test "when the same report is sent twice at once, one of them saves it" {
     expect statuses.sorted() == [200, 201]
   })
 }
+
+test "a report is filed under its normalized address" {
+  with_server(() => {
+    ann = sign_up("ann")
+    expect report_absence(ann, "HTTPS://data.gov.tw:443/budget.csv#2027", january(1))
+        .text_at("address")
+      == budget
+    expect report_absence(ann, budget, january(1)).status() == 200
+    expect report_absence(ann, "budget.csv", january(1)).text_at("field") == "address"
+  })
+}
+
+test "an address that wasn't escaped is refused, and not filed under its first half" {
+  with_server(() => {
+    refused =
+      sign_up("ann").post("/absences?fetched_at={january(1)}&address={budget}?year=115&page=2", "")
+    expect refused.status() == 400 and refused.text_at("error") == "unknown_parameter"
+  })
+}

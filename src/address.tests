@@ -1,0 +1,74 @@
+fn normal(given: Str) -> Text? { parse(given)?.url }
+
+test "spellings of one address are filed together" {
+  expect normal(
+    each(
+      "https://data.gov.tw/a/b.csv",
+      " HTTPS://Data.GOV.tw.:443/a/b.csv ",
+      "https://data.gov.tw/a/./x/../b.csv?",
+      "https://data.gov.tw/x/%2e%2E/%61/b%2Ecsv#top",
+      "https://data.gov.tw/a/b.csv?fbclid=1&utm_source=line&&gclid=2",
+    )
+  ) == "https://data.gov.tw/a/b.csv"
+  expect normal("http://data.gov.tw:80") == "http://data.gov.tw/"
+}
+
+test "Chinese is the same whether or not it's escaped, and Big5 escapes are kept" {
+  expect normal(
+    each("https://a.tw/預算 1?市=北", "https://a.tw/%e9%a0%90%e7%ae%97%201?%E5%B8%82=北")
+  ) == "https://a.tw/%E9%A0%90%E7%AE%97%201?%E5%B8%82=%E5%8C%97"
+  expect normal("https://a.tw/%b9w%ba%e2") == "https://a.tw/%B9w%BA%E2"
+}
+
+test "parameters are sorted by name, and a repeated one keeps its order" {
+  expect normal("https://a.tw/?year=2&id=9&year=1&all") == "https://a.tw/?all&id=9&year=2&year=1"
+  expect normal("https://a.tw/?ids[]=1&rate=5%") == "https://a.tw/?ids%5B%5D=1&rate=5%25"
+}
+
+test "addresses that a server may tell apart stay apart" {
+  addresses: List<Text> = [
+    "https://a.tw/a/b",
+    "http://a.tw/a/b",
+    "https://www.a.tw/a/b",
+    "https://a.tw:80/a/b",
+    "https://a.tw/A/b",
+    "https://a.tw/a/b/",
+    "https://a.tw/a//b",
+    "https://a.tw/a%2Fb",
+    "https://a.tw/a/b?x=1&y=2",
+    "https://a.tw/a/b?x=1%26y=2",
+  ]
+
+  for given in addresses { expect normal(given) == given }
+}
+
+test "anything but a public web address is refused" {
+  expect normal(
+    each(
+      "",
+      "data.gov.tw/a",
+      "//data.gov.tw/a",
+      "ftp://data.gov.tw/a",
+      "javascript:alert(1)",
+      "https:///a",
+      "https://ann:secret@data.gov.tw/",
+      "https://政府.tw/",
+      "https://a.tw/a\nb",
+    )
+  ) is none
+}
+
+test "an address has at most 2,048 bytes" {
+  expect normal("https://a.tw/" + "a".repeat(2_035)) is not none
+  expect normal("https://a.tw/" + "a".repeat(2_036)) is none
+}
+
+const pieces: List<Text> = [
+  "/", ".", "..", "%2e", "%", "%2", "%65", "%2f", "%5f", "?", "&", "=", "#", "a", "b", "utm", "北",
+  " ", "[", "+", "\\", "|",
+]
+
+test "a normalized address normalizes to itself" (choices: List<u8>) {
+  given = "https://a.tw/" + choices.map(choice => pieces[choice % pieces.size]).join("")
+  if normal(given) is some(once) { expect normal(once) == once }
+}

@@ -1,0 +1,26 @@
+// Reads the inputs that several routes share.
+import error
+import url
+import server/http { Request }
+import ./address { Address }
+
+pub fn address_in(given: Str) -> Address {
+  error.check_field(
+    "address",
+    address.parse(given),
+    "must be an http or https URL of up to 2,048 bytes, with an ASCII host and no login",
+  )
+}
+
+// If an address isn't escaped, its own `&` ends it early, and the request would be about some other
+// dataset. The rest of it then shows up as parameters that the route doesn't have.
+pub fn refuse_other_parameters(request: Request, known: [Str]) {
+  for parameter in url.parse_query(request.target().cut('?').1 else "") {
+    if not known.has(parameter.name) {
+      fail error.bad_request(
+        "The query has an unknown parameter. An address has to be percent-encoded.",
+        code: "unknown_parameter",
+      )
+    }
+  }
+}
