@@ -2,11 +2,12 @@
 import server/access_test { Customer }
 import server/request_search
 import server/scenarios
-import ./scenes { budget, january, report_absence, sign_up, with_server }
+import ./scenes { budget, january, report_absence, sign_up, upload, with_server }
 
 fn set_up_volunteer(name: Str) -> Customer {
   volunteer = sign_up(name)
   _ = report_absence(volunteer, budget, january(1))
+  _ = upload(volunteer, budget, january(2), "roads,120")
   Customer { people: [volunteer] }
 }
 

@@ -1,7 +1,10 @@
 // The steps that scenes share. A scene runs the real server on a simulated network, disk and clock,
 // which starts on 2027-03-01 just after 09:00 UTC.
+import codec
+import sha256
 import server/scenarios { Reply, TestClient, anonymous, as_user }
 import ./main as server
+import ./sighting { Digest }
 
 pub const budget = "https://data.gov.tw/budget.csv"
 
@@ -20,4 +23,12 @@ pub fn fetch_query(address: Str, at: Str) -> Text {
 
 pub fn report_absence(volunteer: TestClient, address: Str, at: Str) -> Reply {
   volunteer.post("/absences?{fetch_query(address, at)}", "")
+}
+
+pub fn upload(volunteer: TestClient, address: Str, at: Str, bytes: [u8]) -> Reply {
+  volunteer.call_with_bytes("POST", "/captures?{fetch_query(address, at)}", bytes)
+}
+
+pub fn digest_of(bytes: [u8]) -> Digest {
+  Digest.of(codec.hex(sha256.sha256(bytes))) else panic("it's in hex")
 }

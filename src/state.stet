@@ -2,6 +2,7 @@
 import codec
 import json
 import sha256
+import server/attachments
 import server/saved_state { Tx }
 import server/store
 import ./address { Address }
@@ -16,17 +17,23 @@ pub fn Capture.id(self) -> Text {
   codec.hex(sha256.sha256(json.encode(parts))[..16])
 }
 
-pub type State { pub captures: store.Table<Text, Capture> = store.Table() }
+pub type State {
+  pub captures: store.Table<Text, Capture> = store.Table(),
+  // Each file is kept once, under its SHA-256, however many captures have it.
+  pub files: store.Table<Text, attachments.File> = store.Table(),
+}
+
 pub State is store.Tables
 
 pub const database = saved_state.Database<State>.new()
 
 pub State is saved_state.Stored {
   keeps_members = true
+  keeps_files = true
 
   // This runs after every change, whichever route made it. If a rule is broken, nothing is saved.
   fn rules(before: State, after: State, edit tx: Tx) {
-    State { captures } = after  // A new table won't compile until it's listed here.
+    State { captures, files } = after  // A new table won't compile until it's listed here.
 
     is_unaltered = captures.all_old_rows(before.captures, _ => false)
     kept_unaltered = tx.keeps_rule("a capture is never altered or removed", is_unaltered)
@@ -36,5 +43,18 @@ pub State is saved_state.Stored {
       captures.all_new_values(before.captures, row => row.uploader_id, id => id == tx.user_id)
     kept_own = tx.keeps_rule("a capture belongs to the member who uploaded it", is_own)
     proved require kept_own
+
+    files_stay =
+      files.all_changes(before.files, (digest, was, now) => was is none and now?.sha256 == digest)
+    kept_files = tx.keeps_rule("a file stays under its own digest for good", files_stay)
+    proved require kept_files
+
+    has_file = captures.all_new_values(
+      before.captures,
+      row => row.sighting.content,
+      content => if content is :file(digest) { files.has(digest) } else { true },
+    )
+    kept_has_file = tx.keeps_rule("a capture's file is on the shelf", has_file)
+    proved require kept_has_file
   }
 }

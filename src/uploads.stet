@@ -2,18 +2,28 @@
 import error
 import json { Json }
 import time { Timestamp }
+import server/attachments
 import server/http { Request, Response, SignedIn }
+import server/rules
 import server/saved_state { Tx }
 import server/verbs { Verbs }
 import ./address { Address }
 import ./inputs
-import ./sighting { Content, Sighting }
+import ./sighting { Content, Digest, Sighting }
 import ./state { Capture, database, State }
+
+const max_file_bytes = 1 << 30
+pub const max_bytes_per_volunteer = 20 << 30
 
 // How far ahead of ours a volunteer's clock may be.
 const max_clock_lead = 5m
 
-pub fn add_routes(edit router: http.Router<Text>) { router.write("POST /absences", save_absence) }
+pub fn add_routes(edit router: http.Router<Text>) {
+  router.write("POST /absences", save_absence)
+  router.with(http.Options { max_body: max_file_bytes, stream_body: true }, group => {
+    group.write_stream("POST /captures", save_file)
+  })
+}
 
 data FetchQuery is http.Query { address: Text, fetched_at: Timestamp }
 
@@ -31,11 +41,36 @@ fn read_fetch(request: Request, query: FetchQuery) -> Fetch {
   Fetch { address, at }
 }
 
-data Receipt is Json { id: Text, address: Text, fetched_at: Timestamp, volunteer: Text }
+data Receipt is Json {
+  id: Text,
+  address: Text,
+  fetched_at: Timestamp,
+  sha256: Text?,
+  volunteer: Text,
+}
 
 fn save_absence(caller: SignedIn<Text>, request: Request, query: FetchQuery) -> Response {
   fetch = read_fetch(request, query)
   database.write(request, caller, (state, tx) => shelve(edit state, tx, fetch, :absent))
+}
+
+fn save_file(caller: SignedIn<Text>, edit out: http.Stream, request: Request, query: FetchQuery) {
+  fetch = read_fetch(request, query)
+  attachments.receive(
+    request,
+    rules.caller(caller),
+    database.upload_folder(),
+    max_file_bytes,
+    edit out,
+    database,
+    (_, tx) => tx.user_id,
+    (state, tx, file) => {
+      // If these bytes are already on the shelf, no row holds the new copy, so it's deleted.
+      if not state.files.has(file.sha256) { state.files.insert(file.sha256, file) }
+      digest = Digest.of(file.sha256) else panic("a stored file's hash is in hex")
+      shelve(edit state, tx, fetch, :file(digest))
+    },
+  )
 }
 
 // Saves a capture, and answers 201. One that's already on the shelf is left alone, and gets 200.
@@ -53,6 +88,7 @@ fn shelve(edit state: State, tx: Tx, fetch: Fetch, content: Content) -> Response
     id,
     address: fetch.address.url,
     fetched_at: Timestamp.of(fetch.at),
+    sha256: content.digest(),
     volunteer: member.name,
   }
 

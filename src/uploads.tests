@@ -1,6 +1,6 @@
 import tasks
-import server/scenarios { anonymous, kill, start }
-import ./scenes { budget, january, report_absence, sign_up, with_server }
+import server/scenarios { anonymous, count_files_containing, kill, start, wait }
+import ./scenes { budget, january, report_absence, digest_of, sign_up, upload, with_server }
 
 with scenarios
 
@@ -59,5 +59,40 @@ test "an address that wasn't escaped is refused, and not filed under its first h
     refused =
       sign_up("ann").post("/absences?fetched_at={january(1)}&address={budget}?year=115&page=2", "")
     expect refused.status() == 400 and refused.text_at("error") == "unknown_parameter"
+  })
+}
+
+test "bytes that several volunteers upload are stored once" {
+  with_server(() => {
+    for name in ["ann", "bo", "cy"] {
+      expect upload(sign_up(name), budget, january(1), "roads,120").status() == 201
+    }
+
+    expect upload(anonymous(), budget, january(1), "roads,120").status() == 401
+    wait(1m)
+    expect count_files_containing("roads,120") == 1
+  })
+}
+
+// This runs many times, each with a crash, a power loss or a disk fault at a different point.
+test "whatever fails, an acknowledged upload is kept, and a retry doesn't save it twice" {
+  with_server(() => {
+    ann = sign_up("ann")
+    bodies = ["a", "a", "b"]
+    replies =
+      simulate(() => tasks.map_index(3, i => upload(ann, budget, january(i + 1), bodies[i])))
+    for i, reply in replies {
+      if reply.end is :status(201) {
+        expect anonymous().get("/files/{digest_of(bodies[i])}").body == bodies[i]
+        expect upload(ann, budget, january(i + 1), bodies[i]).status() == 200
+      }
+    }
+
+    for i, body in bodies {
+      expect upload(ann, budget, january(i + 1), body).status() is 200 | 201
+      expect anonymous().get("/files/{digest_of(body)}").body == body
+    }
+
+    expect scenarios.stored_rows("captures").size == 3
   })
 }
