@@ -1,18 +1,24 @@
 // What one volunteer saw at an address.
+import server/store
 
 // A file's SHA-256, in lower-case hex.
 pub type Digest = Text where it.size == 64 and it.bytes.all(c => c is '0'..='9' | 'a'..='f')
 
-// What an address held: nothing, or the file that has this digest.
-pub type Content = absent | file(Digest)
+// What an address held: nothing, or a file. It isn't a variant, because it has to be sorted.
+pub type Content { digest_or_empty: Text }
+Content is Ordered
+pub Content is store.Row
+
+pub const absent = Content { digest_or_empty: "" }
+
+pub fn Content.file(digest: Digest) -> Content { Content { digest_or_empty: digest } }
+
+// Returns none if the address held nothing.
+pub fn Content.digest(self) -> Str? {
+  if @digest_or_empty.is_empty() { none } else { @digest_or_empty }
+}
 
 // `at` is when it was fetched, and `volunteer` is the name of the member who fetched it. Nothing
 // here says when it was uploaded, so nothing that's worked out from sightings can depend on that.
 pub data Sighting { at: Moment, content: Content, volunteer: Text }
-
-pub fn Content.digest(self) -> Digest? {
-  match self {
-    :absent => none
-    :file(digest) => digest
-  }
-}
+Sighting is Ordered

@@ -52,7 +52,7 @@ pub State is saved_state.Stored {
     has_file = captures.all_new_values(
       before.captures,
       row => row.sighting.content,
-      content => if content is :file(digest) { files.has(digest) } else { true },
+      content => if content.digest() is some(digest) { files.has(digest) } else { true },
     )
     kept_has_file = tx.keeps_rule("a capture's file is on the shelf", has_file)
     proved require kept_has_file

@@ -1,13 +1,14 @@
 // These tests break each rule in `State.rules` on purpose. The routes never do, so nothing else
 // would notice if a rule were weakened or removed.
 import ./scenes { digest_of }
+import ./sighting { Content }
 
 fn address_of(url: Str) -> Address { address.parse(url) else panic("it's valid") }
 
 fn absence_by(volunteer: Str) -> Capture {
   Capture {
     address: address_of("https://data.gov.tw/"),
-    sighting: Sighting { at: Moment.epoch(), content: :absent, volunteer },
+    sighting: Sighting { at: Moment.epoch(), content: sighting.absent, volunteer },
     uploader_id: volunteer,
     uploaded_at: Moment.epoch(),
   }
@@ -46,8 +47,8 @@ test "a file stays under its own digest for good" {
 
 test "a capture's file is on the shelf" {
   var capture = absence_by("bo")
-  capture.sighting.content = :file(digest_of("a"))
+  capture.sighting.content = Content.file(digest_of("a"))
   expect is_allowed("bo", state => state.captures.insert("second", capture))
-  capture.sighting.content = :file(digest_of("b"))
+  capture.sighting.content = Content.file(digest_of("b"))
   expect not is_allowed("bo", state => state.captures.insert("second", capture))
 }

@@ -51,7 +51,7 @@ data Receipt is Json {
 
 fn save_absence(caller: SignedIn<Text>, request: Request, query: FetchQuery) -> Response {
   fetch = read_fetch(request, query)
-  database.write(request, caller, (state, tx) => shelve(edit state, tx, fetch, :absent))
+  database.write(request, caller, (state, tx) => shelve(edit state, tx, fetch, sighting.absent))
 }
 
 fn save_file(caller: SignedIn<Text>, edit out: http.Stream, request: Request, query: FetchQuery) {
@@ -68,7 +68,7 @@ fn save_file(caller: SignedIn<Text>, edit out: http.Stream, request: Request, qu
       // If these bytes are already on the shelf, no row holds the new copy, so it's deleted.
       if not state.files.has(file.sha256) { state.files.insert(file.sha256, file) }
       digest = Digest.of(file.sha256) else panic("a stored file's hash is in hex")
-      shelve(edit state, tx, fetch, :file(digest))
+      shelve(edit state, tx, fetch, Content.file(digest))
     },
   )
 }
