@@ -4,6 +4,8 @@ import url
 import server/http { Request }
 import ./address { Address }
 
+pub type PageSize = Int where 1 <= it <= 100
+
 pub fn address_in(given: Str) -> Address {
   error.check_field(
     "address",

@@ -32,3 +32,18 @@ pub fn upload(volunteer: TestClient, address: Str, at: Str, bytes: [u8]) -> Repl
 pub fn digest_of(bytes: [u8]) -> Digest {
   Digest.of(codec.hex(sha256.sha256(bytes))) else panic("it's in hex")
 }
+
+// `more` is added to the query.
+pub fn history(address: Str, more: Str = "") -> Reply {
+  anonymous().get("/history?address={address.percent_encode()}{more}")
+}
+
+// Returns one field of each item in one of the reply's lists, with spaces between them.
+pub fn column(reply: Reply, list: Str, field: Str) -> Text {
+  var cells = List<Text>()
+  for index in 0..reply.int_at("{list}.size") {
+    cells.push(reply.text_at("{list}.{index}.{field}"))
+  }
+
+  cells.join(" ")
+}

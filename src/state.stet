@@ -17,8 +17,16 @@ pub fn Capture.id(self) -> Text {
   codec.hex(sha256.sha256(json.encode(parts))[..16])
 }
 
+pub data CaptureIndexes { address: store.Index<(Text, Moment)> }
+
+pub CaptureIndexes is store.Indexes<Text, Capture> {
+  fn add_keys(edit self, _id: Text, capture: Capture) {
+    @address.add((capture.address.url, capture.sighting.at))
+  }
+}
+
 pub type State {
-  pub captures: store.Table<Text, Capture> = store.Table(),
+  pub captures: store.Table<Text, Capture, store.InMemory, CaptureIndexes> = store.Table(),
   // Each file is kept once, under its SHA-256, however many captures have it.
   pub files: store.Table<Text, attachments.File> = store.Table(),
 }
@@ -26,6 +34,10 @@ pub type State {
 pub State is store.Tables
 
 pub const database = saved_state.Database<State>.new()
+
+pub fn State.sightings_at(self, address: Address) -> List<Sighting> {
+  @captures.all_by(it => it.address).under(address.url).map(row => row.value().sighting)
+}
 
 pub State is saved_state.Stored {
   keeps_members = true

@@ -1,0 +1,96 @@
+// Periods as readers are sent them.
+import json { Json }
+import time { Timestamp }
+import ./address { Address }
+import ./events { Event }
+import ./evidence { Version }
+import ./sighting { Content, Sighting }
+import ./state { State }
+import ./timeline { Period }
+
+// Volunteers decide how long the lists inside a period get, so each is cut short, and is sent with
+// its full count.
+const max_listed = 20
+
+// All that's known of an address.
+pub data History { address: Address, sightings: List<Sighting>, periods: List<Period> }
+
+pub fn history_of(state: State, address: Address) -> History {
+  sightings = state.sightings_at(address)
+  History { address, sightings, periods: timeline.periods_of(sightings) }
+}
+
+// The event happened later than `began_after`, and no later than `first_seen`.
+pub data PeriodView {
+  event: Event,
+  began_after: Timestamp?,
+  first_seen: Timestamp,
+  last_seen: Timestamp,
+  version_count: Int,
+  versions: List<VersionView>,
+}
+
+pub PeriodView is Json { writes_null = true }
+
+data VersionView {
+  file: FileView?,  // This is none if nothing was there.
+  witness_count: Int,
+  witnesses: List<Text>,
+  sighting_count: Int,
+}
+
+VersionView is Json { writes_null = true }
+
+pub data FileView { sha256: Text, size: Int, download: Text }
+pub FileView is Json
+
+pub fn file_view(state: State, content: Content) -> FileView? {
+  sha256 = try content.digest()
+  file = state.files.get(sha256) else panic("a capture's file is on the shelf")
+  FileView { sha256, size: file.blob.size, download: "/files/{sha256}" }
+}
+
+// `next` is the `from` that asks for the following page.
+pub data PeriodPage { periods: List<PeriodView>, next: Timestamp? }
+
+// Returns up to `limit` of the periods from `start` to before `end`, leaving out any that ended
+// before `from`.
+pub fn page_of(
+  state: State,
+  history: History,
+  start: Size,
+  end: Size,
+  from: Timestamp?,
+  limit: Size,
+) -> PeriodPage {
+  var page = PeriodPage { periods: [], next: none }
+  for index in start..end {
+    period = history.periods[index]
+    if from is some(earliest) and period.last_seen < earliest.moment() { continue }
+    if page.periods.size == limit {
+      page.next = Timestamp.of(period.first_seen)
+      break
+    }
+
+    versions = evidence.versions_in(period, history.sightings)
+    page.periods.push(PeriodView {
+      event: events.event_at(history.periods, index),
+      began_after: history.periods.get(index - 1).map(previous => Timestamp.of(previous.last_seen)),
+      first_seen: Timestamp.of(period.first_seen),
+      last_seen: Timestamp.of(period.last_seen),
+      version_count: versions.size,
+      versions: versions.first_items(max_listed).map(version => version_view(state, version)),
+    })
+  }
+
+  page
+}
+
+fn version_view(state: State, version: Version) -> VersionView {
+  VersionView {
+    file: file_view(state, version.content),
+    witness_count: version.witnesses.size,
+    witnesses: copy version.witnesses.first_items(max_listed),
+    sighting_count: version.sightings.size,
+  }
+}
