@@ -1,0 +1,146 @@
+// What an address held on a date.
+import time { Date }
+import ./sighting { Sighting }
+import ./timeline { Period }
+
+// Taiwan has no daylight saving time.
+const taiwan_offset = 8h
+
+// The seconds that a reader asks about, including both ends.
+pub data Span { first: Moment, last: Moment } where first <= last
+
+// Reads a date, which means the whole of that day in Taiwan, or a time with an offset.
+pub fn parse_span(text: Str) -> Span? {
+  if Date.parse(text) is some(date) {
+    midnight = date.start_of_day() - taiwan_offset
+    return Span { first: midnight, last: midnight + (24h - 1s) }
+  }
+
+  at = (try time.parse(text)).round_down(1s)
+  Span { first: at, last: at }
+}
+
+// - `no_record`: nothing was captured until later.
+// - `confirmed`: the captures during the span, or on both sides of it, agree.
+// - `last_seen`: the span is after the last capture, so the content may have changed since.
+// - `conflicting`: the one period that applies has several contents.
+// - `uncertain`: the span is between two periods, or takes in more than one.
+pub type Status = no_record | confirmed | last_seen | conflicting | uncertain
+
+// The periods from `start` to before `end` are the ones to offer.
+pub data Answer { status: Status, start: Size, end: Size }
+
+pub fn answer_for(periods: [Period], span: Span) -> Answer {
+  proved require timeline.is_in_order(periods)
+  claim result.start <= result.end <= periods.size
+  claim (result.status is :no_record) == every p in periods { span.last < p.first_seen }
+  claim every i in 1..periods.size {
+    if periods[i - 1].last_seen < span.first and span.last < periods[i].first_seen {
+      result.status is :uncertain and result.start == i - 1 and result.end == i + 1
+    }
+  }
+
+  claim every i, p in periods {
+    if p.first_seen <= span.first and span.last <= p.last_seen and p.contents.size == 1 {
+      result.status is :confirmed and result.start == i
+    }
+  }
+
+  // These are the periods that overlap the span.
+  start = periods.partition_point(period => period.last_seen < span.first)
+  end = periods.partition_point(period => period.first_seen <= span.last)
+
+  if end == 0 { return Answer { status: :no_record, start: 0, end: 0 } }
+  if start == periods.size { return one_period(periods, start - 1, :last_seen) }
+  if start == end {
+    return Answer { status: :uncertain, start: start - 1, end: end + 1 }
+  }
+
+  if end - start > 1 { return Answer { status: :uncertain, start, end } }
+  one_period(periods, start, :confirmed)
+}
+
+fn one_period(periods: [Period], index: Size, if_agreed: Status) -> Answer {
+  status = if periods[index].contents.size > 1 { :conflicting } else { if_agreed }
+  Answer { status, start: index, end: index + 1 }
+}
+
+spec fn offers(periods: [Period], answer: Answer, s: Sighting) -> Bool {
+  any i in answer.start..answer.end {
+    i < periods.size
+      and periods[i].first_seen <= s.at <= periods[i].last_seen
+      and periods[i].contents.has(s.content)
+  }
+}
+
+// A date between two differing captures is uncertain, and both are offered.
+pub proof fn gap_is_uncertain(
+  sightings: [Sighting],
+  span: Span,
+  earlier: Sighting,
+  later: Sighting,
+) {
+  require sightings.has(earlier), sightings.has(later)
+  require earlier.at < span.first, span.last < later.at
+  require every s in sightings { s.at <= earlier.at or later.at <= s.at }
+  require not timeline.was_seen(sightings, earlier.at, later.content)
+    or not timeline.was_seen(sightings, later.at, earlier.content)
+
+  spec periods = timeline.periods_of(sightings)
+  spec answer = answer_for(periods, span)
+  claim answer.status is :uncertain
+  claim offers(periods, answer, earlier), offers(periods, answer, later)
+
+  spec i = periods.find_where(
+    p => p.first_seen <= earlier.at <= p.last_seen and p.contents.has(earlier.content)
+  ) else 0
+  spec j = periods.find_where(
+    p => p.first_seen <= later.at <= p.last_seen and p.contents.has(later.content)
+  ) else 0
+  prove i < periods.size
+    and periods[i].first_seen <= earlier.at <= periods[i].last_seen
+    and periods[i].contents.has(earlier.content)
+  prove j < periods.size
+    and periods[j].first_seen <= later.at <= periods[j].last_seen
+    and periods[j].contents.has(later.content)
+  prove i < j
+  prove every p in periods { p.first_seen <= earlier.at or later.at <= p.first_seen } by {
+    prove timeline.was_seen(sightings, p.first_seen, p.contents[0])
+  }
+
+  prove j == i + 1
+  prove periods[i].last_seen == earlier.at and periods[j].first_seen == later.at
+}
+
+// Whatever was captured on the date itself is offered.
+pub proof fn nothing_is_hidden(sightings: [Sighting], span: Span, s: Sighting) {
+  require sightings.has(s), span.first <= s.at <= span.last
+
+  spec periods = timeline.periods_of(sightings)
+  claim offers(periods, answer_for(periods, span), s)
+}
+
+// A confirmed answer has one content. It was seen by the end of the date and again from its start
+// on, and nothing else was seen between those two sightings or on the date.
+pub proof fn confirmed_is_undisputed(sightings: [Sighting], span: Span) {
+  spec periods = timeline.periods_of(sightings)
+  spec answer = answer_for(periods, span)
+  claim if answer.status is :confirmed {
+    answer.end == answer.start + 1
+      and answer.end <= periods.size
+      and is_undisputed(periods[answer.start], sightings, span)
+  }
+}
+
+spec fn is_undisputed(period: Period, sightings: [Sighting], span: Span) -> Bool {
+  period.contents.size == 1
+    and period.first_seen <= span.last
+    and timeline.was_seen(sightings, period.first_seen, period.contents[0])
+    and span.first <= period.last_seen
+    and timeline.was_seen(sightings, period.last_seen, period.contents[0])
+    and every s in sightings {
+      if period.first_seen <= s.at <= period.last_seen or span.first <= s.at <= span.last {
+        s.content == period.contents[0]
+      }
+    }
+}

@@ -1,0 +1,62 @@
+import ./samples { Found, Sample, Second, seen, sightings_of }
+
+fn span_of(text: Str) -> Text? { parse_span(text).map(span => "{span.first} {span.last}") }
+
+expect span_of("2027-01-02") == "2027-01-01T16:00:00.000Z 2027-01-02T15:59:59.000Z"
+expect span_of("2027-01-02T10:00:00.9+08:00") == "2027-01-02T02:00:00.000Z 2027-01-02T02:00:00.000Z"
+expect span_of(each("", "2027-02-30", "116/01/02", "2027-01-02T10:00:00")) is none
+expect parse_span(each("0000-01-01", "9999-12-31")) is not none
+
+// Returns the status, and every content that's offered.
+fn ask(sightings: [Sighting], first: Int, last: Int) -> (Status, List<Found>) {
+  periods = timeline.periods_of(sightings)
+  span = Span { first: Moment.from_seconds(first), last: Moment.from_seconds(last) }
+  answer = answer_for(periods, span)
+  offered = periods[answer.start..answer.end]
+  (
+    answer.status,
+    Found.all.filter(found => offered.any(period => period.contents.has(found.content()))),
+  )
+}
+
+test "each part of a history gets its own answer" {
+  sightings = [seen(1, :a), seen(3, :a), seen(5, :b), seen(7, :b), seen(7, :c), seen(8, :nothing)]
+  expect ask(sightings, 0, 0) == (:no_record, [])
+  expect ask(sightings, 0, 1) == (:confirmed, [:a])
+  expect ask(sightings, 2, 2) == (:confirmed, [:a])
+  expect ask(sightings, 4, 4) == (:uncertain, [:a, :b])
+  expect ask(sightings, 3, 5) == (:uncertain, [:a, :b])
+  expect ask(sightings, 7, 7) == (:conflicting, [:b, :c])
+  expect ask(sightings, 9, 9) == (:last_seen, [:nothing])
+  expect ask([], 0, 9) == (:no_record, [])
+}
+
+test "a conflict that's the last word stays a conflict" {
+  expect ask([seen(1, :a), seen(1, :b, :bo), seen(1, :b, :cy)], 9, 9) == (:conflicting, [:a, :b])
+}
+
+// This works from the nearest captures alone, and knows nothing of periods.
+fn model(samples: [Sample], first: Int, last: Int) -> (Status, List<Found>) {
+  seconds: List<Int> = samples.map(sample => sample.second)
+  within = seconds.filter(second => first <= second <= last)
+  (before, after) =
+    (seconds.filter(second => second < first).max(), seconds.filter(second => second > last).min())
+
+  var relevant = copy within, agreed: Status = :confirmed
+  if within.is_empty() {
+    relevant.push(before else return (:no_record, []))
+    if after is some(second) { relevant.push(second) } else { agreed = :last_seen }
+  }
+
+  finds = relevant.map(
+    second => Found.all.filter(found => samples.any(s => s.second == second and s.found == found))
+  )
+  offered = Found.all.filter(found => finds.any(find => find.has(found)))
+  if finds.any(find => find != offered) { return (:uncertain, offered) }
+  (if offered.size > 1 { :conflicting } else { agreed }, offered)
+}
+
+test "answers match a plain model" (samples: List<Sample>, one: Second, other: Second) {
+  (first, last) = (min(one, other), max(one, other))
+  expect ask(sightings_of(samples), first, last) == model(samples, first, last)
+}
