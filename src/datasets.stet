@@ -1,13 +1,18 @@
 // The routes by which readers ask about one address.
+import error
 import json { Json }
 import time { Timestamp }
 import server/http { Anyone, Request }
 import server/verbs { Verbs }
+import ./as_of { Status }
 import ./inputs { PageSize }
 import ./state { database }
-import ./views { PeriodView }
+import ./views { FileView, PeriodView }
 
-pub fn add_routes(edit router: http.Router<Text>) { router.read("GET /history", show_history) }
+pub fn add_routes(edit router: http.Router<Text>) {
+  router.read("GET /history", show_history)
+  router.read("GET /dataset", show_dataset)
+}
 
 data HistoryQuery is http.Query { address: Text, from: Timestamp?, limit: PageSize = 50 }
 
@@ -22,5 +27,53 @@ fn show_history(_: Anyone, request: Request, query: HistoryQuery) -> HistoryRepl
     period_count = history.periods.size
     page = views.page_of(state, history, 0, period_count, query.from, query.limit)
     HistoryReply { address: address.url, period_count, periods: page.periods, next: page.next }
+  })
+}
+
+data DatasetQuery is http.Query {
+  address: Text,
+  as_of: Text,
+  from: Timestamp?,
+  limit: PageSize = 50,
+}
+
+// `file` is set only if there's a single answer, and that isn't that nothing was there.
+data DatasetReply {
+  address: Text,
+  status: Status,
+  file: FileView?,
+  period_count: Int,
+  periods: List<PeriodView>,
+  next: Timestamp?,
+}
+
+DatasetReply is Json { writes_null = true }
+
+fn show_dataset(_: Anyone, request: Request, query: DatasetQuery) -> DatasetReply {
+  inputs.refuse_other_parameters(request, ["address", "as_of", "from", "limit"])
+  address = inputs.address_in(query.address)
+  span = error.check_field(
+    "as_of",
+    as_of.parse_span(query.as_of),
+    "must be a date such as 2027-01-31, or a time such as 2027-01-31T02:00:00Z",
+  )
+
+  database.read(request, state => {
+    history = views.history_of(state, address)
+    as_of.Answer { status, start, end } = as_of.answer_for(history.periods, span)
+    file = match status {
+      :confirmed | :last_seen => views.file_view(state, history.periods[start].contents[0])
+      :no_record | :conflicting | :uncertain => none
+    }
+
+    page = views.page_of(state, history, start, end, query.from, query.limit, near: span.first)
+    DatasetReply {
+      address: address.url,
+      status,
+      file,
+      period_count: end - start,
+      periods: page.periods,
+      next: page.next,
+    }
   })
 }

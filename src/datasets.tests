@@ -1,7 +1,8 @@
 import tasks
 import server/scenarios { anonymous }
 import ./scenes {
-  budget, column, digest_of, history, january, report_absence, sign_up, upload, with_server,
+  budget, column, dataset, digest_of, history, january, report_absence, sign_up, upload,
+  with_server,
 }
 
 with scenarios
@@ -77,5 +78,84 @@ test "volunteers who upload at the same time get the history that they would one
       ),
     )
     expect history(budget).body == expected
+  })
+}
+
+test "a reader gets the file of a date, with its sightings" {
+  with_server(() => {
+    first = upload(sign_up("ann"), budget, january(2), "old")
+    _ = upload(sign_up("bo"), budget, january(4), "old")
+
+    answer = dataset(budget, "2027-01-03")
+    expect answer.text_at("status") == "confirmed"
+    expect anonymous().get(answer.text_at("file.download")).body == "old"
+    expect column(answer, "periods.0.versions.0.sightings", "volunteer") == "ann bo"
+    expect answer.text_at("periods.0.versions.0.sightings.0.capture") == first.text_at("id")
+
+    later = dataset(budget, "2099-01-01")
+    expect later.text_at("status") == "last_seen"
+      and later.text_at("file.sha256") == digest_of("old")
+    earlier = dataset(budget, "2027-01-01")
+    expect earlier.text_at("status") == "no_record" and earlier.json_at("file") == "null"
+    expect dataset(budget, "yesterday").text_at("field") == "as_of"
+  })
+}
+
+test "a date between differing captures is uncertain, and offers both" {
+  with_server(() => {
+    ann = sign_up("ann")
+    for (day, body) in [(1, "first"), (2, "old"), (4, "new")] {
+      _ = upload(ann, budget, january(day), body)
+    }
+
+    _ = report_absence(ann, budget, january(6))
+
+    answer = dataset(budget, "2027-01-03")
+    expect answer.text_at("status") == "uncertain" and answer.json_at("file") == "null"
+    expect column(answer, "periods", "versions.0.file.sha256")
+      == "{digest_of("old")} {digest_of("new")}"
+    expect column(dataset(budget, "2027-01-05"), "periods", "event") == "changed vanished"
+
+    gone = dataset(budget, "2027-01-06")
+    expect gone.text_at("status") == "confirmed" and gone.json_at("file") == "null"
+  })
+}
+
+test "a date is a whole day in Taiwan" {
+  with_server(() => {
+    ann = sign_up("ann")
+    _ = upload(ann, budget, "2027-01-01T23:59:59+08:00", "a")
+    _ = upload(ann, budget, "2027-01-02T00:00:00+08:00", "b")
+    _ = upload(ann, budget, "2027-01-02T23:59:59+08:00", "c")
+    expect dataset(budget, "2027-01-01").text_at("file.sha256") == digest_of("a")
+
+    changed = dataset(budget, "2027-01-02")
+    expect changed.text_at("status") == "uncertain" and changed.int_at("period_count") == 2
+    expect dataset(budget, "2027-01-02T00:00:00+08:00").text_at("file.sha256") == digest_of("b")
+  })
+}
+
+test "a conflict offers each side, and picks neither" {
+  with_server(() => {
+    for (name, body) in [("ann", "a"), ("bo", "b"), ("cy", "b")] {
+      _ = upload(sign_up(name), budget, january(1), body)
+    }
+
+    answer = dataset(budget, "2027-01-01")
+    expect answer.text_at("status") == "conflicting" and answer.json_at("file") == "null"
+    expect column(answer, "periods.0.versions", "witnesses.0") == "bo ann"
+  })
+}
+
+test "of many sightings, those on both sides of the date are listed" {
+  with_server(() => {
+    ann = sign_up("ann")
+    for day in 1..=31 { _ = upload(ann, budget, january(day), "a") }
+
+    answer = dataset(budget, "2027-01-15")
+    expect answer.int_at("periods.0.versions.0.sighting_count") == 31
+    expect answer.int_at("periods.0.versions.0.witness_count") == 1
+    expect column(answer, "periods.0.versions.0.sightings", "fetched_at")
+      == List.filled_by(20, i => january(5 + i)).join(" ")
   })
 }

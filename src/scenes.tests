@@ -47,3 +47,7 @@ pub fn column(reply: Reply, list: Str, field: Str) -> Text {
 
   cells.join(" ")
 }
+
+pub fn dataset(address: Str, as_of: Str) -> Reply {
+  anonymous().get("/dataset?address={address.percent_encode()}&as_of={as_of.percent_encode()}")
+}

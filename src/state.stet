@@ -11,9 +11,9 @@ import ./sighting { Sighting }
 pub data Capture { address: Address, sighting: Sighting, uploader_id: Text, uploaded_at: Moment }
 
 // The id comes from what the capture says, so the same report is only ever stored once.
-pub fn Capture.id(self) -> Text {
-  Sighting { at, content, volunteer } = @sighting
-  parts: List<Text> = [@address.url, "{at.seconds()}", content.digest() else "", volunteer]
+pub fn capture_id(address: Address, seen: Sighting) -> Text {
+  Sighting { at, content, volunteer } = seen
+  parts: List<Text> = [address.url, "{at.seconds()}", content.digest() else "", volunteer]
   codec.hex(sha256.sha256(json.encode(parts))[..16])
 }
 

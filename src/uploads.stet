@@ -10,7 +10,7 @@ import server/verbs { Verbs }
 import ./address { Address }
 import ./inputs
 import ./sighting { Content, Digest, Sighting }
-import ./state { Capture, database, State }
+import ./state { Capture, capture_id, database, State }
 
 const max_file_bytes = 1 << 30
 pub const max_bytes_per_volunteer = 20 << 30
@@ -83,7 +83,7 @@ fn shelve(edit state: State, tx: Tx, fetch: Fetch, content: Content) -> Response
     uploaded_at: tx.now,
   }
 
-  id = capture.id()
+  id = capture_id(capture.address, capture.sighting)
   receipt = Receipt {
     id,
     address: fetch.address.url,

@@ -5,7 +5,7 @@ import ./address { Address }
 import ./events { Event }
 import ./evidence { Version }
 import ./sighting { Content, Sighting }
-import ./state { State }
+import ./state { capture_id, State }
 import ./timeline { Period }
 
 // Volunteers decide how long the lists inside a period get, so each is cut short, and is sent with
@@ -37,9 +37,12 @@ data VersionView {
   witness_count: Int,
   witnesses: List<Text>,
   sighting_count: Int,
+  sightings: List<SightingView>,
 }
 
 VersionView is Json { writes_null = true }
+
+data SightingView is Json { capture: Text, fetched_at: Timestamp, volunteer: Text }
 
 pub data FileView { sha256: Text, size: Int, download: Text }
 pub FileView is Json
@@ -54,7 +57,7 @@ pub fn file_view(state: State, content: Content) -> FileView? {
 pub data PeriodPage { periods: List<PeriodView>, next: Timestamp? }
 
 // Returns up to `limit` of the periods from `start` to before `end`, leaving out any that ended
-// before `from`.
+// before `from`. The sightings that are listed are those nearest to `near`, or else the earliest.
 pub fn page_of(
   state: State,
   history: History,
@@ -62,6 +65,7 @@ pub fn page_of(
   end: Size,
   from: Timestamp?,
   limit: Size,
+  near: Moment? = none,
 ) -> PeriodPage {
   var page = PeriodPage { periods: [], next: none }
   for index in start..end {
@@ -79,18 +83,27 @@ pub fn page_of(
       first_seen: Timestamp.of(period.first_seen),
       last_seen: Timestamp.of(period.last_seen),
       version_count: versions.size,
-      versions: versions.first_items(max_listed).map(version => version_view(state, version)),
+      versions: versions.first_items(max_listed)
+        .map(version => version_view(state, history, version, near else period.first_seen)),
     })
   }
 
   page
 }
 
-fn version_view(state: State, version: Version) -> VersionView {
+fn version_view(state: State, history: History, version: Version, near: Moment) -> VersionView {
+  split = version.sightings.partition_point(s => s.at < near)
+  nearest = version.sightings[max(split - max_listed / 2, 0)..].first_items(max_listed)
+
   VersionView {
     file: file_view(state, version.content),
     witness_count: version.witnesses.size,
     witnesses: copy version.witnesses.first_items(max_listed),
     sighting_count: version.sightings.size,
+    sightings: nearest.map(s => SightingView {
+      capture: capture_id(history.address, s),
+      fetched_at: Timestamp.of(s.at),
+      volunteer: s.volunteer,
+    }),
   }
 }
