@@ -25,8 +25,8 @@
   `.` and `..` segments and the parameters `utm_*`, `fbclid` and `gclid`, spelling its escapes one
   way, and sorting its parameters by name. http and https, `www.`, a trailing slash and the path's
   case still make different addresses.
-- An address is refused if it has a login, is over 2,048 bytes once normalized, or has a host that
-  isn't ASCII. Such a host can be sent in its `xn--` form.
+- An address is refused if it has a login, is over 2,048 bytes as given or once normalized, or has
+  a host that isn't ASCII. Such a host can be sent in its `xn--` form.
 - A time needs an offset, is kept to the second, and may be up to 5 minutes ahead of the server's.
 - A route that takes an address refuses a query parameter that it doesn't know.
 - An account can't be renamed or deleted, since its name stays on its captures.

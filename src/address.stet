@@ -10,6 +10,7 @@ pub Address is store.Row
 
 // Returns none unless `given` is an http or https URL with an ASCII host and no login.
 pub fn parse(given: Str) -> Address? {
+  if given.size > max_bytes { return none }
   repaired = try url.repair(given)
   parts = try url.parse(repaired)
 

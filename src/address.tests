@@ -61,6 +61,10 @@ test "anything but a public web address is refused" {
 test "an address has at most 2,048 bytes" {
   expect normal("https://a.tw/" + "a".repeat(2_035)) is not none
   expect normal("https://a.tw/" + "a".repeat(2_036)) is none
+  expect normal("https://a.tw/#" + "a".repeat(2_035)) is none
+
+  // Each takes 9 bytes once it's escaped.
+  expect normal("https://a.tw/" + "北".repeat(227)) is none
 }
 
 const pieces: List<Text> = [

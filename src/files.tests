@@ -6,7 +6,7 @@ with scenarios
 test "anyone gets back the exact bytes, even after a power failure" {
   with_server(() => {
     big5: List<u8> = [0xb9, 0x77, 0xba, 0xe2, 0, '\r', '\n']
-    digest = upload(sign_up("ann"), budget, january(1), big5).text_at("sha256")
+    digest = upload(sign_up("ann"), budget, january(1), big5).text_at("file.sha256")
     expect digest == digest_of(big5)
 
     power_loss()
@@ -19,7 +19,7 @@ test "anyone gets back the exact bytes, even after a power failure" {
 
 test "an empty file is a file, and not an absence" {
   with_server(() => {
-    expect upload(sign_up("ann"), budget, january(1), "").text_at("sha256") == digest_of("")
+    expect upload(sign_up("ann"), budget, january(1), "").text_at("file.sha256") == digest_of("")
     expect anonymous().get("/files/{digest_of("")}").status() == 200
   })
 }

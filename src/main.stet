@@ -11,6 +11,7 @@ import server/http
 import server/members
 import server/saved_state
 import ./accounts
+import ./captures
 import ./datasets
 import ./files
 import ./state { database }
@@ -19,6 +20,7 @@ import ./uploads
 fn add_routes(edit router: http.Router<Text>) {
   accounts.add_routes(edit router)
   uploads.add_routes(edit router)
+  captures.add_routes(edit router)
   datasets.add_routes(edit router)
   files.add_routes(edit router)
   router.health("/healthz", () => true)

@@ -8,7 +8,13 @@ import server/store
 import ./address { Address }
 import ./sighting { Sighting }
 
-pub data Capture { address: Address, sighting: Sighting, uploader_id: Text, uploaded_at: Moment }
+pub data Capture {
+  address: Address,
+  address_as_given: Text,
+  sighting: Sighting,
+  uploader_id: Text,
+  uploaded_at: Moment,
+}
 
 // The id comes from what the capture says, so the same report is only ever stored once.
 pub fn capture_id(address: Address, seen: Sighting) -> Text {
@@ -17,11 +23,15 @@ pub fn capture_id(address: Address, seen: Sighting) -> Text {
   codec.hex(sha256.sha256(json.encode(parts))[..16])
 }
 
-pub data CaptureIndexes { address: store.Index<(Text, Moment)> }
+pub data CaptureIndexes {
+  address: store.Index<(Text, Moment)>,
+  uploader: store.Index<(Text, Moment)>,
+}
 
 pub CaptureIndexes is store.Indexes<Text, Capture> {
   fn add_keys(edit self, _id: Text, capture: Capture) {
     @address.add((capture.address.url, capture.sighting.at))
+    @uploader.add((capture.uploader_id, capture.uploaded_at))
   }
 }
 

@@ -8,6 +8,7 @@ fn address_of(url: Str) -> Address { address.parse(url) else panic("it's valid")
 fn absence_by(volunteer: Str) -> Capture {
   Capture {
     address: address_of("https://data.gov.tw/"),
+    address_as_given: "https://data.gov.tw",
     sighting: Sighting { at: Moment.epoch(), content: sighting.absent, volunteer },
     uploader_id: volunteer,
     uploaded_at: Moment.epoch(),

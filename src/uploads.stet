@@ -1,6 +1,5 @@
 // The routes by which volunteers say what they found at an address.
 import error
-import json { Json }
 import time { Timestamp }
 import server/attachments
 import server/http { Request, Response, SignedIn }
@@ -8,6 +7,7 @@ import server/rules
 import server/saved_state { Tx }
 import server/verbs { Verbs }
 import ./address { Address }
+import ./captures
 import ./inputs
 import ./sighting { Content, Digest, Sighting }
 import ./state { Capture, capture_id, database, State }
@@ -28,7 +28,7 @@ pub fn add_routes(edit router: http.Router<Text>) {
 data FetchQuery is http.Query { address: Text, fetched_at: Timestamp }
 
 // Where and when a volunteer looked.
-data Fetch { address: Address, at: Moment }
+data Fetch { address: Address, address_as_given: Text, at: Moment }
 
 fn read_fetch(request: Request, query: FetchQuery) -> Fetch {
   inputs.refuse_other_parameters(request, ["address", "fetched_at"])
@@ -38,15 +38,7 @@ fn read_fetch(request: Request, query: FetchQuery) -> Fetch {
     fail error.with_field(error.bad_request("fetched_at is in the future"), "fetched_at")
   }
 
-  Fetch { address, at }
-}
-
-data Receipt is Json {
-  id: Text,
-  address: Text,
-  fetched_at: Timestamp,
-  sha256: Text?,
-  volunteer: Text,
+  Fetch { address, address_as_given: query.address, at }
 }
 
 fn save_absence(caller: SignedIn<Text>, request: Request, query: FetchQuery) -> Response {
@@ -76,24 +68,20 @@ fn save_file(caller: SignedIn<Text>, edit out: http.Stream, request: Request, qu
 // Saves a capture, and answers 201. One that's already on the shelf is left alone, and gets 200.
 fn shelve(edit state: State, tx: Tx, fetch: Fetch, content: Content) -> Response {
   member = tx.members.get(tx.user_id) else panic("a signed-in caller is a member")
+  seen = Sighting { at: fetch.at, content, volunteer: member.name }
+  id = capture_id(fetch.address, seen)
+  if state.captures.get(id) is some(earlier) {
+    return http.json_of(200, captures.view(state, id, earlier))
+  }
+
   capture = Capture {
     address: fetch.address,
-    sighting: Sighting { at: fetch.at, content, volunteer: member.name },
+    address_as_given: fetch.address_as_given,
+    sighting: seen,
     uploader_id: tx.user_id,
     uploaded_at: tx.now,
   }
 
-  id = capture_id(capture.address, capture.sighting)
-  receipt = Receipt {
-    id,
-    address: fetch.address.url,
-    fetched_at: Timestamp.of(fetch.at),
-    sha256: content.digest(),
-    volunteer: member.name,
-  }
-
-  if state.captures.has(id) { return http.json_of(200, receipt) }
-
   state.captures.insert(id, capture)
-  http.json_of(201, receipt)
+  http.json_of(201, captures.view(state, id, capture))
 }

@@ -1,0 +1,77 @@
+// The routes that show captures one by one, as they were uploaded.
+import error
+import json { Json }
+import time { Timestamp }
+import server/http { Anyone, Request }
+import server/verbs { Verbs }
+import ./inputs { PageSize }
+import ./state { Capture, database, State }
+import ./views { FileView }
+
+pub fn add_routes(edit router: http.Router<Text>) {
+  router.read("GET /captures/:id", show)
+  router.read("GET /captures", list_by_address)
+  router.read("GET /volunteers/:name/captures", list_by_volunteer)
+}
+
+pub data CaptureView {
+  id: Text,
+  address: Text,
+  address_as_given: Text,
+  fetched_at: Timestamp,
+  file: FileView?,
+  volunteer: Text,
+  uploaded_at: Timestamp,
+}
+
+pub CaptureView is Json { writes_null = true }
+
+pub fn view(state: State, id: Str, capture: Capture) -> CaptureView {
+  CaptureView {
+    id,
+    address: capture.address.url,
+    address_as_given: capture.address_as_given,
+    fetched_at: Timestamp.of(capture.sighting.at),
+    file: views.file_view(state, capture.sighting.content),
+    volunteer: capture.sighting.volunteer,
+    uploaded_at: Timestamp.of(capture.uploaded_at),
+  }
+}
+
+fn show(_: Anyone, request: Request, id: Str) -> CaptureView {
+  database.read(request, state => view(state, id, error.found(state.captures.get(id))))
+}
+
+data CapturePage { captures: List<CaptureView>, next: Text? }
+CapturePage is Json { writes_null = true }
+
+data AddressQuery is http.Query {
+  address: Text,
+  since: Timestamp?,
+  from: Text = "",
+  limit: PageSize = 50,
+}
+
+// These are in the order that they were fetched.
+fn list_by_address(_: Anyone, request: Request, query: AddressQuery) -> CapturePage {
+  inputs.refuse_other_parameters(request, ["address", "since", "from", "limit"])
+  address = inputs.address_in(query.address)
+  database.read(request, state => {
+    var rows = state.captures.all_by(it => it.address).under(address.url)
+    if query.since is some(since) { rows = rows.from((address.url, since.moment())) }
+    page = rows.page(query.from, query.limit, (id, capture) => view(state, id, capture))
+    CapturePage { captures: page.items, next: page.next }
+  })
+}
+
+data VolunteerQuery is http.Query { from: Text = "", limit: PageSize = 50 }
+
+// The latest upload comes first.
+fn list_by_volunteer(_: Anyone, request: Request, name: Str, query: VolunteerQuery) -> CapturePage {
+  member = error.found(database.members().by_name(name))
+  database.read(request, state => {
+    rows = state.captures.all_by(it => it.uploader).under(member.id).reversed()
+    page = rows.page(query.from, query.limit, (id, capture) => view(state, id, capture))
+    CapturePage { captures: page.items, next: page.next }
+  })
+}
