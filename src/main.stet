@@ -14,6 +14,8 @@ import ./accounts
 import ./captures
 import ./datasets
 import ./files
+import ./moderation
+import ./roles
 import ./state { database }
 import ./uploads
 
@@ -23,6 +25,7 @@ fn add_routes(edit router: http.Router<Text>) {
   captures.add_routes(edit router)
   datasets.add_routes(edit router)
   files.add_routes(edit router)
+  moderation.add_routes(edit router)
   router.health("/healthz", () => true)
 }
 
@@ -38,13 +41,15 @@ fn main() {
 
   http_config = http.Config {
     max_body: 65_536,
-    logged_params: ["id"],  // The log shows each write's :id, so it mustn't be a secret.
+    logged_params: ["id", "name"],  // The log shows these parts of a write's path.
   }
 
   // Check the settings first, since opening the data may upgrade it, and that can't be undone.
   http_config.validate(host)
   quotas = attachments.Options { max_bytes_per_owner: uploads.max_bytes_per_volunteer }
   with saved_state.Store = database.open(saved_state.Options { files: quotas }) {
+    members.add_admin_from_env("ADMIN_NAME", "ADMIN_PASSWORD", database, role: roles.admin)
+
     // Up to four cores serve requests. They share what's provided above, and each has its own
     // copy of anything that's created inside this call.
     cores.each(config.core_count(port), _ => {

@@ -8,10 +8,22 @@ import ./sighting { Digest }
 
 pub const budget = "https://data.gov.tw/budget.csv"
 
-pub fn with_server(scene: fn()) { scenarios.run(server.main, scene) }
+pub fn with_server(scene: fn()) {
+  scenarios.run(
+    server.main,
+    settings: ["ADMIN_NAME=admin", "ADMIN_PASSWORD=admin long phrase"],
+    scene,
+  )
+}
 
 pub fn sign_up(name: Str) -> TestClient {
-  as_user(name).with_login(anonymous().post("/join", "name={name}&password={name}+password", :form))
+  as_user(name)
+    .with_login(anonymous().post("/join", "name={name}&password={name}+long+phrase", :form))
+}
+
+pub fn log_in(name: Str) -> TestClient {
+  as_user(name)
+    .with_login(anonymous().post("/login", "name={name}&password={name}+long+phrase", :form))
 }
 
 // 10:00 in Taiwan, on a day of January 2027.
