@@ -1,4 +1,4 @@
-// The routes that show captures one by one, as they were uploaded.
+// The routes that show captures one by one, including those that are discounted.
 import error
 import json { Json }
 import time { Timestamp }
@@ -22,9 +22,13 @@ pub data CaptureView {
   file: FileView?,
   volunteer: Text,
   uploaded_at: Timestamp,
+  discounted: Bool,
+  rulings: List<RulingView>,
 }
 
 pub CaptureView is Json { writes_null = true }
+
+data RulingView is Json { discounted: Bool, reason: Text, moderator: Text, at: Timestamp }
 
 pub fn view(state: State, id: Str, capture: Capture) -> CaptureView {
   CaptureView {
@@ -35,6 +39,13 @@ pub fn view(state: State, id: Str, capture: Capture) -> CaptureView {
     file: views.file_view(state, capture.sighting.content),
     volunteer: capture.sighting.volunteer,
     uploaded_at: Timestamp.of(capture.uploaded_at),
+    discounted: capture.is_discounted(),
+    rulings: capture.rulings.map(ruling => RulingView {
+      discounted: ruling.discounts,
+      reason: ruling.reason,
+      moderator: ruling.moderator,
+      at: Timestamp.of(ruling.at),
+    }),
   }
 }
 

@@ -2,7 +2,7 @@
 import server/access_test { Customer }
 import server/request_search
 import server/scenarios
-import ./scenes { budget, january, log_in, report_absence, sign_up, upload, with_server }
+import ./scenes { budget, january, log_in, report_absence, rule_on, sign_up, upload, with_server }
 
 // Sends each write once, so that the search has a working request to vary.
 fn set_up_people(name: Str) -> Customer {
@@ -11,7 +11,8 @@ fn set_up_people(name: Str) -> Customer {
   _ = admin.delete("/moderators/{name}")
   _ = admin.put("/moderators/{name}mod", "")
   _ = report_absence(volunteer, budget, january(1))
-  _ = upload(volunteer, budget, january(2), "roads,120")
+  capture = upload(volunteer, budget, january(2), "roads,120")
+  for action in ["discount", "restore"] { _ = rule_on(moderator, capture, action) }
   Customer { people: [moderator, volunteer], staff: [admin] }
 }
 

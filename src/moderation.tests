@@ -1,5 +1,8 @@
-import server/scenarios { anonymous }
-import ./scenes { log_in, sign_up, with_server }
+import tasks
+import server/scenarios { anonymous, power_loss, start }
+import ./scenes {
+  budget, column, dataset, history, january, log_in, rule_on, sign_up, upload, with_server,
+}
 
 with scenarios
 
@@ -22,5 +25,73 @@ test "the admin can't lose the role" {
     admin = log_in("admin")
     expect admin.put("/moderators/admin", "").status() == 409
     expect admin.delete("/moderators/admin").status() == 409
+  })
+}
+
+test "a discounted capture supports no answer until it's restored" {
+  with_server(() => {
+    (admin, ann) = (log_in("admin"), sign_up("ann"))
+    for day in [1, 3] { _ = upload(ann, budget, january(day), "good") }
+    without = history(budget).body
+    bad = upload(sign_up("bo"), budget, january(2), "bad")
+    including = history(budget).body
+    expect including != without
+
+    expect rule_on(admin, bad, "discount").json_at("discounted") == "true"
+    power_loss()
+    start([])
+    expect history(budget).body == without
+    expect not dataset(budget, "2027-01-02").contains(bad.text_at("file.sha256"))
+
+    // It's still on the shelf, for anyone who wants to check the moderator's work.
+    expect anonymous().get(bad.text_at("file.download")).body == "bad"
+    expect anonymous().get("/captures/{bad.text_at("id")}").text_at("rulings.0.reason")
+      == "a proxy's error page"
+
+    expect column(rule_on(admin, bad, "restore"), "rulings", "moderator") == "admin admin"
+    expect history(budget).body == including
+  })
+}
+
+test "uploading a discounted capture again doesn't make it count" {
+  with_server(() => {
+    ann = sign_up("ann")
+    _ = rule_on(log_in("admin"), upload(ann, budget, january(1), "bad"), "discount")
+    expect upload(ann, budget + "#again", january(1), "bad").json_at("discounted") == "true"
+    expect dataset(budget, "2027-01-01").text_at("status") == "no_record"
+  })
+}
+
+test "only a moderator discounts or restores, and only while they are one" {
+  with_server(() => {
+    (admin, ann, mei) = (log_in("admin"), sign_up("ann"), sign_up("mei"))
+    capture = upload(ann, budget, january(1), "a")
+    expect rule_on(anonymous(), capture, "discount").status() == 401
+    expect rule_on(ann, capture, "discount").status() == 403
+
+    _ = admin.put("/moderators/mei", "")
+    expect rule_on(mei, capture, "restore").text_at("error") == "not_discounted"
+    expect mei.post("/captures/{capture.text_at("id")}/discount", `{"reason":" "}`).status() == 400
+    expect mei.post("/captures/unknown/discount", `{"reason":"why"}`).status() == 404
+    expect rule_on(mei, capture, "discount").status() == 200
+    expect rule_on(ann, capture, "restore").status() == 403
+
+    _ = admin.delete("/moderators/mei")
+    expect rule_on(mei, capture, "restore").status() == 403
+    expect history(budget).int_at("period_count") == 0
+  })
+}
+
+test "when two moderators discount a capture at once, one ruling is made" {
+  with_server(() => {
+    (admin, mei) = (log_in("admin"), sign_up("mei"))
+    _ = admin.put("/moderators/mei", "")
+    capture = upload(mei, budget, january(1), "a")
+    statuses = simulate(
+      only: [],
+      () => tasks.map([admin, mei], who => rule_on(who, capture, "discount").status()),
+    )
+    expect statuses.sorted() == [200, 409]
+    expect anonymous().get("/captures/{capture.text_at("id")}").int_at("rulings.size") == 1
   })
 }

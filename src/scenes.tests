@@ -63,3 +63,8 @@ pub fn column(reply: Reply, list: Str, field: Str) -> Text {
 pub fn dataset(address: Str, as_of: Str) -> Reply {
   anonymous().get("/dataset?address={address.percent_encode()}&as_of={as_of.percent_encode()}")
 }
+
+// `action` is "discount" or "restore".
+pub fn rule_on(moderator: TestClient, capture: Reply, action: Str) -> Reply {
+  moderator.post("/captures/{capture.text_at("id")}/{action}", `{"reason":"a proxy's error page"}`)
+}

@@ -6,15 +6,26 @@ import server/attachments
 import server/saved_state { Tx }
 import server/store
 import ./address { Address }
+import ./roles
 import ./sighting { Sighting }
 
+pub type Reason = Text
+  where 1 <= it.size <= 2_000 and not it.is_blank(), "must have 1 to 2,000 bytes"
+
+// A moderator's decision to discount a capture or to restore it.
+pub data Ruling { discounts: Bool, reason: Reason, moderator: Text, at: Moment }
+
+// `rulings` are in the order that they were made, and the last one stands.
 pub data Capture {
   address: Address,
   address_as_given: Text,
   sighting: Sighting,
   uploader_id: Text,
   uploaded_at: Moment,
+  rulings: List<Ruling> = [],
 }
+
+pub fn Capture.is_discounted(self) -> Bool { @rulings.last() is some(ruling) and ruling.discounts }
 
 // The id comes from what the capture says, so the same report is only ever stored once.
 pub fn capture_id(address: Address, seen: Sighting) -> Text {
@@ -45,8 +56,27 @@ pub State is store.Tables
 
 pub const database = saved_state.Database<State>.new()
 
+// Every answer about an address starts from these, which leave out the discounted captures.
 pub fn State.sightings_at(self, address: Address) -> List<Sighting> {
-  @captures.all_by(it => it.address).under(address.url).map(row => row.value().sighting)
+  claim every s in result {
+    any id: Text {
+      @captures.row(id) is some(capture) and capture.sighting == s and not capture.is_discounted()
+    }
+  }
+
+  var found = List<Sighting>()
+  for row in @captures.all_by(it => it.address).under(address.url) {
+    capture = row.value()
+    if not capture.is_discounted() { found.push(capture.sighting) }
+  }
+
+  found
+}
+
+// Returns true if `now` is `was` with nothing changed but rulings added to the end.
+fn only_adds_rulings(was: Capture, now: Capture) -> Bool {
+  Capture { ..now, rulings: was.rulings } == was
+    and now.rulings.first_items(was.rulings.size) == was.rulings
 }
 
 pub State is saved_state.Stored {
@@ -57,14 +87,28 @@ pub State is saved_state.Stored {
   fn rules(before: State, after: State, edit tx: Tx) {
     State { captures, files } = after  // A new table won't compile until it's listed here.
 
-    is_unaltered = captures.all_old_rows(before.captures, _ => false)
-    kept_unaltered = tx.keeps_rule("a capture is never altered or removed", is_unaltered)
+    is_unaltered = captures.all_changes(before.captures, (_, was, now) => match (was, now) {
+      (none, _) => true
+      (some(_), none) => false
+      (some(earlier), some(later)) => only_adds_rulings(earlier, later)
+    })
+
+    kept_unaltered =
+      tx.keeps_rule("a capture and its rulings are never altered or removed", is_unaltered)
     proved require kept_unaltered
 
     is_own =
       captures.all_new_values(before.captures, row => row.uploader_id, id => id == tx.user_id)
     kept_own = tx.keeps_rule("a capture belongs to the member who uploaded it", is_own)
     proved require kept_own
+
+    by_moderator = captures.all_new_values(
+      before.captures,
+      row => row.rulings.size,
+      count => count == 0 or tx.role >= roles.moderator,
+    )
+    kept_by_moderator = tx.keeps_rule("only a moderator rules on a capture", by_moderator)
+    proved require kept_by_moderator
 
     files_stay =
       files.all_changes(before.files, (digest, was, now) => was is none and now?.sha256 == digest)

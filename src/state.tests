@@ -15,13 +15,23 @@ fn absence_by(volunteer: Str) -> Capture {
   }
 }
 
+fn discounted(take capture: Capture) -> Capture {
+  Capture {
+    ..capture,
+    rulings: [
+      Ruling { discounts: true, reason: "a proxy's page", moderator: "mei", at: Moment.epoch() },
+    ],
+  }
+}
+
 // Returns whether the rules let `user_id` make this edit, starting from a State in which Ann has
-// one capture, whose id is "first", and the file "a" is stored.
-fn is_allowed(user_id: Str, make_edit: fn(edit State)) -> Bool {
+// the captures "first" and "discounted", and the file "a" is stored.
+fn is_allowed(user_id: Str, make_edit: fn(edit State), role: Int = roles.volunteer) -> Bool {
   var before = State {}
   before.captures.insert("first", absence_by("ann"))
+  before.captures.insert("discounted", discounted(absence_by("ann")))
   before.files.insert(digest_of("a"), attachments.fake_file("a"))
-  var after = copy before, tx = saved_state.fake_tx(user_id, Moment.epoch())
+  var after = copy before, tx = saved_state.fake_tx(user_id, Moment.epoch(), role)
   make_edit(edit after)
   saved_state.run_rules(before, after, edit tx)
   tx.broken_rule is none
@@ -52,4 +62,26 @@ test "a capture's file is on the shelf" {
   expect is_allowed("bo", state => state.captures.insert("second", capture))
   capture.sighting.content = Content.file(digest_of("b"))
   expect not is_allowed("bo", state => state.captures.insert("second", capture))
+}
+
+test "only a moderator rules on a capture" {
+  ruled = discounted(absence_by("ann"))
+  expect is_allowed("mei", state => state.captures.put("first", ruled), roles.moderator)
+  expect not is_allowed("ann", state => state.captures.put("first", ruled))
+  expect not is_allowed("ann", state => state.captures.insert("second", ruled))
+}
+
+test "even a moderator can't alter a capture, or a ruling that was made" {
+  var edited = discounted(absence_by("ann"))
+  edited.sighting.volunteer = "bo"
+  expect not is_allowed("mei", state => state.captures.put("first", edited), roles.admin)
+
+  edited = discounted(absence_by("ann"))
+  edited.rulings[0].discounts = false
+  expect not is_allowed("mei", state => state.captures.put("discounted", edited), roles.admin)
+  expect not is_allowed(
+    "mei",
+    state => state.captures.put("discounted", absence_by("ann")),
+    roles.admin,
+  )
 }
