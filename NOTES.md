@@ -30,3 +30,7 @@
 - A time needs an offset, is kept to the second, and may be up to 5 minutes ahead of the server's.
 - A route that takes an address refuses a query parameter that it doesn't know.
 - An account can't be renamed or deleted, since its name stays on its captures.
+- A file has moved if its address was next captured without it, and another address was captured
+  with it before it came back. That sighting has to be later than the file's last one at the old
+  address, or, if another file replaced it, no earlier than the replacement's first. An empty file
+  never moves.

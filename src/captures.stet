@@ -5,12 +5,14 @@ import time { Timestamp }
 import server/http { Anyone, Request }
 import server/verbs { Verbs }
 import ./inputs { PageSize }
+import ./sighting { Digest }
 import ./state { Capture, database, State }
 import ./views { FileView }
 
 pub fn add_routes(edit router: http.Router<Text>) {
   router.read("GET /captures/:id", show)
   router.read("GET /captures", list_by_address)
+  router.read("GET /files/:sha256/captures", list_by_file)
   router.read("GET /volunteers/:name/captures", list_by_volunteer)
 }
 
@@ -75,10 +77,20 @@ fn list_by_address(_: Anyone, request: Request, query: AddressQuery) -> CaptureP
   })
 }
 
-data VolunteerQuery is http.Query { from: Text = "", limit: PageSize = 50 }
+data PageQuery is http.Query { from: Text = "", limit: PageSize = 50 }
+
+// These show every address that has had the file, in the order that they were fetched.
+fn list_by_file(_: Anyone, request: Request, sha256: Digest, query: PageQuery) -> CapturePage {
+  database.read(request, state => {
+    if not state.files.has(sha256) { fail error.not_found() }
+    rows = state.captures.all_by(it => it.file).under(sha256)
+    page = rows.page(query.from, query.limit, (id, capture) => view(state, id, capture))
+    CapturePage { captures: page.items, next: page.next }
+  })
+}
 
 // The latest upload comes first.
-fn list_by_volunteer(_: Anyone, request: Request, name: Str, query: VolunteerQuery) -> CapturePage {
+fn list_by_volunteer(_: Anyone, request: Request, name: Str, query: PageQuery) -> CapturePage {
   member = error.found(database.members().by_name(name))
   database.read(request, state => {
     rows = state.captures.all_by(it => it.uploader).under(member.id).reversed()

@@ -36,6 +36,7 @@ pub fn capture_id(address: Address, seen: Sighting) -> Text {
 
 pub data CaptureIndexes {
   address: store.Index<(Text, Moment)>,
+  file: store.Index<(Text, Moment)>,
   uploader: store.Index<(Text, Moment)>,
 }
 
@@ -43,6 +44,9 @@ pub CaptureIndexes is store.Indexes<Text, Capture> {
   fn add_keys(edit self, _id: Text, capture: Capture) {
     @address.add((capture.address.url, capture.sighting.at))
     @uploader.add((capture.uploader_id, capture.uploaded_at))
+    if capture.sighting.content.digest() is some(digest) {
+      @file.add((digest, capture.sighting.at))
+    }
   }
 }
 
@@ -55,6 +59,11 @@ pub type State {
 pub State is store.Tables
 
 pub const database = saved_state.Database<State>.new()
+
+// `digest` has to come from a capture.
+pub fn State.file(self, digest: Str) -> attachments.File {
+  @files.get(digest) else panic("a capture's file is on the shelf")
+}
 
 // Every answer about an address starts from these, which leave out the discounted captures.
 pub fn State.sightings_at(self, address: Address) -> List<Sighting> {

@@ -4,6 +4,7 @@ import time { Timestamp }
 import ./address { Address }
 import ./events { Event }
 import ./evidence { Version }
+import ./moves
 import ./sighting { Content, Sighting }
 import ./state { capture_id, State }
 import ./timeline { Period }
@@ -38,19 +39,22 @@ data VersionView {
   witnesses: List<Text>,
   sighting_count: Int,
   sightings: List<SightingView>,
+  moved_to_count: Int,
+  moved_to: List<MoveView>,
 }
 
 VersionView is Json { writes_null = true }
 
 data SightingView is Json { capture: Text, fetched_at: Timestamp, volunteer: Text }
 
+data MoveView is Json { address: Text, seen_at: Timestamp }
+
 pub data FileView { sha256: Text, size: Int, download: Text }
 pub FileView is Json
 
 pub fn file_view(state: State, content: Content) -> FileView? {
   sha256 = try content.digest()
-  file = state.files.get(sha256) else panic("a capture's file is on the shelf")
-  FileView { sha256, size: file.blob.size, download: "/files/{sha256}" }
+  FileView { sha256, size: state.file(sha256).blob.size, download: "/files/{sha256}" }
 }
 
 // `next` is the `from` that asks for the following page.
@@ -84,17 +88,23 @@ pub fn page_of(
       last_seen: Timestamp.of(period.last_seen),
       version_count: versions.size,
       versions: versions.first_items(max_listed)
-        .map(version => version_view(state, history, version, near else period.first_seen)),
+        .map(version => version_view(state, history, index, version, near else period.first_seen)),
     })
   }
 
   page
 }
 
-fn version_view(state: State, history: History, version: Version, near: Moment) -> VersionView {
+fn version_view(
+  state: State,
+  history: History,
+  index: Size,
+  version: Version,
+  near: Moment,
+) -> VersionView {
   split = version.sightings.partition_point(s => s.at < near)
   nearest = version.sightings[max(split - max_listed / 2, 0)..].first_items(max_listed)
-
+  destinations = moves.destinations(state, history.periods, index, version.content)
   VersionView {
     file: file_view(state, version.content),
     witness_count: version.witnesses.size,
@@ -105,5 +115,9 @@ fn version_view(state: State, history: History, version: Version, near: Moment) 
       fetched_at: Timestamp.of(s.at),
       volunteer: s.volunteer,
     }),
+    moved_to_count: destinations.size,
+    moved_to: destinations.entry_list()
+      .first_items(max_listed)
+      .map(entry => MoveView { address: entry.key, seen_at: Timestamp.of(entry.value) }),
   }
 }

@@ -1,0 +1,78 @@
+import server/scenarios { TestClient, anonymous }
+import ./scenes {
+  budget, column, dataset, digest_of, history, january, log_in, report_absence, rule_on, sign_up,
+  upload, with_server,
+}
+
+with scenarios
+
+const archive = "https://archive.gov.tw/115/budget.csv"
+
+// Each letter is what was found on one day, from January 1. `-` is nothing, and `.` is no capture.
+fn capture_days(volunteer: TestClient, address: Str, days: Str) {
+  for index, letter in days.bytes {
+    match letter {
+      '.' => {}
+      '-' => _ = report_absence(volunteer, address, january(index + 1))
+      else => _ = upload(volunteer, address, january(index + 1), [letter])
+    }
+  }
+}
+
+fn first_moves(address: Str, field: Str) -> Text {
+  column(history(address), "periods.0.versions.0.moved_to", field)
+}
+
+test "a file has moved if it's seen elsewhere while its address has lost it" {
+  // The days at the old address and at the new one, and the day that shows a move.
+  cases: List<(Text, Text, Int?)> = [
+    ("a-..", "..aa", 3),
+    ("a.-.", ".a..", 2),  // The new address was found before the old one was missed.
+    ("ab..", "..a.", 3),
+    ("a.b.", "..a.", 3),
+    ("a-.a", "..a.", 3),
+    ("a.a.", ".a.a", none),  // It's a copy, since the old address still has it.
+    ("a...", ".a..", none),
+    (".a-.", "a...", none),  // It was only ever seen there earlier.
+    ("a-..", "a...", none),
+    ("a.b.", ".a.b", none),  // It's a mirror, which is fetched a day later.
+    ("a-a.", "...a", none),  // It was back by then.
+    ("a-..", "..b.", none),
+    ("-a..", "..-.", none),  // An absence doesn't move.
+  ]
+
+  for (here, there, day) in cases {
+    with_server(() => {
+      ann = sign_up("ann")
+      capture_days(ann, archive, there)
+      capture_days(ann, budget, here)
+      expect first_moves(budget, "seen_at") == (day.map(january) else "")
+      expect first_moves(budget, "address") == if day is none { "" } else { archive }
+    })
+  }
+}
+
+test "a discounted capture shows no move" {
+  with_server(() => {
+    ann = sign_up("ann")
+    capture_days(ann, budget, "a-")
+    elsewhere = upload(ann, archive, january(3), "a")
+    expect dataset(budget, "2027-01-01").text_at("periods.0.versions.0.moved_to.0.address")
+      == archive
+
+    _ = rule_on(log_in("admin"), elsewhere, "discount")
+    expect first_moves(budget, "address") == ""
+    expect column(anonymous().get("/files/{digest_of("a")}/captures"), "captures", "address")
+      == "{budget} {archive}"
+  })
+}
+
+test "an empty file doesn't move" {
+  with_server(() => {
+    ann = sign_up("ann")
+    _ = upload(ann, budget, january(1), "")
+    _ = report_absence(ann, budget, january(2))
+    _ = upload(ann, archive, january(3), "")
+    expect first_moves(budget, "address") == ""
+  })
+}
