@@ -6,9 +6,9 @@ import ./address { Address }
 
 pub type PageSize = Int where 1 <= it <= 100
 
-pub fn address_in(given: Str) -> Address {
+pub fn address_in(given: Str, field: Str = "address") -> Address {
   error.check_field(
-    "address",
+    field,
     address.parse(given),
     "must be an http or https URL of up to 2,048 bytes, with an ASCII host and no login",
   )

@@ -12,6 +12,7 @@ import server/members
 import server/saved_state
 import ./accounts
 import ./captures
+import ./catalog
 import ./datasets
 import ./files
 import ./moderation
@@ -23,6 +24,7 @@ fn add_routes(edit router: http.Router<Text>) {
   accounts.add_routes(edit router)
   uploads.add_routes(edit router)
   captures.add_routes(edit router)
+  catalog.add_routes(edit router)
   datasets.add_routes(edit router)
   files.add_routes(edit router)
   moderation.add_routes(edit router)

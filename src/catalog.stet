@@ -1,0 +1,39 @@
+// The route that lists what's on the shelf.
+import json { Json }
+import server/http { Anyone, Request }
+import server/verbs { Verbs }
+import ./inputs { PageSize }
+import ./state { database, State }
+
+pub fn add_routes(edit router: http.Router<Text>) { router.read("GET /addresses", list) }
+
+// `from` is the previous page's `next`, which is its last address.
+data CatalogQuery is http.Query { prefix: Text?, from: Text = "", limit: PageSize = 50 }
+
+// `capture_count` includes the captures that are discounted.
+data Entry is Json { address: Text, capture_count: Int }
+
+data CatalogPage { addresses: List<Entry>, next: Text? }
+CatalogPage is Json { writes_null = true }
+
+fn list(_: Anyone, request: Request, query: CatalogQuery) -> CatalogPage {
+  inputs.refuse_other_parameters(request, ["prefix", "from", "limit"])
+  prefix = if query.prefix is some(given) { inputs.address_in(given, "prefix").url } else { "" }
+  database.read(request, state => {
+    var addresses = List<Entry>(), last = query.from
+    while address_after(state, prefix, last) is some(address) {
+      if addresses.size == query.limit { return CatalogPage { addresses, next: last } }
+      capture_count = state.captures.all_by(it => it.address).under(address).count()
+      addresses.push(Entry { address, capture_count })
+      last = address
+    }
+
+    CatalogPage { addresses, next: none }
+  })
+}
+
+// This skips all of the captures of `last` in one step, however many there are.
+fn address_after(state: State, prefix: Str, last: Str) -> Text? {
+  rows = state.captures.all_by(it => it.address).with_prefix(prefix).after(last)
+  rows.limit(1).values().first()?.address.url
+}
