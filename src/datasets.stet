@@ -10,8 +10,11 @@ import ./state { database }
 import ./views { FileView, PeriodView }
 
 pub fn add_routes(edit router: http.Router<Text>) {
-  router.read("GET /history", show_history)
-  router.read("GET /dataset", show_dataset)
+  // These read all of an address's captures, which can take longer than the usual CPU limit.
+  router.with(http.Options { slow: :cut }, group => {
+    group.read("GET /history", show_history)
+    group.read("GET /dataset", show_dataset)
+  })
 }
 
 data HistoryQuery is http.Query { address: Text, from: Timestamp?, limit: PageSize = 50 }

@@ -9,6 +9,8 @@ import ./address { Address }
 import ./roles
 import ./sighting { Sighting }
 
+const max_captures_per_volunteer = 100_000
+
 pub type Reason = Text
   where 1 <= it.size <= 2_000 and not it.is_blank(), "must have 1 to 2,000 bytes"
 
@@ -131,5 +133,17 @@ pub State is saved_state.Stored {
     )
     kept_has_file = tx.keeps_rule("a capture's file is on the shelf", has_file)
     proved require kept_has_file
+
+    // A request may break this rule, so it isn't one to prove. It gets 409 with the message.
+    within_quota = captures.all_new_values(
+      before.captures,
+      row => row.uploader_id,
+      id => captures.all_by(it => it.uploader).under(id).count() <= max_captures_per_volunteer,
+    )
+    tx.guard_rule(
+      "a volunteer's captures fit their quota",
+      within_quota,
+      message: "You have too many captures.",
+    )
   }
 }

@@ -1,0 +1,105 @@
+#!/usr/bin/env python3
+"""Runs the largest inputs that the limits allow through the built server, and prints the times."""
+import hashlib
+import http.client
+import json
+import os
+import shutil
+import subprocess
+import sys
+import time
+from concurrent.futures import ThreadPoolExecutor
+from datetime import datetime, timedelta, timezone
+from urllib.parse import urlencode
+
+MAX_CAPTURES = 100_000
+MAX_FILE_MIB = 1024
+WRITERS = 16
+ADDRESS = "https://data.gov.tw/air/quality.csv"
+LONGEST_ADDRESS = "https://data.gov.tw/" + "/" * 2028
+
+
+def connect():
+    return http.client.HTTPConnection("127.0.0.1", int(os.environ["PORT"]), timeout=120)
+
+
+def call(connection, status, method, path, body=None, headers={}):
+    connection.request(method, path, body, headers)
+    reply = connection.getresponse()
+    text = reply.read()
+    assert reply.status == status, (path[:80], reply.status, text[:200])
+    return json.loads(text)
+
+
+def read(path, **query):
+    started = time.monotonic()
+    reply = call(connect(), 200, "GET", f"{path}?{urlencode(query)}")
+    print(f"GET {path[:30]}: {time.monotonic() - started:.3f} s")
+    return reply
+
+
+def join(name):
+    login = json.dumps({"name": name, "password": "a long password"})
+    reply = call(connect(), 200, "POST", "/join", login, {"content-type": "application/json"})
+    return {"authorization": f"Bearer {reply['token']}"}
+
+
+def fetch_query(address, hour):
+    at = datetime(2010, 1, 1, tzinfo=timezone.utc) + timedelta(hours=hour)
+    return urlencode({"address": address, "fetched_at": at.isoformat()})
+
+
+def check_largest_file(volunteer):
+    path = "/captures?" + fetch_query(LONGEST_ADDRESS, 0)
+    chunks = [os.urandom(1 << 20)] * MAX_FILE_MIB
+    size = MAX_FILE_MIB << 20
+    capture = call(connect(), 201, "POST", path, chunks, {**volunteer, "content-length": size})
+    call(connect(), 413, "POST", path, None, {**volunteer, "content-length": size + 1})
+
+    file = read("/dataset", address=LONGEST_ADDRESS, as_of="2010-01-01")["file"]
+    assert file == capture["file"] and file["size"] == size
+    connection, received = connect(), hashlib.sha256()
+    connection.request("GET", file["download"])
+    reply = connection.getresponse()
+    for chunk in chunks:
+        assert reply.read(len(chunk)) == chunk
+        received.update(chunk)
+    assert received.hexdigest() == file["sha256"]
+
+
+def check_longest_history(volunteer):
+    """One volunteer spends their whole quota on one address, whose file goes missing each 50 hours."""
+
+    def write(first):
+        connection = connect()
+        for hour in range(first, MAX_CAPTURES, WRITERS):
+            route, body = ("/captures", b"pm2.5,12") if hour % 50 == 0 else ("/absences", None)
+            call(connection, 201, "POST", f"{route}?{fetch_query(ADDRESS, hour)}", body, volunteer)
+
+    with ThreadPoolExecutor(WRITERS) as pool:
+        list(pool.map(write, range(WRITERS)))
+    call(connect(), 409, "POST", "/absences?" + fetch_query(ADDRESS, -1), None, volunteer)
+    call(connect(), 200, "POST", "/absences?" + fetch_query(ADDRESS, 1), None, volunteer)
+
+    assert read("/history", address=ADDRESS, limit=100)["period_count"] == MAX_CAPTURES // 25
+    file = read("/dataset", address=ADDRESS, as_of="2010-01-01T00:00:00Z")["file"]
+    assert read("/dataset", address=ADDRESS, as_of="2025-01-01")["status"] == "last_seen"
+    assert read("/addresses", prefix=ADDRESS)["addresses"][0]["capture_count"] == MAX_CAPTURES
+    assert len(read("/captures", address=ADDRESS, limit=100)["captures"]) == 100
+    assert len(read("/volunteers/bo/captures", limit=100)["captures"]) == 100
+    assert len(read(file["download"] + "/captures", limit=100)["captures"]) == 100
+
+
+if shutil.disk_usage(".").free < 2 << 30:
+    with open(os.environ["SKIP_FILE"], "w") as skip:
+        skip.write("it needs 2 GiB of free disk")
+    sys.exit(0)
+
+server = subprocess.Popen([os.environ["PROGRAM"]], stdout=subprocess.PIPE, stderr=subprocess.DEVNULL)
+try:
+    assert server.stdout.readline(), "the server didn't start"
+    check_largest_file(join("ann"))
+    check_longest_history(join("bo"))
+finally:
+    server.terminate()
+    server.wait()
