@@ -4,7 +4,7 @@ import server/request_search
 import server/scenarios
 import ./scenes { budget, january, log_in, report_absence, rule_on, sign_up, upload, with_server }
 
-// Sends each write once, so that the search has a working request to vary.
+// Sends each write once, so that the tests below have a working request to vary.
 fn set_up_people(name: Str) -> Customer {
   (admin, moderator, volunteer) = (log_in("admin"), sign_up("{name}mod"), sign_up(name))
   _ = admin.put("/moderators/{name}", "")
@@ -13,11 +13,23 @@ fn set_up_people(name: Str) -> Customer {
   _ = report_absence(volunteer, budget, january(1))
   capture = upload(volunteer, budget, january(2), "roads,120")
   for action in ["discount", "restore"] { _ = rule_on(moderator, capture, action) }
-  Customer { people: [moderator, volunteer], staff: [admin] }
+  Customer {
+    people: [moderator, volunteer],
+    staff: [admin],
+    staff_only: ["/moderators/*"],
+    refused: [(volunteer, "POST PUT DELETE /* except /captures /absences /join /login /logout")],
+  }
 }
 
 // This sends thousands of generated requests, and fails if one breaks a rule in state.stet, causes
 // a panic or gets a 500.
 test "no sequence of requests breaks a rule" (seed: request_search.Seed) with scenarios {
   request_search.run(with_server, seed, set_up_people)
+}
+
+// Everything that's read is public, so this is about roles: a route that's added later has to
+// refuse a volunteer's write, unless it's listed above.
+test "each write is refused to those who lack its role" with scenarios {
+  set_time_limit(5m)
+  access_test.run(with_server, set_up_people, [:shared("/*"), :shared_reply("GET /*")])
 }
