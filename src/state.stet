@@ -71,12 +71,31 @@ pub fn State.file(self, digest: Str) -> attachments.File {
 pub fn State.sightings_at(self, address: Address) -> List<Sighting> {
   claim every s in result {
     any id: Text {
-      @captures.row(id) is some(capture) and capture.sighting == s and not capture.is_discounted()
+      @captures.row(id) is some(capture)
+        and capture.address == address
+        and capture.sighting == s
+        and not capture.is_discounted()
+    }
+  }
+
+  claim every id: Text {
+    if @captures.row(id) is some(capture)
+        and capture.address == address
+        and not capture.is_discounted() {
+      result.has(capture.sighting)
     }
   }
 
   var found = List<Sighting>()
   for row in @captures.all_by(it => it.address).under(address.url) {
+    invariant every id: Text {
+      if @captures.row(id) is some(counted)
+          and counted.address == address
+          and not counted.is_discounted() {
+        _rest.rows_left().has(id) or found.has(counted.sighting)
+      }
+    }
+
     capture = row.value()
     if not capture.is_discounted() { found.push(capture.sighting) }
   }
