@@ -43,6 +43,12 @@ fn read_fetch(request: Request, query: FetchQuery) -> Fetch {
 
 fn save_absence(caller: SignedIn<Text>, request: Request, query: FetchQuery) -> Response {
   fetch = read_fetch(request, query)
+
+  // A file that's sent here by mistake mustn't go on record as having vanished.
+  if request.has_body() {
+    fail error.bad_request("An absence has no body. Send a file to /captures.", code: "has_body")
+  }
+
   database.write(request, caller, (state, tx) => shelve(edit state, tx, fetch, sighting.absent))
 }
 

@@ -96,3 +96,10 @@ test "whatever fails, an acknowledged upload is kept, and a retry doesn't save i
     expect scenarios.stored_rows("captures").size == 3
   })
 }
+
+test "a file that's sent as an absence is refused" {
+  with_server(() => {
+    path = "/absences?{scenes.fetch_query(budget, january(1))}"
+    expect sign_up("ann").call_with_bytes("POST", path, "roads,120").text_at("error") == "has_body"
+  })
+}
