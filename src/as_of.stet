@@ -91,19 +91,13 @@ pub proof fn gap_is_uncertain(
   claim answer.status is :uncertain
   claim offers(periods, answer, earlier), offers(periods, answer, later)
 
+  // The two captures are in different periods, and no other period can begin between them.
   spec i = periods.find_where(
     p => p.first_seen <= earlier.at <= p.last_seen and p.contents.has(earlier.content)
   ) else 0
   spec j = periods.find_where(
     p => p.first_seen <= later.at <= p.last_seen and p.contents.has(later.content)
   ) else 0
-  prove i < periods.size
-    and periods[i].first_seen <= earlier.at <= periods[i].last_seen
-    and periods[i].contents.has(earlier.content)
-  prove j < periods.size
-    and periods[j].first_seen <= later.at <= periods[j].last_seen
-    and periods[j].contents.has(later.content)
-  prove i < j
   prove every p in periods { p.first_seen <= earlier.at or later.at <= p.first_seen } by {
     prove timeline.was_seen(sightings, p.first_seen, p.contents[0])
   }

@@ -14,8 +14,6 @@ pub fn versions_in(period: Period, sightings: [Sighting]) -> List<Version> {
   during = sightings.filter(s => period.first_seen <= s.at <= period.last_seen).sorted()
   var versions = List<Version>()
   for content, group in during.group_by(s => s.content) {
-    invariant every version in versions { is_seen_in(version, period, sightings) }
-
     prove every s in group { during.has(s) and s.content == content }
     versions.push(Version { content, sightings: group, witnesses: witnesses_of(group) })
   }

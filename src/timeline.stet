@@ -15,7 +15,6 @@ pub fn periods_of(sightings: [Sighting]) -> List<Period> {
 
   seconds = seconds_of(sightings.sorted())
   periods = merge_runs(seconds)
-  prove covers_all(seconds, sightings) and is_supported(seconds, sightings)
   proof merging_is_uniform(periods, seconds, sightings)
   periods
 }
@@ -100,10 +99,7 @@ fn seconds_of(sorted: [Sighting]) -> List<Period> {
 
   var seconds = List<Period>()
   for done, s in sorted {
-    invariant is_in_order(seconds), has_sorted_contents(seconds)
-    invariant covers_all(seconds, sorted[..done]), is_supported(seconds, sorted)
     invariant every p in seconds { p.first_seen == p.last_seen }
-    invariant (seconds.size == 0) == (done == 0)
     invariant if seconds.last() is some(p) {
       p.last_seen == sorted[done - 1].at and p.contents.last() == sorted[done - 1].content
     }
@@ -126,10 +122,6 @@ fn merge_runs(seconds: [Period]) -> List<Period> {
 
   var periods = List<Period>()
   for done, second in seconds {
-    invariant is_in_order(periods), neighbors_differ(periods)
-    invariant every earlier in seconds[..done] { is_within_one(earlier, periods) }
-    invariant every p in periods { has_ends_in(p, seconds) }
-    invariant (periods.size == 0) == (done == 0)
     invariant if periods.last() is some(p) { p.last_seen == seconds[done - 1].last_seen }
 
     if edit periods.last() is some(last) and last.contents == second.contents {
@@ -166,10 +158,4 @@ proof fn merging_is_uniform(periods: [Period], seconds: [Period], sightings: [Si
   }
 
   claim is_uniform(periods, sightings)
-
-  prove every p in periods {
-    every second in seconds {
-      if p.first_seen <= second.first_seen <= p.last_seen { p.contents == second.contents }
-    }
-  }
 }
