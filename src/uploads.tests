@@ -76,6 +76,7 @@ test "bytes that several volunteers upload are stored once" {
 
 // This runs many times, each with a crash, a power loss or a disk fault at a different point.
 test "whatever fails, an acknowledged upload is kept, and a retry doesn't save it twice" {
+  set_time_limit(120s)
   with_server(() => {
     ann = sign_up("ann")
     bodies = ["a", "a", "b"]
