@@ -1,7 +1,8 @@
 // Signing up and logging in.
 //
 // A member's name is on their captures for good, and is how witnesses are told apart. So there's no
-// route that changes a name or deletes an account, which would free the name for someone else.
+// route that changes a name or deletes an account, which would free the name for someone else, and
+// package.stet keeps one from being added.
 import server/http { Anyone, NoLimit, Request, Response, SignedIn }
 import server/members
 import server/verbs { Verbs }

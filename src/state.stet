@@ -132,6 +132,16 @@ pub State is saved_state.Stored {
     kept_own = tx.keeps_rule("a capture belongs to the member who uploaded it", is_own)
     proved require kept_own
 
+    // Witnesses are told apart by name. package.stet keeps a name from changing hands.
+    own_name = tx.members.get(tx.user_id)?.name
+    in_own_name = captures.all_new_values(
+      before.captures,
+      row => row.sighting.volunteer,
+      name => own_name == name,
+    )
+    kept_own_name = tx.keeps_rule("a capture bears its uploader's name", in_own_name)
+    proved require kept_own_name
+
     by_moderator = captures.all_new_values(
       before.captures,
       row => row.rulings.size,
@@ -139,6 +149,15 @@ pub State is saved_state.Stored {
     )
     kept_by_moderator = tx.keeps_rule("only a moderator rules on a capture", by_moderator)
     proved require kept_by_moderator
+
+    is_signed = captures.all_changes(before.captures, (_, was, now) => {
+      capture = now else return true
+      earlier = min(was?.rulings.size else 0, capture.rulings.size)
+      capture.rulings[earlier..].all(ruling => own_name == ruling.moderator)
+    })
+
+    kept_signed = tx.keeps_rule("a ruling bears its moderator's name", is_signed)
+    proved require kept_signed
 
     files_stay =
       files.all_changes(before.files, (digest, was, now) => was is none and now?.sha256 == digest)

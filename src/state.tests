@@ -1,87 +1,130 @@
 // These tests break each rule in `State.rules` on purpose. The routes never do, so nothing else
 // would notice if a rule were weakened or removed.
+import server/members { Member }
 import ./scenes { digest_of }
 import ./sighting { Content }
 
 fn address_of(url: Str) -> Address { address.parse(url) else panic("it's valid") }
 
-fn absence_by(volunteer: Str) -> Capture {
+fn absence_by(volunteer: Member) -> Capture {
   Capture {
     address: address_of("https://data.gov.tw/"),
     address_as_given: "https://data.gov.tw",
-    sighting: Sighting { at: Moment.epoch(), content: sighting.absent, volunteer },
-    uploader_id: volunteer,
+    sighting: Sighting { at: Moment.epoch(), content: sighting.absent, volunteer: volunteer.name },
+    uploader_id: volunteer.id,
     uploaded_at: Moment.epoch(),
   }
 }
 
-fn discounted(take capture: Capture) -> Capture {
-  Capture {
-    ..capture,
-    rulings: [
-      Ruling { discounts: true, reason: "a proxy's page", moderator: "mei", at: Moment.epoch() },
-    ],
-  }
+fn discounted(take capture: Capture, moderator: Str = "mei") -> Capture {
+  capture.rulings.push(Ruling {
+    discounts: true,
+    reason: "a proxy's page",
+    moderator,
+    at: Moment.epoch(),
+  })
+
+  capture
 }
 
-// Returns whether the rules let `user_id` make this edit, starting from a State in which Ann has
-// the captures "first" and "discounted", and the file "a" is stored.
-fn is_allowed(user_id: Str, make_edit: fn(edit State), role: Int = roles.volunteer) -> Bool {
+data People { ann: Member, bo: Member, mei: Member }
+
+fn add_member(edit tx: Tx, name: Str) -> Member {
+  members.add_account(edit tx, name, members.no_password(), database).to_member()
+}
+
+// Returns whether the rules let the member called `name` make this edit, starting from a State in
+// which Ann has the captures "first" and "discounted", and the file "a" is stored.
+fn is_allowed(name: Str, make_edit: fn(edit State, People), role: Int = roles.volunteer) -> Bool {
+  var tx = saved_state.fake_tx("", Moment.epoch(), role)
+  people = People {
+    ann: add_member(edit tx, "ann"),
+    bo: add_member(edit tx, "bo"),
+    mei: add_member(edit tx, "mei"),
+  }
+
+  saved_state.act_as(edit tx, tx.members.by_name(name)?.id else "")
+
   var before = State {}
-  before.captures.insert("first", absence_by("ann"))
-  before.captures.insert("discounted", discounted(absence_by("ann")))
+  before.captures.insert("first", absence_by(people.ann))
+  before.captures.insert("discounted", discounted(absence_by(people.ann)))
   before.files.insert(digest_of("a"), attachments.fake_file("a"))
-  var after = copy before, tx = saved_state.fake_tx(user_id, Moment.epoch(), role)
-  make_edit(edit after)
+  var after = copy before
+  make_edit(edit after, people)
   saved_state.run_rules(before, after, edit tx)
   tx.broken_rule is none
 }
 
+fn may_add(name: Str, capture: fn(People) -> Capture) -> Bool {
+  is_allowed(name, (state, people) => state.captures.insert("second", capture(people)))
+}
+
+// `change` is made to Ann's capture `id`.
+fn may_edit(name: Str, role: Int, id: Str, change: fn(Capture) -> Capture) -> Bool {
+  is_allowed(name, (state, _) => _ = state.captures.update(id, row => row = change(row)), role)
+}
+
 test "a capture is never altered or removed, even by its uploader" {
-  expect not is_allowed("ann", state => state.captures.remove("first"))
-  moved = Capture { ..absence_by("ann"), address: address_of("https://example.tw/") }
-  expect not is_allowed("ann", state => state.captures.put("first", moved))
+  expect not is_allowed("ann", (state, _) => state.captures.remove("first"))
+  address = address_of("https://example.tw/")
+  expect not may_edit("ann", roles.volunteer, "first", row => Capture { ..row, address })
 }
 
 test "a capture belongs to the member who uploaded it" {
-  expect is_allowed("bo", state => state.captures.insert("second", absence_by("bo")))
-  expect not is_allowed("bo", state => state.captures.insert("second", absence_by("ann")))
+  expect may_add("bo", people => absence_by(people.bo))
+  expect not may_add("bo", people => absence_by(people.ann))
+  expect not may_add("bo", people => absence_by(Member { ..people.bo, id: people.ann.id }))
+}
+
+test "a capture bears its uploader's name" {
+  expect not may_add("bo", people => absence_by(Member {
+    ..people.bo,
+    name: each("ann", "Bo", ""),
+  }))
+
+  // A job or a public route has no member, so it has no name to upload in.
+  expect not may_add("nobody", people => absence_by(Member { ..people.bo, id: "", name: "" }))
 }
 
 test "a file stays under its own digest for good" {
   file = attachments.fake_file("b")
-  expect is_allowed("bo", state => state.files.insert(digest_of("b"), file))
-  expect not is_allowed("bo", state => state.files.insert(digest_of("c"), file))
-  expect not is_allowed("bo", state => state.files.put(digest_of("a"), file))
-  expect not is_allowed("bo", state => state.files.remove(digest_of("a")))
+  expect is_allowed("bo", (state, _) => state.files.insert(digest_of("b"), file))
+  expect not is_allowed("bo", (state, _) => state.files.insert(digest_of("c"), file))
+  expect not is_allowed("bo", (state, _) => state.files.put(digest_of("a"), file))
+  expect not is_allowed("bo", (state, _) => state.files.remove(digest_of("a")))
+}
+
+fn capture_of(bytes: Str, volunteer: Member) -> Capture {
+  var capture = absence_by(volunteer)
+  capture.sighting.content = Content.file(digest_of(bytes))
+  capture
 }
 
 test "a capture's file is on the shelf" {
-  var capture = absence_by("bo")
-  capture.sighting.content = Content.file(digest_of("a"))
-  expect is_allowed("bo", state => state.captures.insert("second", capture))
-  capture.sighting.content = Content.file(digest_of("b"))
-  expect not is_allowed("bo", state => state.captures.insert("second", capture))
+  expect may_add("bo", people => capture_of("a", people.bo))
+  expect not may_add("bo", people => capture_of("b", people.bo))
 }
 
 test "only a moderator rules on a capture" {
-  ruled = discounted(absence_by("ann"))
-  expect is_allowed("mei", state => state.captures.put("first", ruled), roles.moderator)
-  expect not is_allowed("ann", state => state.captures.put("first", ruled))
-  expect not is_allowed("ann", state => state.captures.insert("second", ruled))
+  expect may_edit("mei", roles.moderator, "first", row => discounted(row))
+  expect not may_edit("ann", roles.volunteer, "first", row => discounted(row, "ann"))
+  expect not may_add("ann", people => discounted(absence_by(people.ann), "ann"))
+}
+
+test "a ruling bears its moderator's name" {
+  expect may_edit("bo", roles.moderator, "discounted", row => discounted(row, "bo"))
+  expect not may_edit("bo", roles.admin, "first", row => discounted(row, "mei"))
+  expect not may_edit("bo", roles.admin, "first", row => discounted(discounted(row, "mei"), "bo"))
 }
 
 test "even a moderator can't alter a capture, or a ruling that was made" {
-  var edited = discounted(absence_by("ann"))
-  edited.sighting.volunteer = "bo"
-  expect not is_allowed("mei", state => state.captures.put("first", edited), roles.admin)
+  expect not may_edit("mei", roles.admin, "first", row => {
+    discounted(Capture { ..row, sighting: Sighting { ..row.sighting, volunteer: "mei" } })
+  })
 
-  edited = discounted(absence_by("ann"))
-  edited.rulings[0].discounts = false
-  expect not is_allowed("mei", state => state.captures.put("discounted", edited), roles.admin)
-  expect not is_allowed(
-    "mei",
-    state => state.captures.put("discounted", absence_by("ann")),
-    roles.admin,
-  )
+  expect not may_edit("mei", roles.admin, "discounted", row => {
+    Capture { ..row, rulings: [Ruling { ..row.rulings[0], discounts: false }] }
+  })
+
+  expect not may_edit("mei", roles.admin, "discounted", row => Capture { ..row, rulings: [] })
 }

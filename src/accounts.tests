@@ -1,0 +1,33 @@
+import tasks
+import server/scenarios { anonymous }
+import ./scenes { budget, history, january, sign_up, upload, with_server }
+
+with scenarios
+
+fn join_as(name: Str) -> Int {
+  anonymous().post("/join", "name={name.percent_encode()}&password=a+long+phrase", :form).status()
+}
+
+test "nobody can take a name that's in use, even in another case" {
+  with_server(() => {
+    _ = sign_up("ann")
+    for name in ["ann", "Ann", "ADMIN"] { expect join_as(name) == 409 }
+  })
+}
+
+test "when two people ask for a name at once, one of them gets it" {
+  with_server(() => {
+    statuses = simulate(only: [], () => tasks.map(["ann", "Ann"], name => join_as(name)))
+    expect statuses.sorted() == [200, 409]
+  })
+}
+
+test "a volunteer is one witness, however they spell their name to log in" {
+  with_server(() => {
+    _ = upload(sign_up("ann"), budget, january(1), "a")
+    login = anonymous().post("/login", "name=ANN&password=ann+long+phrase", :form)
+    expect upload(scenarios.as_user("ANN").with_login(login), budget, january(2), "a").status()
+      == 201
+    expect history(budget).json_at("periods.0.versions.0.witnesses") == `["ann"]`
+  })
+}
