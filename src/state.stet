@@ -142,6 +142,15 @@ pub State is saved_state.Stored {
     kept_own_name = tx.keeps_rule("a capture bears its uploader's name", in_own_name)
     proved require kept_own_name
 
+    // Under a second id, a report that was discounted would count again.
+    is_filed = captures.all_changes(before.captures, (id, was, now) => match (was, now) {
+      (none, some(capture)) => id == capture_id(capture.address, capture.sighting)
+      else => true
+    })
+
+    kept_filed = tx.keeps_rule("a report is only ever saved under one id", is_filed)
+    proved require kept_filed
+
     by_moderator = captures.all_new_values(
       before.captures,
       row => row.rulings.size,

@@ -1,6 +1,7 @@
 // These tests break each rule in `State.rules` on purpose. The routes never do, so nothing else
 // would notice if a rule were weakened or removed.
 import server/members { Member }
+import ./samples { Found, seen, Volunteer }
 import ./scenes { digest_of }
 import ./sighting { Content }
 
@@ -56,7 +57,10 @@ fn is_allowed(name: Str, make_edit: fn(edit State, People), role: Int = roles.vo
 }
 
 fn may_add(name: Str, capture: fn(People) -> Capture) -> Bool {
-  is_allowed(name, (state, people) => state.captures.insert("second", capture(people)))
+  is_allowed(name, (state, people) => {
+    row = capture(people)
+    state.captures.insert(capture_id(row.address, row.sighting), row)
+  })
 }
 
 // `change` is made to Ann's capture `id`.
@@ -85,6 +89,32 @@ test "a capture bears its uploader's name" {
   // A job or a public route has no member, so it has no name to upload in.
   expect not may_add("nobody", people => absence_by(Member { ..people.bo, id: "", name: "" }))
 }
+
+test "a report is only ever saved under one id" {
+  expect not is_allowed(
+    "ann",
+    (state, people) => state.captures.insert("again", absence_by(people.ann)),
+  )
+}
+
+// The proofs don't look inside the hash. If it left out a part, an upload would be dropped as a
+// repeat of another.
+test "reports that differ in any part have different ids" {
+  var ids = Set<Text>()
+  for url in ["https://a.tw/", "https://a.tw/1", "http://a.tw/"] {
+    for second in [-1, 0, 1, 11] {
+      for found in Found.all {
+        for volunteer in Volunteer.all {
+          expect ids.add(capture_id(address_of(url), seen(second, found, volunteer)))
+        }
+      }
+    }
+  }
+}
+
+// Saved captures keep their ids, so a new way to make them would let each report be saved again.
+expect capture_id(address_of("https://a.tw/"), seen(1, :nothing))
+  == "d2fe21bc2cc27553b3407d701f2947fb"
 
 test "a file stays under its own digest for good" {
   file = attachments.fake_file("b")

@@ -73,6 +73,10 @@ fn save_file(caller: SignedIn<Text>, edit out: http.Stream, request: Request, qu
 
 // Saves a capture, and answers 201. One that's already on the shelf is left alone, and gets 200.
 fn shelve(edit state: State, tx: Tx, fetch: Fetch, content: Content) -> Response {
+  claim if tx.members.get(tx.user_id) is some(caller) {
+    is_shelved(old state, state, fetch, Sighting { at: fetch.at, content, volunteer: caller.name })
+  }
+
   member = tx.members.get(tx.user_id) else panic("a signed-in caller is a member")
   seen = Sighting { at: fetch.at, content, volunteer: member.name }
   id = capture_id(fetch.address, seen)
@@ -90,4 +94,22 @@ fn shelve(edit state: State, tx: Tx, fetch: Fetch, content: Content) -> Response
 
   state.captures.insert(id, capture)
   http.json_of(201, captures.view(state, id, capture))
+}
+
+// The report is on the shelf as it was sent, and counts unless it was there already. No other
+// capture has changed.
+spec fn is_shelved(before: State, after: State, fetch: Fetch, seen: Sighting) -> Bool {
+  id = capture_id(fetch.address, seen)
+  saved = after.captures.row(id) else return false
+  if any other: Text {
+    other != id and after.captures.row(other) != before.captures.row(other)
+  } {
+    return false
+  }
+
+  if before.captures.row(id) is some(earlier) { return saved == earlier }
+  saved.address == fetch.address
+    and saved.address_as_given == fetch.address_as_given
+    and saved.sighting == seen
+    and not saved.is_discounted()
 }
