@@ -9,16 +9,100 @@ pub data Version { content: Content, sightings: List<Sighting>, witnesses: List<
 // first. That only sets their order: a conflict isn't settled by a vote.
 pub fn versions_in(period: Period, sightings: [Sighting]) -> List<Version> {
   claim every version in result { is_seen_in(version, period, sightings) }
+  claim every version in result { is_whole(version, period, sightings) }
   claim every version in result { are_witnesses(version.witnesses, version.sightings) }
+  claim every s in sightings {
+    if period.first_seen <= s.at <= period.last_seen {
+      any version in result { version.content == s.content }
+    }
+  }
+
+  claim contents_differ(result)
+  claim every i in 1..result.size { result[i - 1].witnesses.size >= result[i].witnesses.size }
 
   during = sightings.filter(s => period.first_seen <= s.at <= period.last_seen).sorted()
+  versions = versions_of(during)
+  prove every version in versions { is_seen_in(version, period, sightings) }
+  prove every version in versions { is_whole(version, period, sightings) }
+  versions.sorted_by(version => -version.witnesses.size)
+}
+
+fn versions_of(sightings: [Sighting]) -> List<Version> {
+  claim every version in result {
+    version.sightings.size > 0
+      and version.sightings == sightings.filter(s => s.content == version.content)
+      and are_witnesses(version.witnesses, version.sightings)
+  }
+
+  claim every s in sightings {
+    any version in result { version.content == s.content }
+  }
+
+  claim contents_differ(result)
+
   var versions = List<Version>()
-  for content, group in during.group_by(s => s.content) {
-    prove every s in group { during.has(s) and s.content == content }
+  groups = sightings.group_by(s => s.content)
+  for content, group in groups {
+    invariant every version in versions {
+      groups.has(version.content) and not _rest.has(version.content)
+    }
+
+    invariant every s in sightings {
+      _rest.has(s.content) or any version in versions { version.content == s.content }
+    }
+
     versions.push(Version { content, sightings: group, witnesses: witnesses_of(group) })
   }
 
-  versions.sorted_by(version => -version.witnesses.size)
+  versions
+}
+
+// A period's versions are of exactly its contents, so no side of a conflict is left out.
+pub proof fn versions_match_contents(sightings: [Sighting], period: Period) {
+  require timeline.periods_of(sightings).has(period)
+
+  spec versions = versions_in(period, sightings)
+  claim every content in period.contents {
+    any version in versions { version.content == content }
+  }
+
+  claim every version in versions { period.contents.has(version.content) } by {
+    prove sightings.has(version.sightings[0])
+    prove period.first_seen <= version.sightings[0].at <= period.last_seen
+    prove any p in timeline.periods_of(sightings) {
+      p.first_seen <= version.sightings[0].at <= p.last_seen and p.contents.has(version.content)
+    }
+  }
+}
+
+// A volunteer is a witness of a version if they saw its content during the period, and only then.
+pub proof fn witnesses_are_whoever_saw_it(sightings: [Sighting], period: Period, name: Text) {
+  claim every version in versions_in(period, sightings) {
+    version.witnesses.has(name) == any s in sightings {
+      s.volunteer == name
+        and s.content == version.content
+        and period.first_seen <= s.at <= period.last_seen
+    }
+  }
+}
+
+pub spec fn contents_differ(versions: [Version]) -> Bool {
+  every j in 0..versions.size {
+    every i in 0..j { versions[i].content != versions[j].content }
+  }
+}
+
+// The version has every sighting of its content from that period, from first to last, and counts
+// none of them twice.
+pub spec fn is_whole(version: Version, period: Period, sightings: [Sighting]) -> Bool {
+  version.sightings.size > 0
+    and version.sightings.is_sorted()
+    and is_permutation(
+      version.sightings,
+      sightings
+        .filter(s => period.first_seen <= s.at <= period.last_seen)
+        .filter(s => s.content == version.content),
+    )
 }
 
 // Each of the version's sightings is a real one, of its content and from that period.
