@@ -46,6 +46,14 @@ pub fn answer_for(periods: [Period], span: Span) -> Answer {
     }
   }
 
+  claim match result.status {
+    :no_record => result.end == result.start
+    :uncertain => result.end > result.start + 1
+    :conflicting => result.end == result.start + 1 and periods[result.start].contents.size > 1
+    :confirmed | :last_seen =>
+      result.end == result.start + 1 and periods[result.start].contents.size <= 1
+  }
+
   // These are the periods that overlap the span.
   start = periods.partition_point(period => period.last_seen < span.first)
   end = periods.partition_point(period => period.first_seen <= span.last)
@@ -137,4 +145,93 @@ spec fn is_undisputed(period: Period, sightings: [Sighting], span: Span) -> Bool
         s.content == period.contents[0]
       }
     }
+}
+
+// After the last capture, what it found is offered as last seen, unless a capture of the same
+// second disagrees.
+pub proof fn last_capture_is_offered(sightings: [Sighting], span: Span, last: Sighting) {
+  require sightings.has(last), last.at < span.first
+  require every s in sightings { s.at <= last.at }
+
+  spec periods = timeline.periods_of(sightings)
+  spec answer = answer_for(periods, span)
+  claim offers(periods, answer, last)
+  claim if every s in sightings { s.at < last.at or s.content == last.content } {
+    answer.status is :last_seen
+  } else {
+    answer.status is :conflicting
+  }
+
+  prove every p in periods { p.last_seen <= last.at } by {
+    prove timeline.was_seen(sightings, p.last_seen, p.contents[0])
+  }
+
+  spec p = periods[periods.size - 1]
+  prove p.last_seen == last.at and p.contents.has(last.content)
+  prove answer.start == periods.size - 1
+  prove if p.contents.size > 1 {
+    p.contents[0] < p.contents[1]
+      and timeline.was_seen(sightings, last.at, p.contents[0])
+      and timeline.was_seen(sightings, last.at, p.contents[1])
+  }
+}
+
+// `last_seen` is only said of a date that's after every capture, and of what the last ones found.
+pub proof fn last_seen_is_latest(sightings: [Sighting], span: Span) {
+  spec periods = timeline.periods_of(sightings)
+  spec answer = answer_for(periods, span)
+  claim if answer.status is :last_seen { is_latest(periods[answer.start], sightings, span) }
+}
+
+spec fn is_latest(period: Period, sightings: [Sighting], span: Span) -> Bool {
+  period.contents.size == 1
+    and period.last_seen < span.first
+    and timeline.was_seen(sightings, period.last_seen, period.contents[0])
+    and every s in sightings {
+      s.at <= period.last_seen and (s.at < period.first_seen or s.content == period.contents[0])
+    }
+}
+
+// `conflicting` is only said if two captures of one second disagree, and both are offered.
+pub proof fn conflict_is_real(sightings: [Sighting], span: Span) {
+  spec periods = timeline.periods_of(sightings)
+  spec answer = answer_for(periods, span)
+  claim if answer.status is :conflicting {
+    any one in sightings {
+      offers(periods, answer, one) and any other in sightings {
+        other.at == one.at and other.content != one.content and offers(periods, answer, other)
+      }
+    }
+  }
+
+  if answer.status is :conflicting {
+    spec p = periods[answer.start]
+    prove p.contents[0] < p.contents[1]
+    prove timeline.was_seen(sightings, p.first_seen, p.contents[0])
+    prove timeline.was_seen(sightings, p.first_seen, p.contents[1])
+  }
+}
+
+// If a date's captures are all of one second and disagree, it's reported as a conflict.
+pub proof fn conflict_is_reported(
+  sightings: [Sighting],
+  span: Span,
+  one: Sighting,
+  other: Sighting,
+) {
+  require sightings.has(one), sightings.has(other)
+  require one.at == other.at, one.content != other.content, span.first <= one.at <= span.last
+  require every s in sightings { s.at == one.at or s.at < span.first or span.last < s.at }
+
+  spec periods = timeline.periods_of(sightings)
+  claim answer_for(periods, span).status is :conflicting
+
+  prove every p in periods {
+    if span.first <= p.last_seen and p.first_seen <= span.last {
+      p.first_seen <= one.at <= p.last_seen
+    }
+  } by {
+    prove timeline.was_seen(sightings, p.first_seen, p.contents[0])
+    prove timeline.was_seen(sightings, p.last_seen, p.contents[0])
+  }
 }
