@@ -4,9 +4,11 @@ import json { Json }
 import time { Timestamp }
 import server/http { Anyone, Request }
 import server/verbs { Verbs }
-import ./as_of { Status }
+import ./address { Address }
+import ./as_of { Span, Status }
 import ./inputs { PageSize }
-import ./state { database }
+import ./sighting { Sighting }
+import ./state { database, State }
 import ./views { FileView, PeriodView }
 
 pub fn add_routes(edit router: http.Router<Text>) {
@@ -61,22 +63,59 @@ fn show_dataset(_: Anyone, request: Request, query: DatasetQuery) -> DatasetRepl
     "must be a date such as 2027-01-31, or a time such as 2027-01-31T02:00:00Z",
   )
 
-  database.read(request, state => {
-    history = views.history_of(state, address)
-    as_of.Answer { status, start, end } = as_of.answer_for(history.periods, span)
-    file = match status {
-      :confirmed | :last_seen => views.file_view(state, history.periods[start].contents[0])
-      :no_record | :conflicting | :uncertain => none
-    }
+  database.read(request, state => dataset_reply(state, address, span, query.from, query.limit))
+}
 
-    page = views.page_of(state, history, start, end, query.from, query.limit, near: span.first)
-    DatasetReply {
-      address: address.url,
-      status,
-      file,
-      period_count: end - start,
-      periods: page.periods,
-      next: page.next,
+fn dataset_reply(
+  state: State,
+  address: Address,
+  span: Span,
+  from: Timestamp?,
+  limit: Size,
+) -> DatasetReply {
+  spec periods = views.history_of(state, address).periods
+  spec answer = as_of.answer_for(periods, span)
+  claim result.status == answer.status
+  claim if result.status is :confirmed | :last_seen {
+    answer.end == answer.start + 1
+      and periods[answer.start].contents.size == 1
+      and views.is_file_of(result.file, periods[answer.start].contents[0])
+  } else {
+    result.file is none
+  }
+
+  // The harm: being handed a file that wasn't seen there by then, or being told what the address
+  // held when a capture of that date says otherwise.
+  claim if result.status is :confirmed | :last_seen {
+    any s: Sighting {
+      state.counts(address, s) and s.at <= span.last and views.is_file_of(result.file, s.content)
     }
-  })
+  }
+
+  claim every s: Sighting {
+    if result.status is :confirmed | :last_seen
+        and state.counts(address, s)
+        and span.first <= s.at <= span.last {
+      views.is_file_of(result.file, s.content)
+    }
+  }
+
+  history = views.history_of(state, address)
+  as_of.Answer { status, start, end } = as_of.answer_for(history.periods, span)
+  proof as_of.confirmed_is_undisputed(history.sightings, span)
+  proof as_of.last_seen_is_latest(history.sightings, span)
+  file = match status {
+    :confirmed | :last_seen => views.file_view(state, history.periods[start].contents[0])
+    :no_record | :conflicting | :uncertain => none
+  }
+
+  page = views.page_of(state, history, start, end, from, limit, near: span.first)
+  DatasetReply {
+    address: address.url,
+    status,
+    file,
+    period_count: end - start,
+    periods: page.periods,
+    next: page.next,
+  }
 }

@@ -67,23 +67,21 @@ pub fn State.file(self, digest: Str) -> attachments.File {
   @files.get(digest) else panic("a capture's file is on the shelf")
 }
 
+// Whether a capture that isn't discounted says that this was seen at the address.
+pub spec fn State.counts(self, address: Address, seen: Sighting) -> Bool {
+  any id: Text {
+    @captures.row(id) is some(capture)
+      and capture.address == address
+      and capture.sighting == seen
+      and not capture.is_discounted()
+  }
+}
+
 // Every answer about an address starts from these, which leave out the discounted captures.
 pub fn State.sightings_at(self, address: Address) -> List<Sighting> {
-  claim every s in result {
-    any id: Text {
-      @captures.row(id) is some(capture)
-        and capture.address == address
-        and capture.sighting == s
-        and not capture.is_discounted()
-    }
-  }
-
-  claim every id: Text {
-    if @captures.row(id) is some(capture)
-        and capture.address == address
-        and not capture.is_discounted() {
-      result.has(capture.sighting)
-    }
+  claim every s in result { @counts(address, s) }
+  claim every s: Sighting {
+    if @counts(address, s) { result.has(s) }
   }
 
   var found = List<Sighting>()

@@ -53,8 +53,16 @@ pub data FileView { sha256: Text, size: Int, download: Text }
 pub FileView is Json
 
 pub fn file_view(state: State, content: Content) -> FileView? {
+  claim is_file_of(result, content)
+
   sha256 = try content.digest()
   FileView { sha256, size: state.file(sha256).blob.size, download: "/files/{sha256}" }
+}
+
+// The view names that content's file and links to it, or is none if nothing was there.
+pub spec fn is_file_of(view: FileView?, content: Content) -> Bool {
+  file = view else return content == sighting.absent
+  content.digest() == file.sha256 and file.download == "/files/{file.sha256}"
 }
 
 // `next` is the `from` that asks for the following page.
