@@ -110,15 +110,13 @@ fn version_view(
   version: Version,
   near: Moment,
 ) -> VersionView {
-  split = version.sightings.partition_point(s => s.at < near)
-  nearest = version.sightings[max(split - max_listed / 2, 0)..].first_items(max_listed)
   destinations = moves.destinations(state, history.periods, index, version.content)
   VersionView {
     file: file_view(state, version.content),
     witness_count: version.witnesses.size,
     witnesses: copy version.witnesses.first_items(max_listed),
     sighting_count: version.sightings.size,
-    sightings: nearest.map(s => SightingView {
+    sightings: nearest(version.sightings, near).map(s => SightingView {
       capture: capture_id(history.address, s),
       fetched_at: Timestamp.of(s.at),
       volunteer: s.volunteer,
@@ -128,4 +126,14 @@ fn version_view(
       .first_items(max_listed)
       .map(entry => MoveView { address: entry.key, seen_at: Timestamp.of(entry.value) }),
   }
+}
+
+// Returns the sightings to list: half on each side of `near`, or more on one if the other has few.
+fn nearest(sightings: [Sighting], near: Moment) -> [Sighting] {
+  claim result.size == min(sightings.size, 20)
+  claim every s in result { sightings.has(s) }
+
+  split = sightings.partition_point(s => s.at < near)
+  start = max(min(split - max_listed / 2, sightings.size - max_listed), 0)
+  sightings[start..].first_items(max_listed)
 }
