@@ -33,6 +33,6 @@
 - A file has moved if its address was next captured without it, and another address was captured
   with it before it came back. That sighting has to be later than the file's last one at the old
   address, or, if another file replaced it, no earlier than the replacement's first. An empty file
-  never moves.
+  never moves. Its new addresses are listed by when it was first seen at each, and then by address.
 - A file may have 1 GiB. A volunteer may keep 100,000 captures and 20 GiB of files. A file counts
   only against whoever uploaded it first.

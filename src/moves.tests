@@ -76,3 +76,14 @@ test "an empty file doesn't move" {
     expect first_moves(budget, "address") == ""
   })
 }
+
+test "addresses that had the file in the same second are in order, whoever uploaded it and when" {
+  places: List<Text> = ["https://a.tw/", "https://b.tw/", "https://c.tw/"]
+  order = each([0, 1, 2], [0, 2, 1], [1, 0, 2], [1, 2, 0], [2, 0, 1], [2, 1, 0])
+  with_server(() => {
+    people = [sign_up("ann"), sign_up("bo"), sign_up("cy")]
+    capture_days(people[0], budget, "a-")
+    for turn, place in order { capture_days(people[turn], places[place], "..a") }
+    expect first_moves(budget, "address") == places.join(" ")
+  })
+}

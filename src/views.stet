@@ -122,9 +122,8 @@ fn version_view(
       volunteer: s.volunteer,
     }),
     moved_to_count: destinations.size,
-    moved_to: destinations.entry_list()
-      .first_items(max_listed)
-      .map(entry => MoveView { address: entry.key, seen_at: Timestamp.of(entry.value) }),
+    moved_to: destinations.first_items(max_listed)
+      .map(move => MoveView { address: move.address.url, seen_at: Timestamp.of(move.seen_at) }),
   }
 }
 
