@@ -27,12 +27,14 @@ HistoryReply is Json { writes_null = true }
 fn show_history(_: Anyone, request: Request, query: HistoryQuery) -> HistoryReply {
   inputs.refuse_other_parameters(request, ["address", "from", "limit"])
   address = inputs.address_in(query.address)
-  database.read(request, state => {
-    history = views.history_of(state, address)
-    period_count = history.periods.size
-    page = views.page_of(state, history, 0, period_count, query.from, query.limit)
-    HistoryReply { address: address.url, period_count, periods: page.periods, next: page.next }
-  })
+  database.read(request, state => history_reply(state, address, query.from, query.limit))
+}
+
+fn history_reply(state: State, address: Address, from: Timestamp?, limit: Size) -> HistoryReply {
+  history = views.history_of(state, address)
+  period_count = history.periods.size
+  page = views.page_of(state, history, 0, period_count, from, limit)
+  HistoryReply { address: address.url, period_count, periods: page.periods, next: page.next }
 }
 
 data DatasetQuery is http.Query {
@@ -118,4 +120,43 @@ fn dataset_reply(
     periods: page.periods,
     next: page.next,
   }
+}
+
+// Neither the order of the uploads nor a discounted capture changes any part of a reply.
+pub proof fn history_ignores_order_and_discounted(
+  a: State,
+  b: State,
+  address: Address,
+  from: Timestamp?,
+  limit: Size,
+) {
+  require a.agrees_with(b)
+  require history_reply(a, address, from, limit) returns _
+  require history_reply(b, address, from, limit) returns _
+
+  claim history_reply(a, address, from, limit) == history_reply(b, address, from, limit)
+
+  spec history = views.history_of(a, address)
+  views.histories_agree(a, b, address)
+  views.pages_agree(a, b, history, 0, history.periods.size, from, limit, none)
+}
+
+pub proof fn dataset_ignores_order_and_discounted(
+  a: State,
+  b: State,
+  address: Address,
+  span: Span,
+  from: Timestamp?,
+  limit: Size,
+) {
+  require a.agrees_with(b)
+  require dataset_reply(a, address, span, from, limit) returns _
+  require dataset_reply(b, address, span, from, limit) returns _
+
+  claim dataset_reply(a, address, span, from, limit) == dataset_reply(b, address, span, from, limit)
+
+  spec history = views.history_of(a, address)
+  spec answer = as_of.answer_for(history.periods, span)
+  views.histories_agree(a, b, address)
+  views.pages_agree(a, b, history, answer.start, answer.end, from, limit, span.first)
 }

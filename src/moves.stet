@@ -65,6 +65,25 @@ pub fn destinations(state: State, periods: [Period], index: Size, content: Conte
   in_order(first_sightings(state, content, window))
 }
 
+// Two shelves that agree show the same moves, in the same order.
+pub proof fn moves_agree(a: State, b: State, periods: [Period], index: Size, content: Content) {
+  require a.agrees_with(b)
+  require destinations(a, periods, index, content) returns _
+  require destinations(b, periods, index, content) returns _
+
+  claim destinations(a, periods, index, content) == destinations(b, periods, index, content)
+
+  spec in_a = destinations(a, periods, index, content)
+  spec in_b = destinations(b, periods, index, content)
+  prove every address: Address {
+    every at: Moment { had(a, address, content, at) == had(b, address, content, at) }
+  }
+
+  prove every move in in_a { in_b.has(move) }
+  prove every move in in_b { in_a.has(move) }
+  same_members_sorted(in_a, in_b, (x, y) => x.order() < y.order())
+}
+
 // The harm: being sent to look for a file at the address that lost it, or at one that only had it
 // before it was lost.
 pub proof fn a_move_leads_away(state: State, address: Address, index: Size, content: Content) {

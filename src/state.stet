@@ -77,6 +77,19 @@ pub spec fn State.counts(self, address: Address, seen: Sighting) -> Bool {
   }
 }
 
+// The same reports count on both shelves. They may have been uploaded in any order and at any time,
+// and either shelf may have discounted captures as well. One SHA-256 is of one size of file.
+pub spec fn State.agrees_with(self, other: State) -> Bool {
+  (every address: Address {
+    every s: Sighting { @counts(address, s) == other.counts(address, s) }
+  })
+    and every digest: Text {
+      if @files.row(digest) is some(ours) and other.files.row(digest) is some(theirs) {
+        ours.blob.size == theirs.blob.size
+      }
+    }
+}
+
 // Every answer about an address starts from these, which leave out the discounted captures.
 pub fn State.sightings_at(self, address: Address) -> List<Sighting> {
   claim every s in result { @counts(address, s) }

@@ -13,12 +13,15 @@ import ./timeline { Period }
 // its full count.
 const max_listed = 20
 
-// All that's known of an address.
+// All that's known of an address. The sightings are sorted, and have no repeats.
 pub data History { address: Address, sightings: List<Sighting>, periods: List<Period> }
 
 pub fn history_of(state: State, address: Address) -> History {
-  sightings = state.sightings_at(address)
-  History { address, sightings, periods: timeline.periods_of(sightings) }
+  var sightings = state.sightings_at(address)
+  sightings.sort()
+  sightings.dedup()
+  periods = timeline.periods_of(sightings)
+  History { address, sightings, periods }
 }
 
 // The event happened later than `began_after`, and no later than `first_seen`.
@@ -79,28 +82,42 @@ pub fn page_of(
   limit: Size,
   near: Moment? = none,
 ) -> PeriodPage {
-  var page = PeriodPage { periods: [], next: none }
-  for index in start..end {
-    period = history.periods[index]
-    if from is some(earliest) and period.last_seen < earliest.moment() { continue }
-    if page.periods.size == limit {
-      page.next = Timestamp.of(period.first_seen)
-      break
-    }
+  first = first_to_list(history, start, end, from)
+  count = min(limit, end - first)
+  PeriodPage {
+    periods: List.filled_by(count, i => period_view(state, history, first + i, near)),
+    next: if first + count < end {
+      Timestamp.of(history.periods[first + count].first_seen)
+    } else {
+      none
+    },
+  }
+}
 
-    versions = evidence.versions_in(period, history.sightings)
-    page.periods.push(PeriodView {
-      event: events.event_at(history.periods, index),
-      began_after: history.periods.get(index - 1).map(previous => Timestamp.of(previous.last_seen)),
-      first_seen: Timestamp.of(period.first_seen),
-      last_seen: Timestamp.of(period.last_seen),
-      version_count: versions.size,
-      versions: versions.first_items(max_listed)
-        .map(version => version_view(state, history, index, version, near else period.first_seen)),
-    })
+fn first_to_list(history: History, start: Size, end: Size, from: Timestamp?) -> Size {
+  claim if timeline.is_in_order(history.periods) and end <= history.periods.size {
+    every i in start..end {
+      (i < result) == (from is some(time) and history.periods[i].last_seen < time.moment())
+    }
   }
 
-  page
+  earliest = from else return start
+  start
+    + history.periods[start..end].partition_point(period => period.last_seen < earliest.moment())
+}
+
+fn period_view(state: State, history: History, index: Size, near: Moment?) -> PeriodView {
+  period = history.periods[index]
+  versions = evidence.versions_in(period, history.sightings)
+  PeriodView {
+    event: events.event_at(history.periods, index),
+    began_after: history.periods.get(index - 1).map(previous => Timestamp.of(previous.last_seen)),
+    first_seen: Timestamp.of(period.first_seen),
+    last_seen: Timestamp.of(period.last_seen),
+    version_count: versions.size,
+    versions: versions.first_items(max_listed)
+      .map(version => version_view(state, history, index, version, near else period.first_seen)),
+  }
 }
 
 fn version_view(
@@ -135,4 +152,74 @@ fn nearest(sightings: [Sighting], near: Moment) -> [Sighting] {
   split = sightings.partition_point(s => s.at < near)
   start = max(min(split - max_listed / 2, sightings.size - max_listed), 0)
   sightings[start..].first_items(max_listed)
+}
+
+// Two shelves that agree give the same history, and the same page of it, down to each list.
+pub proof fn histories_agree(a: State, b: State, address: Address) {
+  require a.agrees_with(b)
+
+  claim history_of(a, address) == history_of(b, address)
+
+  same_members_sorted(
+    history_of(a, address).sightings,
+    history_of(b, address).sightings,
+    (x, y) => x < y,
+  )
+}
+
+pub proof fn pages_agree(
+  a: State,
+  b: State,
+  history: History,
+  start: Size,
+  end: Size,
+  from: Timestamp?,
+  limit: Size,
+  near: Moment?,
+) {
+  require a.agrees_with(b)
+  require page_of(a, history, start, end, from, limit, near) returns _
+  require page_of(b, history, start, end, from, limit, near) returns _
+
+  spec in_a = page_of(a, history, start, end, from, limit, near)
+  spec in_b = page_of(b, history, start, end, from, limit, near)
+  claim in_a == in_b
+
+  prove every i in 0..in_a.periods.size { in_a.periods[i] == in_b.periods[i] } by {
+    periods_agree(a, b, history, first_to_list(history, start, end, from) + i, near)
+  }
+}
+
+proof fn periods_agree(a: State, b: State, history: History, index: Size, near: Moment?) {
+  require a.agrees_with(b), index < history.periods.size
+  require period_view(a, history, index, near) returns _
+  require period_view(b, history, index, near) returns _
+
+  spec in_a = period_view(a, history, index, near)
+  spec in_b = period_view(b, history, index, near)
+  claim in_a == in_b
+
+  spec period = history.periods[index]
+  spec versions = evidence.versions_in(period, history.sightings)
+  prove every i in 0..in_a.versions.size { in_a.versions[i] == in_b.versions[i] } by {
+    versions_agree(a, b, history, index, versions[i], near else period.first_seen)
+  }
+}
+
+proof fn versions_agree(
+  a: State,
+  b: State,
+  history: History,
+  index: Size,
+  version: Version,
+  near: Moment,
+) {
+  require a.agrees_with(b)
+  require version_view(a, history, index, version, near) returns _
+  require version_view(b, history, index, version, near) returns _
+
+  claim version_view(a, history, index, version, near)
+    == version_view(b, history, index, version, near)
+
+  moves.moves_agree(a, b, history.periods, index, version.content)
 }
