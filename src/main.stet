@@ -35,8 +35,10 @@ fn sign_in(request: http.SignInRequest) -> auth.SignIn<Text> {
   members.identify_caller(request, database.members())
 }
 
+fn main() { serve(uploads.max_bytes_per_volunteer) }
+
 // HOSTS lists the names that the server answers to, and DATA is the folder for its data.
-fn main() {
+fn serve(max_bytes_per_volunteer: Size) {
   system.private_file_modes()  // so that this machine's other users can't read what it saves
   host = settings.host("HOST") else "127.0.0.1"
   port = settings.port("PORT") else 8080
@@ -48,7 +50,7 @@ fn main() {
 
   // Check the settings first, since opening the data may upgrade it, and that can't be undone.
   http_config.validate(host)
-  quotas = attachments.Options { max_bytes_per_owner: uploads.max_bytes_per_volunteer }
+  quotas = attachments.Options { max_bytes_per_owner: max_bytes_per_volunteer }
   with saved_state.Store = database.open(saved_state.Options { files: quotas }) {
     members.add_admin_from_env("ADMIN_NAME", "ADMIN_PASSWORD", database, role: roles.admin)
 
