@@ -159,3 +159,40 @@ test "of many sightings, those on both sides of the date are listed" {
       == List.filled_by(20, i => january(5 + i)).join(" ")
   })
 }
+
+test "times before 1970, and back to the year 0, keep their order and their days" {
+  with_server(() => {
+    ann = sign_up("ann")
+    _ = upload(ann, budget, "1970-01-01T00:00:00Z", "c")
+    _ = upload(ann, budget, "1969-12-31T23:59:59.999Z", "b")
+    _ = upload(ann, budget, "0000-01-01T00:00:00Z", "a")
+    expect upload(ann, budget, "0000-01-01T00:00:00+08:00", "d").status() == 400
+
+    expect column(history(budget), "periods", "first_seen")
+      == "0000-01-01T00:00:00Z 1969-12-31T23:59:59Z 1970-01-01T00:00:00Z"
+    expect dataset(budget, "0000-01-01").text_at("file.sha256") == digest_of("a")
+    expect dataset(budget, "1969-12-31T23:59:59.5Z").text_at("file.sha256") == digest_of("b")
+    expect dataset(budget, "1970-01-01").text_at("status") == "uncertain"
+    expect dataset(budget, "9999-12-31").text_at("file.sha256") == digest_of("c")
+  })
+}
+
+test "an uncertain answer comes in pages that stay within the date" {
+  with_server(() => {
+    ann = sign_up("ann")
+    for day in [1, 3] { _ = upload(ann, budget, january(day), "other days") }
+    for hour in 3..=5 {
+      _ = upload(ann, budget, "2027-01-02T0{hour}:00:00Z", "hour {hour}")
+    }
+
+    path = "/dataset?address={budget.percent_encode()}&as_of=2027-01-02&limit=2"
+    first = anonymous().get("{path}&from={january(1)}")
+    expect column(first, "periods", "first_seen") == "2027-01-02T03:00:00Z 2027-01-02T04:00:00Z"
+
+    second = anonymous().get("{path}&from={first.text_at("next")}")
+    expect column(second, "periods", "first_seen") == "2027-01-02T05:00:00Z"
+    expect second.json_at("next") == "null" and second.int_at("period_count") == 3
+    expect second.text_at("status") == "uncertain" and second.json_at("file") == "null"
+    expect anonymous().get("{path}&from={january(3)}").int_at("periods.size") == 0
+  })
+}

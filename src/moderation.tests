@@ -95,3 +95,20 @@ test "when two moderators discount a capture at once, one ruling is made" {
     expect anonymous().get("/captures/{capture.text_at("id")}").int_at("rulings.size") == 1
   })
 }
+
+test "a ruling that races its moderator's dismissal is saved only if it's acknowledged" {
+  with_server(() => {
+    (admin, mei) = (log_in("admin"), sign_up("mei"))
+    _ = admin.put("/moderators/mei", "")
+    capture = upload(mei, budget, january(1), "a")
+    (dismissal, ruling) = simulate(
+      only: [],
+      () => tasks.all(
+        () => admin.delete("/moderators/mei"),
+        () => rule_on(mei, capture, "discount"),
+      ),
+    )
+    expect dismissal.status() == 204
+    expect (ruling.status(), history(budget).int_at("period_count")) is (200, 0) | (403, 1)
+  })
+}

@@ -87,3 +87,15 @@ test "addresses that had the file in the same second are in order, whoever uploa
     expect first_moves(budget, "address") == places.join(" ")
   })
 }
+
+test "a file counts as replaced if any side of the next conflict has another" {
+  // The day at the new address, and whether that shows a move.
+  (day, is_move) = each((2, false), (3, true))
+  with_server(() => {
+    ann = sign_up("ann")
+    capture_days(ann, budget, "a.-")
+    capture_days(ann, budget, "..b")
+    _ = upload(ann, archive, january(day), "a")
+    expect first_moves(budget, "address") == if is_move { archive } else { "" }
+  })
+}
