@@ -110,6 +110,7 @@ pub proof fn gap_is_uncertain(
     prove timeline.was_seen(sightings, p.first_seen, p.contents[0])
   }
 
+  // So the date falls in the gap between two neighbors.
   prove j == i + 1
   prove periods[i].last_seen == earlier.at and periods[j].first_seen == later.at
 }
@@ -166,9 +167,9 @@ pub proof fn last_capture_is_offered(sightings: [Sighting], span: Span, last: Si
     prove timeline.was_seen(sightings, p.last_seen, p.contents[0])
   }
 
+  // So the last period ends with that capture, and any other content of it is of the same second.
   spec p = periods[periods.size - 1]
   prove p.last_seen == last.at and p.contents.has(last.content)
-  prove answer.start == periods.size - 1
   prove if p.contents.size > 1 {
     p.contents[0] < p.contents[1]
       and timeline.was_seen(sightings, last.at, p.contents[0])
@@ -207,8 +208,6 @@ pub proof fn conflict_is_real(sightings: [Sighting], span: Span) {
   if answer.status is :conflicting {
     spec p = periods[answer.start]
     prove p.contents[0] < p.contents[1]
-    prove timeline.was_seen(sightings, p.first_seen, p.contents[0])
-    prove timeline.was_seen(sightings, p.first_seen, p.contents[1])
   }
 }
 

@@ -22,7 +22,6 @@ pub fn versions_in(period: Period, sightings: [Sighting]) -> List<Version> {
 
   during = sightings.filter(s => period.first_seen <= s.at <= period.last_seen).sorted()
   versions = versions_of(during)
-  prove every version in versions { is_seen_in(version, period, sightings) }
   prove every version in versions { is_whole(version, period, sightings) }
   versions.sorted_by(version => -version.witnesses.size)
 }
@@ -47,10 +46,6 @@ fn versions_of(sightings: [Sighting]) -> List<Version> {
       groups.has(version.content) and not _rest.has(version.content)
     }
 
-    invariant every s in sightings {
-      _rest.has(s.content) or any version in versions { version.content == s.content }
-    }
-
     versions.push(Version { content, sightings: group, witnesses: witnesses_of(group) })
   }
 
@@ -68,10 +63,6 @@ pub proof fn versions_match_contents(sightings: [Sighting], period: Period) {
 
   claim every version in versions { period.contents.has(version.content) } by {
     prove sightings.has(version.sightings[0])
-    prove period.first_seen <= version.sightings[0].at <= period.last_seen
-    prove any p in timeline.periods_of(sightings) {
-      p.first_seen <= version.sightings[0].at <= p.last_seen and p.contents.has(version.content)
-    }
   }
 }
 

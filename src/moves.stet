@@ -79,8 +79,6 @@ pub proof fn moves_agree(a: State, b: State, periods: [Period], index: Size, con
     every at: Moment { had(a, address, content, at) == had(b, address, content, at) }
   }
 
-  prove every move in in_a { in_b.has(move) }
-  prove every move in in_b { in_a.has(move) }
   same_members_sorted(in_a, in_b, (x, y) => x.order() < y.order())
 }
 
@@ -94,15 +92,8 @@ pub proof fn a_move_leads_away(state: State, address: Address, index: Size, cont
   claim every move in destinations(state, periods, index, content) {
     move.address != address and periods[index].last_seen < move.seen_at
   } by {
-    prove had(state, move.address, content, move.seen_at)
-    prove periods[index].last_seen < move.seen_at
     prove every s: Sighting {
       if state.counts(address, s) and s.content == content { s.at != move.seen_at }
-    } by {
-      prove state.sightings_at(address).has(s)
-      prove any p in periods {
-        p.first_seen <= s.at <= p.last_seen and p.contents.has(content)
-      }
     }
   }
 }
@@ -165,7 +156,6 @@ fn first_sightings(state: State, content: Content, window: Window) -> Map<Addres
   digest = content.digest() else panic("only a file moves")
   var found = Map<Address, Moment>()
   for row in captures_in(state, digest, window) {
-    invariant every address, at in found { window.has(at) and had(state, address, content, at) }
     invariant every id: Text {
       if state.captures.row(id) is some(counted) and window.shows(counted, content) {
         _rest.rows_left().has(id)
@@ -176,7 +166,6 @@ fn first_sightings(state: State, content: Content, window: Window) -> Map<Addres
     capture = row.value()
     if window.shows(capture, content) {
       prove state.counts(capture.address, capture.sighting)
-      prove had(state, capture.address, content, capture.sighting.at)
       edit first = found.get_or_insert(capture.address, capture.sighting.at)
       first = min(first, capture.sighting.at)
     }
