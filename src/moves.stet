@@ -84,9 +84,16 @@ pub proof fn moves_agree(a: State, b: State, periods: [Period], index: Size, con
 
 // The harm: being sent to look for a file at the address that lost it, or at one that only had it
 // before it was lost.
-pub proof fn a_move_leads_away(state: State, address: Address, index: Size, content: Content) {
-  spec periods = timeline.periods_of(state.sightings_at(address))
+pub proof fn a_move_leads_away(
+  state: State,
+  address: Address,
+  sightings: [Sighting],
+  index: Size,
+  content: Content,
+) {
+  spec periods = timeline.periods_of(sightings)
 
+  require every s: Sighting { sightings.has(s) == state.counts(address, s) }
   require index < periods.size
 
   claim every move in destinations(state, periods, index, content) {

@@ -17,6 +17,9 @@ const max_listed = 20
 pub data History { address: Address, sightings: List<Sighting>, periods: List<Period> }
 
 pub fn history_of(state: State, address: Address) -> History {
+  claim result.address == address, result.periods == timeline.periods_of(result.sightings)
+  claim every s: Sighting { result.sightings.has(s) == state.counts(address, s) }
+
   var sightings = state.sightings_at(address)
   sightings.sort()
   sightings.dedup()
