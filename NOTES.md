@@ -17,8 +17,8 @@
 4. Content that changes and later returns forms separate periods, and an unbroken run of identical
    captures forms one.
 5. However often one volunteer captures the same thing, they're one witness.
-6. Only a moderator can discount a capture or restore it, and a discounted capture supports no
-   answer.
+6. Only a moderator can discount a capture or restore it, in their own name, and a discounted
+   capture supports no answer.
 
 ## Other rules
 - An address is normalized by lowering its scheme and host, dropping a default port, a fragment,
@@ -34,5 +34,9 @@
   with it before it came back. That sighting has to be later than the file's last one at the old
   address, or, if another file replaced it, no earlier than the replacement's first. An empty file
   never moves. Its new addresses are listed by when it was first seen at each, and then by address.
+- Where a list inside a period is cut to 20, it keeps the best witnessed versions (and then goes by
+  digest), the first witnesses by name, and the 10 sightings on each side of the date's start, or
+  more on one side if the other has fewer.
+- Names that differ only in case are one name.
 - A file may have 1 GiB. A volunteer may keep 100,000 captures and 20 GiB of files. A file counts
-  only against whoever uploaded it first.
+  only against whoever uploaded it first. An upload past the 20 GiB gets 403 `over_quota`.

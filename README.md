@@ -64,29 +64,64 @@ several in a conflict. Each has its `file` (null for nothing), its `witnesses`, 
 at 20, and come with their full counts. The routes that list captures have the rest.
 
 ## What's proved
-- No route alters or removes a capture, a ruling or a file's record. Each capture is saved under
-  the account that sent it, its file is on the shelf, and only a moderator adds a ruling.
-- The captures that are looked up for an address are all of its own that aren't discounted, and no
-  others.
-- Those captures give the same periods in any order.
+A capture *counts* if it isn't discounted.
+
+What's saved, by any route:
+- No capture, ruling or file's record is altered or removed, and a capture's file is on the shelf.
+- A capture is saved under the account that sent it, in that member's name, and under the one id
+  that its address, time, content and name give it.
+- Only a moderator adds a ruling, and it bears their name.
+
+What an upload does, once its address, time and bytes have been read:
+- It's saved with just those, and counts, unless its id is taken. That capture is then left as it
+  was, and so is every other.
+
+What a reader gets:
+- A history is built from all of the address's captures that count, and no others.
+- Two shelves on which the same captures count give the same reply to `/history` and `/dataset`, in
+  every field and list. So neither upload order nor a discounted capture changes one.
 - Periods don't overlap, neighbors differ, and each capture is in a period that has its content.
   Content that changes and returns forms separate periods.
 - A date between two differing captures is uncertain, and both are offered. Whatever was captured
   on the date itself is offered. A date inside a period with one content is confirmed, and no
   capture on a confirmed date or in its period says otherwise.
-- Each sighting that supports a version is of that content and in that period, and each volunteer
-  who made one is a witness exactly once.
+- A date is `last_seen` just if it's after every capture and the last ones agree. It's `conflicting`
+  if they don't, or if its own captures are all of one second and disagree. A conflict always offers
+  two captures of one second that disagree.
+- `/dataset`'s `file` is null unless the status is `confirmed` or `last_seen`, and then it's the
+  offered period's only content. That was captured there by the end of the date, and every capture
+  of that date that counts agrees with it.
+- A period has one version for each of its contents, with the best witnessed first. A version has
+  all of the period's sightings of that content and no others, and each name among them is a witness
+  exactly once.
+- A version's moves are the addresses with a capture of its file that counts, during the time that
+  it was away, each once and earliest first. None is the address itself, or from before the period's
+  end.
 
-The proofs trust the library's store and sign-in. The first line is also checked on every change.
+### Where the proofs stop
+- They cover the calls that return, and trust the library's store, sign-in and hashing of files.
+- They follow `status` and `file` into `/dataset`'s reply. For periods, versions, witnesses and moves
+  they end at the lists that are worked out, and copying those into the reply is only tested.
+- A member's name is their own because the library refuses one that's in use, which is tested, and
+  because package.stet lets no code rename or remove an account. One person with two accounts is
+  two witnesses.
+- Different reports are taken to have different ids, which are 128 bits of a SHA-256.
+
+## What's checked at run time
+Every change is checked against the three points under "What's saved", and against the limit on a
+volunteer's captures. That limit isn't proved.
 
 ## What's only tested
-- Normalizing addresses, reading dates and times, naming events and spotting moves.
-- That a capture is saved with the address, time, bytes and name that it was sent with, and only once.
-- That a version leaves out none of its sightings, and the `last_seen` and `conflicting` statuses.
-- That the routes join the proved steps correctly, and turn their answers into JSON and pages.
-- The limits on a file's size and a volunteer's captures, and who may appoint moderators. The
-  20 GiB quota is the library's, and isn't tested here.
+- Normalizing addresses, reading dates and times, and naming events.
+- That the last ruling on a capture stands, and the exact start and end of a file's time away.
+- That the routes pass on what was sent, and turn the answers into JSON, pages and lists of 20.
+  src/model.tests compares the server's replies with a plain model's, after generated uploads,
+  rulings and power failures.
+- The limits on a file's size and a volunteer's captures, and who may appoint moderators.
+- The quota of bytes, at 10 bytes. `slow/quota.py tmp/main` fills the real one, and is run by hand,
+  since it writes 20 GiB.
 - That an acknowledged upload outlasts a crash, a power failure or a failing disk.
 
 A history is worked out on each request. That takes about 0.2 s for an address with 100,000
-captures, and 0.8 s with 300,000.
+captures, and 0.8 s with 300,000. A read that ends just as it reaches 2 s of CPU time may get 500,
+and can be sent again.
