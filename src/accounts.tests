@@ -1,6 +1,6 @@
 import tasks
 import server/scenarios { anonymous }
-import ./scenes { budget, history, january, sign_up, upload, with_server }
+import ./scenes { budget, history, january, rule_on, sign_up, upload, with_server }
 
 with scenarios
 
@@ -29,5 +29,22 @@ test "a volunteer is one witness, however they spell their name to log in" {
     expect upload(scenarios.as_user("ANN").with_login(login), budget, january(2), "a").status()
       == 201
     expect history(budget).json_at("periods.0.versions.0.witnesses") == `["ann"]`
+  })
+}
+
+test "whatever name a member joined with, their captures are listed and they can be a moderator" {
+  name = each("mei@g0v.tw", "小明", "a%41 b?")
+  with_server(() => {
+    (admin, in_path) = (scenes.log_in("admin"), name.percent_encode())
+    joined = anonymous().post("/join", "name={in_path}&password=a+long+phrase", :form)
+    member = scenarios.as_user(name).with_login(joined)
+    capture = upload(member, budget, january(1), "a")
+    expect anonymous().get("/volunteers/{in_path}/captures").status() == 200
+    expect anonymous().get("/volunteers/{in_path}/captures").json_at("captures.0") == capture.body
+
+    expect admin.put("/moderators/{in_path}", "").status() == 204
+    expect rule_on(member, capture, "discount").status() == 200
+    expect admin.delete("/moderators/{in_path}").status() == 204
+    expect rule_on(member, capture, "restore").status() == 403
   })
 }
