@@ -37,6 +37,7 @@
 - Where a list inside a period is cut to 20, it keeps the best witnessed versions (and then goes by
   digest), the first witnesses by name, and the 10 sightings on each side of the date's start, or
   more on one side if the other has fewer.
-- Names that differ only in case are one name.
+- Names that differ only in case are one name. A name may look like an email address, but it's public
+  like any other, and nothing shows that the address is its member's.
 - A file may have 1 GiB. A volunteer may keep 100,000 captures and 20 GiB of files. A file counts
   only against whoever uploaded it first. An upload past the 20 GiB gets 403 `over_quota`.

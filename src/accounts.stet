@@ -3,6 +3,9 @@
 // A member's name is on their captures for good, and is how witnesses are told apart. So there's no
 // route that changes a name or deletes an account, which would free the name for someone else, and
 // package.stet keeps one from being added.
+//
+// A name may look like an email address, which nothing here confirms. So look a member up with
+// `any_by_name`, since `by_name` skips those.
 import server/http { Anyone, NoLimit, Request, Response, SignedIn }
 import server/members
 import server/verbs { Verbs }

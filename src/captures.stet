@@ -91,7 +91,7 @@ fn list_by_file(_: Anyone, request: Request, sha256: Digest, query: PageQuery) -
 
 // The latest upload comes first.
 fn list_by_volunteer(_: Anyone, request: Request, name: Str, query: PageQuery) -> CapturePage {
-  member = error.found(database.members().by_name(name))
+  member = error.found(database.members().any_by_name(name))
   database.read(request, state => {
     rows = state.captures.all_by(it => it.uploader).under(member.id).reversed()
     page = rows.page(query.from, query.limit, (id, capture) => view(state, id, capture))

@@ -60,7 +60,7 @@ fn dismiss(admin: Admin, request: Request, name: Str) -> Response {
 
 fn set_role(admin: Admin, request: Request, name: Str, role: Int) -> Response {
   database.write(request, admin.caller, (_, tx) => {
-    member = error.found(tx.members.by_name(name))
+    member = error.found(tx.members.any_by_name(name))
 
     // Otherwise the shelf could be left with nobody to appoint moderators.
     if member.role >= roles.admin {
