@@ -147,6 +147,23 @@ test "a conflict offers each side, and picks neither" {
   })
 }
 
+test "a date between two conflicts is uncertain, even if they're between the same files" {
+  with_server(() => {
+    (ann, bo) = (sign_up("ann"), sign_up("bo"))
+    for day in [1, 3] {
+      _ = upload(ann, budget, january(day), "a")
+      _ = upload(bo, budget, january(day), "b")
+    }
+
+    answer = dataset(budget, "2027-01-02")
+    expect answer.text_at("status") == "uncertain" and answer.json_at("file") == "null"
+    expect column(answer, "periods.0.versions", "witnesses.0") == "bo ann"
+    for day in [1, 3] {
+      expect dataset(budget, "2027-01-0{day}").text_at("status") == "conflicting"
+    }
+  })
+}
+
 test "of many sightings, those on both sides of the date are listed" {
   with_server(() => {
     ann = sign_up("ann")
