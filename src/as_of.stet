@@ -91,15 +91,14 @@ pub proof fn gap_is_uncertain(
   require sightings.has(earlier), sightings.has(later)
   require earlier.at < span.first, span.last < later.at
   require every s in sightings { s.at <= earlier.at or later.at <= s.at }
-  require not timeline.was_seen(sightings, earlier.at, later.content)
-    or not timeline.was_seen(sightings, later.at, earlier.content)
+  require earlier.content != later.content
 
   spec periods = timeline.periods_of(sightings)
   spec answer = answer_for(periods, span)
   claim answer.status is :uncertain
   claim offers(periods, answer, earlier), offers(periods, answer, later)
 
-  // The two captures are in different periods, and no other period can begin between them.
+  // No period can begin between the two captures.
   spec i = periods.find_where(
     p => p.first_seen <= earlier.at <= p.last_seen and p.contents.has(earlier.content)
   ) else 0
@@ -110,9 +109,11 @@ pub proof fn gap_is_uncertain(
     prove timeline.was_seen(sightings, p.first_seen, p.contents[0])
   }
 
-  // So the date falls in the gap between two neighbors.
-  prove j == i + 1
-  prove periods[i].last_seen == earlier.at and periods[j].first_seen == later.at
+  // So the date falls inside one conflict, or in the gap between two neighbors.
+  if i != j {
+    prove j == i + 1
+    prove periods[i].last_seen == earlier.at and periods[j].first_seen == later.at
+  }
 }
 
 // Whatever was captured on the date itself is offered.
@@ -208,6 +209,14 @@ pub proof fn conflict_is_real(sightings: [Sighting], span: Span) {
   if answer.status is :conflicting {
     spec p = periods[answer.start]
     prove p.contents[0] < p.contents[1]
+  }
+}
+
+// `conflicting` is only said of a date that has captures of its own, or is after them all.
+pub proof fn conflict_is_not_guessed(sightings: [Sighting], span: Span) {
+  claim if answer_for(timeline.periods_of(sightings), span).status is :conflicting {
+    (any s in sightings { span.first <= s.at <= span.last })
+      or every s in sightings { s.at < span.first }
   }
 }
 

@@ -52,11 +52,30 @@ fn model(samples: [Sample], first: Int, last: Int) -> (Status, List<Found>) {
     second => Found.all.filter(found => samples.any(s => s.second == second and s.found == found))
   )
   offered = Found.all.filter(found => finds.any(find => find.has(found)))
-  if finds.any(find => find != offered) { return (:uncertain, offered) }
+  is_between = within.is_empty() and after is not none
+  if finds.any(find => find != offered) or (is_between and offered.size > 1) {
+    return (:uncertain, offered)
+  }
+
   (if offered.size > 1 { :conflicting } else { agreed }, offered)
 }
 
 test "answers match a plain model" (samples: List<Sample>, one: Second, other: Second) {
   (first, last) = (min(one, other), max(one, other))
   expect ask(sightings_of(samples), first, last) == model(samples, first, last)
+}
+
+// Generated lists hardly ever have two conflicts in a row.
+test "they match it for whatever was found in each of three seconds" {
+  finds: List<List<Found>> = [[], [:nothing], [:a], [:b], [:nothing, :a], [:a, :b]]
+  var samples = List<Sample>()
+  for second in [1, 3, 5] {
+    for found in finds[each(0..finds.size)] { samples.push(Sample { second, found }) }
+  }
+
+  for first in 0..=6 {
+    for last in first..=6 {
+      expect ask(sightings_of(samples), first, last) == model(samples, first, last)
+    }
+  }
 }

@@ -136,7 +136,8 @@ fn Model.dataset(self, day: Int) -> ShownDataset {
 
   periods =
     @periods().filter(p => january(earlier) <= p.last_seen and p.first_seen <= january(later))
-  if @found_on(earlier) != @found_on(later) {
+  if earlier < later
+      and @found_on(earlier).any(one => @found_on(later).any(other => other != one)) {
     return ShownDataset { status: "uncertain", file: none, periods }
   }
 
