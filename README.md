@@ -53,7 +53,7 @@ its `next` is the `from` of the following page. An error is `{"error": code, "me
 | `confirmed` | The captures on that date agree, or it has none and those on both sides do | The file, or null if nothing was there |
 | `last_seen` | The date is after the last capture, so it may have changed since | The same |
 | `uncertain` | The date is between differing captures, or the content changed that day | null |
-| `conflicting` | Captures of the same second disagree | null |
+| `conflicting` | Captures of the same second disagree, and are of that date or the last of all | null |
 | `no_record` | Nothing was captured until later | null |
 
 A period begins with an `event`, which happened between `began_after` and `first_seen`. It's
@@ -87,7 +87,7 @@ What a reader gets:
   capture on a confirmed date or in its period says otherwise.
 - A date is `last_seen` just if it's after every capture and the last ones agree. It's `conflicting`
   if they don't, or if its own captures are all of one second and disagree. A conflict always offers
-  two captures of one second that disagree.
+  two captures of one second that disagree, and is never said of a date in a gap between captures.
 - `/dataset`'s `file` is null unless the status is `confirmed` or `last_seen`, and then it's the
   offered period's only content. That was captured there by the end of the date, and every capture
   of that date that counts agrees with it.

@@ -23,14 +23,15 @@ pub fn parse_span(text: Str) -> Span? {
 // - `no_record`: nothing was captured until later.
 // - `confirmed`: the captures during the span, or on both sides of it, agree.
 // - `last_seen`: the span is after the last capture, so the content may have changed since.
-// - `conflicting`: the one period that applies has several contents.
-// - `uncertain`: the span is between two periods, or takes in more than one.
+// - `conflicting`: the span's own captures are all of one conflict, or it's after a final conflict.
+// - `uncertain`: the span is between differing captures, or takes in more than one period.
 pub type Status = no_record | confirmed | last_seen | conflicting | uncertain
 
 // The periods from `start` to before `end` are the ones to offer.
 pub data Answer { status: Status, start: Size, end: Size }
 
-pub fn answer_for(periods: [Period], span: Span) -> Answer {
+// `periods` are those of `sightings`.
+pub fn answer_for(periods: [Period], sightings: [Sighting], span: Span) -> Answer {
   proved require timeline.is_in_order(periods)
   claim result.start <= result.end <= periods.size
   claim (result.status is :no_record) == every p in periods { span.last < p.first_seen }
@@ -49,6 +50,7 @@ pub fn answer_for(periods: [Period], span: Span) -> Answer {
   claim match result.status {
     :no_record => result.end == result.start
     :uncertain => result.end > result.start + 1
+      or (result.end == result.start + 1 and periods[result.start].contents.size > 1)
     :conflicting => result.end == result.start + 1 and periods[result.start].contents.size > 1
     :confirmed | :last_seen =>
       result.end == result.start + 1 and periods[result.start].contents.size <= 1
@@ -65,6 +67,12 @@ pub fn answer_for(periods: [Period], span: Span) -> Answer {
   }
 
   if end - start > 1 { return Answer { status: :uncertain, start, end } }
+
+  // A conflict that was seen before the span and again after it doesn't say what the span had.
+  if periods[start].contents.size > 1 and not sightings.any(s => span.first <= s.at <= span.last) {
+    return Answer { status: :uncertain, start, end }
+  }
+
   one_period(periods, start, :confirmed)
 }
 
@@ -94,7 +102,7 @@ pub proof fn gap_is_uncertain(
   require earlier.content != later.content
 
   spec periods = timeline.periods_of(sightings)
-  spec answer = answer_for(periods, span)
+  spec answer = answer_for(periods, sightings, span)
   claim answer.status is :uncertain
   claim offers(periods, answer, earlier), offers(periods, answer, later)
 
@@ -121,14 +129,14 @@ pub proof fn nothing_is_hidden(sightings: [Sighting], span: Span, s: Sighting) {
   require sightings.has(s), span.first <= s.at <= span.last
 
   spec periods = timeline.periods_of(sightings)
-  claim offers(periods, answer_for(periods, span), s)
+  claim offers(periods, answer_for(periods, sightings, span), s)
 }
 
 // A confirmed answer has one content. It was seen by the end of the date and again from its start
 // on, and nothing else was seen between those two sightings or on the date.
 pub proof fn confirmed_is_undisputed(sightings: [Sighting], span: Span) {
   spec periods = timeline.periods_of(sightings)
-  spec answer = answer_for(periods, span)
+  spec answer = answer_for(periods, sightings, span)
   claim if answer.status is :confirmed {
     answer.end == answer.start + 1
       and answer.end <= periods.size
@@ -156,7 +164,7 @@ pub proof fn last_capture_is_offered(sightings: [Sighting], span: Span, last: Si
   require every s in sightings { s.at <= last.at }
 
   spec periods = timeline.periods_of(sightings)
-  spec answer = answer_for(periods, span)
+  spec answer = answer_for(periods, sightings, span)
   claim offers(periods, answer, last)
   claim if every s in sightings { s.at < last.at or s.content == last.content } {
     answer.status is :last_seen
@@ -181,7 +189,7 @@ pub proof fn last_capture_is_offered(sightings: [Sighting], span: Span, last: Si
 // `last_seen` is only said of a date that's after every capture, and of what the last ones found.
 pub proof fn last_seen_is_latest(sightings: [Sighting], span: Span) {
   spec periods = timeline.periods_of(sightings)
-  spec answer = answer_for(periods, span)
+  spec answer = answer_for(periods, sightings, span)
   claim if answer.status is :last_seen { is_latest(periods[answer.start], sightings, span) }
 }
 
@@ -197,7 +205,7 @@ spec fn is_latest(period: Period, sightings: [Sighting], span: Span) -> Bool {
 // `conflicting` is only said if two captures of one second disagree, and both are offered.
 pub proof fn conflict_is_real(sightings: [Sighting], span: Span) {
   spec periods = timeline.periods_of(sightings)
-  spec answer = answer_for(periods, span)
+  spec answer = answer_for(periods, sightings, span)
   claim if answer.status is :conflicting {
     any one in sightings {
       offers(periods, answer, one) and any other in sightings {
@@ -214,7 +222,7 @@ pub proof fn conflict_is_real(sightings: [Sighting], span: Span) {
 
 // `conflicting` is only said of a date that has captures of its own, or is after them all.
 pub proof fn conflict_is_not_guessed(sightings: [Sighting], span: Span) {
-  claim if answer_for(timeline.periods_of(sightings), span).status is :conflicting {
+  claim if answer_for(timeline.periods_of(sightings), sightings, span).status is :conflicting {
     (any s in sightings { span.first <= s.at <= span.last })
       or every s in sightings { s.at < span.first }
   }
@@ -232,7 +240,7 @@ pub proof fn conflict_is_reported(
   require every s in sightings { s.at == one.at or s.at < span.first or span.last < s.at }
 
   spec periods = timeline.periods_of(sightings)
-  claim answer_for(periods, span).status is :conflicting
+  claim answer_for(periods, sightings, span).status is :conflicting
 
   prove every p in periods {
     if span.first <= p.last_seen and p.first_seen <= span.last {

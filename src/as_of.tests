@@ -11,7 +11,7 @@ expect parse_span(each("0000-01-01", "9999-12-31")) is not none
 fn ask(sightings: [Sighting], first: Int, last: Int) -> (Status, List<Found>) {
   periods = timeline.periods_of(sightings)
   span = Span { first: Moment.from_seconds(first), last: Moment.from_seconds(last) }
-  answer = answer_for(periods, span)
+  answer = answer_for(periods, sightings, span)
   offered = periods[answer.start..answer.end]
   (
     answer.status,

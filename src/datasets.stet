@@ -78,7 +78,7 @@ fn dataset_reply(
   limit: Size,
 ) -> DatasetReply {
   spec periods = views.history_of(state, address).periods
-  spec answer = as_of.answer_for(periods, span)
+  spec answer = as_of.answer_for(periods, views.history_of(state, address).sightings, span)
   claim result.status == answer.status
   claim if result.status is :confirmed | :last_seen {
     answer.end == answer.start + 1
@@ -105,7 +105,7 @@ fn dataset_reply(
   }
 
   history = views.history_of(state, address)
-  as_of.Answer { status, start, end } = as_of.answer_for(history.periods, span)
+  as_of.Answer { status, start, end } = as_of.answer_for(history.periods, history.sightings, span)
   proof as_of.confirmed_is_undisputed(history.sightings, span)
   proof as_of.last_seen_is_latest(history.sightings, span)
   file = match status {
@@ -158,7 +158,7 @@ pub proof fn dataset_ignores_order_and_discounted(
   claim dataset_reply(a, address, span, from, limit) == dataset_reply(b, address, span, from, limit)
 
   spec history = views.history_of(a, address)
-  spec answer = as_of.answer_for(history.periods, span)
+  spec answer = as_of.answer_for(history.periods, history.sightings, span)
   views.histories_agree(a, b, address)
   views.pages_agree(a, b, history, answer.start, answer.end, from, limit, span.first)
 }
