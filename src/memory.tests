@@ -1,0 +1,49 @@
+// A read that runs out of memory gets 507, and so does every later one, since captures are never
+// removed. These tests take a thousand captures where a volunteer may have 100,000, and give the
+// read a limit to match.
+import json
+import tasks
+import server/attachments
+import ./address
+import ./scenes { budget, digest_of }
+import ./sighting { Content, Sighting }
+import ./state { Capture, capture_id, State }
+import ./views { PeriodPage }
+
+fn add(edit shelf: State, url: Str, second: Int, bytes: Str, volunteer: Str = "ann") {
+  digest = digest_of(bytes)
+  if not shelf.files.has(digest) { shelf.files.insert(digest, attachments.fake_file(bytes)) }
+  capture = Capture {
+    address: address.parse(url) else panic("it's valid"),
+    address_as_given: url,
+    sighting: Sighting {
+      at: Moment.from_seconds(second),
+      content: Content.file(digest),
+      volunteer,
+    },
+    uploader_id: volunteer,
+    uploaded_at: Moment.epoch(),
+  }
+
+  shelf.captures.insert(capture_id(capture.address, capture.sighting), capture)
+}
+
+// Returns the first page of the budget's history, or fails the test if that takes too much memory.
+fn read_within(memory: Int, shelf: State) -> PeriodPage {
+  tasks.isolated(limits: tasks.Limits { memory }, () => {
+    history = views.history_of(shelf, address.parse(budget) else panic("it's valid"))
+    views.page_of(shelf, history, 0, history.periods.size, none, 50)
+  })
+}
+
+fn longest_address(number: Int) -> Text { "https://a.tw/{number}/".pad_end(2_048, 'a') }
+
+test "a history can be read after its old file turns up at very many long addresses" {
+  var shelf = State {}
+  add(edit shelf, budget, 0, "old")
+  add(edit shelf, budget, 1, "new")
+  for i in 0..1_000 { add(edit shelf, longest_address(i), 2 + i, "old", "eve") }
+
+  expect json.encode(read_within((256 << 20) / 100, shelf).periods)
+    .contains(`"moved_to_count":1000`)
+}
