@@ -47,3 +47,20 @@ test "a history can be read after its old file turns up at very many long addres
   expect json.encode(read_within((256 << 20) / 100, shelf).periods)
     .contains(`"moved_to_count":1000`)
 }
+
+// The first 20 moves are in the reply, and take 40 KB for each period.
+test "a capture at another address costs a read under 200 bytes, however they're spread" {
+  (addresses, seconds, absences) = (each(1, 30, 3_000), each(1, 3_000), each(1, 3))
+  var shelf = State {}
+  for turn in 0..absences {
+    add(edit shelf, budget, turn * 10_000, "old")
+    add(edit shelf, budget, turn * 10_000 + 1, "new")
+  }
+
+  for i in 0..3_000 {
+    second = i % absences * 10_000 + 2 + i % seconds
+    add(edit shelf, longest_address(i % addresses), second, "old", "eve{i}")
+  }
+
+  expect read_within(3_000 * 200 + absences * 100_000, shelf).periods.size == 2 * absences
+}
