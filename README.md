@@ -95,8 +95,8 @@ What a reader gets:
   all of the period's sightings of that content and no others, and each name among them is a witness
   exactly once.
 - A version's moves are the addresses with a capture of its file that counts, during the time that
-  it was away, each once and earliest first. None is the address itself, or from before the period's
-  end.
+  it was away, each once and earliest first. One is left off the list only if that's full of earlier
+  ones. None is the address itself, or from before the period's end.
 
 ### Where the proofs stop
 - They cover the calls that return, and trust the library's store, sign-in and hashing of files.
@@ -105,7 +105,8 @@ What a reader gets:
 - A member's name is their own because the library refuses one that's in use, which is tested, and
   because package.stet lets no code rename or remove an account. One person with two accounts is
   two witnesses.
-- Different reports are taken to have different ids, which are 128 bits of a SHA-256.
+- Different reports are taken to have different ids, which are 128 bits of a SHA-256. Moves are
+  counted by their addresses' SHA-256s, which are taken to differ too.
 
 ## What's checked at run time
 Every change is checked against the three points under "What's saved", and against the limit on a

@@ -1,4 +1,5 @@
 // Spots a file that left one address and turned up at another.
+import sha256
 import server/store
 import ./address { Address }
 import ./sighting { Content, Sighting }
@@ -9,6 +10,14 @@ import ./timeline { Period }
 pub data Move { seen_at: Moment, address: Address }
 
 fn Move.order(self) -> (Moment, Str) { (@seen_at, @address.url) }
+
+// The earliest of a file's moves, and a fingerprint of each address that it moved to. Anyone can
+// upload it at very many long addresses, so a read has no room to hold them all.
+pub data Moves { earliest: List<Move> = [], fingerprints: Set<Fingerprint> = Set() }
+
+pub type Fingerprint = [u8; 32]
+
+fn fingerprint(address: Address) -> Fingerprint { sha256.sha256(address.url) }
 
 // When a sighting at another address shows a move. It doesn't include `until`.
 data Window { from: Moment, until: Moment? }
@@ -47,39 +56,79 @@ fn time_away(periods: [Period], index: Size, content: Content) -> Window? {
   Window { from, until: later.first_where(period => period.contents.has(content))?.first_seen }
 }
 
-// Returns the other addresses that had `content` after the period at `index` and before it came
-// back. The earliest comes first, and those of one second are in order of their addresses.
-pub fn destinations(state: State, periods: [Period], index: Size, content: Content) -> List<Move> {
+// Finds the other addresses that had `content` after the period at `index` and before it came back,
+// and lists up to `limit`. The earliest comes first, and those of one second go by their addresses.
+pub fn destinations(
+  state: State,
+  periods: [Period],
+  index: Size,
+  content: Content,
+  limit: Size,
+) -> Moves {
   claim if can_move(state, content) and time_away(periods, index, content) is some(window) {
-    are_first_seen(result, state, content, window)
+    are_earliest(result.earliest, state, content, window, limit)
+      and are_fingerprints(result.fingerprints, state, content, window)
   } else {
-    result.is_empty()
+    result.earliest.is_empty() and result.fingerprints.is_empty()
   }
 
-  digest = content.digest() else return []
+  digest = content.digest() else return Moves {}
 
   // Any two empty files are the same, which says nothing about where either came from.
-  if state.file(digest).blob.size == 0 { return [] }
+  if state.file(digest).blob.size == 0 { return Moves {} }
 
-  window = time_away(periods, index, content) else return []
-  in_order(first_sightings(state, content, window))
+  window = time_away(periods, index, content) else return Moves {}
+  moves_during(state, content, window, limit)
 }
 
-// Two shelves that agree show the same moves, in the same order.
-pub proof fn moves_agree(a: State, b: State, periods: [Period], index: Size, content: Content) {
+// Two shelves that agree show the same moves, in the same order, and count as many.
+pub proof fn moves_agree(
+  a: State,
+  b: State,
+  periods: [Period],
+  index: Size,
+  content: Content,
+  limit: Size,
+) {
   require a.agrees_with(b)
-  require destinations(a, periods, index, content) returns _
-  require destinations(b, periods, index, content) returns _
+  require destinations(a, periods, index, content, limit) returns _
+  require destinations(b, periods, index, content, limit) returns _
 
-  claim destinations(a, periods, index, content) == destinations(b, periods, index, content)
+  spec in_a = destinations(a, periods, index, content, limit)
+  spec in_b = destinations(b, periods, index, content, limit)
+  claim in_a.earliest == in_b.earliest, in_a.fingerprints.size == in_b.fingerprints.size
 
-  spec in_a = destinations(a, periods, index, content)
-  spec in_b = destinations(b, periods, index, content)
   prove every address: Address {
     every at: Moment { had(a, address, content, at) == had(b, address, content, at) }
   }
 
-  same_members_sorted(in_a, in_b, (x, y) => x.order() < y.order())
+  prove in_a.fingerprints == in_b.fingerprints
+  if can_move(a, content) and time_away(periods, index, content) is some(window) {
+    earliest_is_listed(in_a.earliest, in_b.earliest, a, content, window, limit)
+    earliest_is_listed(in_b.earliest, in_a.earliest, a, content, window, limit)
+  }
+
+  same_members_sorted(in_a.earliest, in_b.earliest, (x, y) => x.order() < y.order())
+}
+
+// If `others` left out one of `moves`, it would be full of earlier ones, which `moves` has too.
+proof fn earliest_is_listed(
+  moves: [Move],
+  others: [Move],
+  state: State,
+  content: Content,
+  window: Window,
+  limit: Size,
+) {
+  require are_earliest(moves, state, content, window, limit)
+  require are_earliest(others, state, content, window, limit)
+
+  claim every move in moves { others.has(move) } by {
+    if not others.has(move) {
+      prove every other in others { moves.has(other) }
+      pigeonhole(others, other => other, moves)
+    }
+  }
 }
 
 // The harm: being sent to look for a file at the address that lost it, or at one that only had it
@@ -90,13 +139,15 @@ pub proof fn a_move_leads_away(
   sightings: [Sighting],
   index: Size,
   content: Content,
+  limit: Size,
 ) {
   spec periods = timeline.periods_of(sightings)
 
   require every s: Sighting { sightings.has(s) == state.counts(address, s) }
   require index < periods.size
+  require destinations(state, periods, index, content, limit) returns _
 
-  claim every move in destinations(state, periods, index, content) {
+  claim every move in destinations(state, periods, index, content, limit).earliest {
     move.address != address and periods[index].last_seen < move.seen_at
   } by {
     prove every s: Sighting {
@@ -109,11 +160,44 @@ spec fn can_move(state: State, content: Content) -> Bool {
   content.digest() is some(digest) and state.files.row(digest) is some(file) and file.blob.size > 0
 }
 
-// The moves are in order, and are each address's first counted sighting within the window.
-spec fn are_first_seen(moves: [Move], state: State, content: Content, window: Window) -> Bool {
-  is_ascending(moves) and every move: Move {
-    moves.has(move) == is_first_seen(move, state, content, window)
-  }
+// The moves are in order, and each is its address's first counted sighting within the window. One
+// is left out only if there are `limit` earlier ones.
+spec fn are_earliest(
+  moves: [Move],
+  state: State,
+  content: Content,
+  window: Window,
+  limit: Size,
+) -> Bool {
+  is_ascending(moves)
+    and moves.size <= limit
+    and (every move in moves { is_first_seen(move, state, content, window) })
+    and every move: Move {
+      if is_first_seen(move, state, content, window) {
+        moves.has(move) or is_too_late(move, moves, limit)
+      }
+    }
+}
+
+spec fn is_too_late(move: Move, listed: [Move], limit: Size) -> Bool {
+  listed.size == limit and every other in listed { other.order() < move.order() }
+}
+
+// The fingerprints are those of the addresses that had the content within the window.
+spec fn are_fingerprints(
+  fingerprints: Set<Fingerprint>,
+  state: State,
+  content: Content,
+  window: Window,
+) -> Bool {
+  (every found in fingerprints {
+    any move: Move {
+      was_there(move, state, content, window) and fingerprint(move.address) == found
+    }
+  })
+    and every move: Move {
+      if was_there(move, state, content, window) { fingerprints.has(fingerprint(move.address)) }
+    }
 }
 
 spec fn is_ascending(moves: [Move]) -> Bool {
@@ -123,11 +207,13 @@ spec fn is_ascending(moves: [Move]) -> Bool {
 }
 
 spec fn is_first_seen(move: Move, state: State, content: Content, window: Window) -> Bool {
-  window.has(move.seen_at)
-    and had(state, move.address, content, move.seen_at)
-    and every at: Moment {
-      if window.has(at) and had(state, move.address, content, at) { move.seen_at <= at }
-    }
+  was_there(move, state, content, window) and every at: Moment {
+    if window.has(at) and had(state, move.address, content, at) { move.seen_at <= at }
+  }
+}
+
+spec fn was_there(move: Move, state: State, content: Content, window: Window) -> Bool {
+  window.has(move.seen_at) and had(state, move.address, content, move.seen_at)
 }
 
 // A capture that isn't discounted says that the address had that content then.
@@ -138,47 +224,82 @@ spec fn had(state: State, address: Address, content: Content, at: Moment) -> Boo
   }
 }
 
-fn in_order(found: Map<Address, Moment>) -> List<Move> {
-  claim is_ascending(result)
-  claim every move: Move {
-    result.has(move) == (found.get(move.address) == move.seen_at)
-  }
-
-  found.entry_list()
-    .map(entry => Move { seen_at: entry.value, address: entry.key })
-    .sorted_by(move => move.order())
-}
-
-// Returns when each address was first seen with that file during the window.
-fn first_sightings(state: State, content: Content, window: Window) -> Map<Address, Moment> {
-  claim every address, at in result { window.has(at) and had(state, address, content, at) }
-  claim every address: Address {
-    every at: Moment {
-      if window.has(at) and had(state, address, content, at) {
-        result.get(address) is some(first) and first <= at
-      }
-    }
-  }
+fn moves_during(state: State, content: Content, window: Window, limit: Size) -> Moves {
+  claim are_earliest(result.earliest, state, content, window, limit)
+  claim are_fingerprints(result.fingerprints, state, content, window)
 
   digest = content.digest() else panic("only a file moves")
-  var found = Map<Address, Moment>()
+  var earliest = List<Move>(), fingerprints = Set<Fingerprint>()
   for row in captures_in(state, digest, window) {
+    invariant is_shortlist(earliest, limit)
+    invariant every move in earliest { was_there(move, state, content, window) }
+    invariant every found in fingerprints {
+      any move: Move {
+        was_there(move, state, content, window) and fingerprint(move.address) == found
+      }
+    }
+
     invariant every id: Text {
       if state.captures.row(id) is some(counted) and window.shows(counted, content) {
         _rest.rows_left().has(id)
-          or found.get(counted.address) is some(at) and at <= counted.sighting.at
+          or (fingerprints.has(fingerprint(counted.address))
+            and is_accounted_for(
+              Move { seen_at: counted.sighting.at, address: counted.address },
+              earliest,
+              limit,
+            ))
       }
     }
 
     capture = row.value()
     if window.shows(capture, content) {
       prove state.counts(capture.address, capture.sighting)
-      edit first = found.get_or_insert(capture.address, capture.sighting.at)
-      first = min(first, capture.sighting.at)
+      move = Move { seen_at: capture.sighting.at, address: capture.address }
+      prove was_there(move, state, content, window)
+      fingerprints.add(fingerprint(move.address))
+      keep_if_early(edit earliest, move, limit)
     }
   }
 
-  found
+  prove every move: Move {
+    if was_there(move, state, content, window) {
+      fingerprints.has(fingerprint(move.address)) and is_accounted_for(move, earliest, limit)
+    }
+  }
+
+  Moves { earliest, fingerprints }
+}
+
+// Adds `move`, unless its address is listed as early already, and keeps the first `limit`.
+fn keep_if_early(edit moves: List<Move>, move: Move, limit: Size) {
+  proved require is_shortlist(moves, limit)
+  claim is_shortlist(moves, limit)
+  claim every kept in moves { kept == move or (old moves).has(kept) }
+  claim every other: Move {
+    if other == move or is_accounted_for(other, old moves, limit) {
+      is_accounted_for(other, moves, limit)
+    }
+  }
+
+  if moves.find_where(listed => listed.address == move.address) is some(index) {
+    if moves[index].seen_at <= move.seen_at { return }
+    _ = moves.remove(index)
+  }
+
+  moves.insert(moves.partition_point(listed => listed.order() < move.order()), move)
+  moves.truncate(limit)
+}
+
+spec fn is_shortlist(moves: [Move], limit: Size) -> Bool {
+  moves.size <= limit and is_ascending(moves) and every j in 0..moves.size {
+    every i in 0..j { moves[i].address != moves[j].address }
+  }
+}
+
+spec fn is_accounted_for(move: Move, listed: [Move], limit: Size) -> Bool {
+  is_too_late(move, listed, limit) or any other in listed {
+    other.address == move.address and other.seen_at <= move.seen_at
+  }
 }
 
 type ByFile = store.Iter<Text, Capture, store.InMemory, store.ByIndex<(Text, Moment)>>

@@ -130,7 +130,7 @@ fn version_view(
   version: Version,
   near: Moment,
 ) -> VersionView {
-  destinations = moves.destinations(state, history.periods, index, version.content)
+  destinations = moves.destinations(state, history.periods, index, version.content, max_listed)
   VersionView {
     file: file_view(state, version.content),
     witness_count: version.witnesses.size,
@@ -141,9 +141,11 @@ fn version_view(
       fetched_at: Timestamp.of(s.at),
       volunteer: s.volunteer,
     }),
-    moved_to_count: destinations.size,
-    moved_to: destinations.first_items(max_listed)
-      .map(move => MoveView { address: move.address.url, seen_at: Timestamp.of(move.seen_at) }),
+    moved_to_count: destinations.fingerprints.size,
+    moved_to: destinations.earliest.map(move => MoveView {
+      address: move.address.url,
+      seen_at: Timestamp.of(move.seen_at),
+    }),
   }
 }
 
@@ -224,5 +226,5 @@ proof fn versions_agree(
   claim version_view(a, history, index, version, near)
     == version_view(b, history, index, version, near)
 
-  moves.moves_agree(a, b, history.periods, index, version.content)
+  moves.moves_agree(a, b, history.periods, index, version.content, max_listed)
 }
