@@ -15,6 +15,7 @@ from urllib.parse import urlencode
 MAX_CAPTURES = 100_000
 MAX_FILE_MIB = 1024
 WRITERS = 16
+READERS = 64
 ADDRESS = "https://data.gov.tw/air/quality.csv"
 LONGEST_ADDRESS = "https://data.gov.tw/" + "/" * 2028
 
@@ -90,6 +91,25 @@ def check_longest_history(volunteer):
     assert len(read(file["download"] + "/captures", limit=100)["captures"]) == 100
 
 
+def check_crowd_of_readers():
+    """While a crowd reads the longest history, a short one's reader doesn't wait in line with them."""
+
+    def read_quietly(address):
+        call(connect(), 200, "GET", "/history?" + urlencode({"address": address}))
+
+    with ThreadPoolExecutor(READERS) as pool:
+        long_reads = [pool.submit(read_quietly, ADDRESS) for _ in range(2 * READERS)]
+        long_reads[READERS // 4].result()
+        for _ in range(10):
+            read_quietly(LONGEST_ADDRESS)
+        waiting = sum(not long_read.done() for long_read in long_reads)
+    for long_read in long_reads:
+        long_read.result()
+
+    print(f"{waiting} long reads were left after 10 short ones")
+    assert waiting > READERS // 2
+
+
 if shutil.disk_usage(".").free < 2 << 30:
     with open(os.environ["SKIP_FILE"], "w") as skip:
         skip.write("it needs 2 GiB of free disk")
@@ -100,6 +120,7 @@ try:
     assert server.stdout.readline(), "the server didn't start"
     check_largest_file(join("ann"))
     check_longest_history(join("bo"))
+    check_crowd_of_readers()
 finally:
     server.terminate()
     server.wait()
