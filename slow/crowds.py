@@ -1,0 +1,103 @@
+#!/usr/bin/env python3
+"""Has crowds read the costliest histories on the built server. Usage: slow/crowds.py tmp/main"""
+import http.client
+import json
+import os
+import socket
+import subprocess
+import sys
+import tempfile
+import time
+from collections import Counter
+from concurrent.futures import ThreadPoolExecutor
+from datetime import datetime, timezone
+from urllib.parse import urlencode
+
+WRITERS = 16
+SHORT = "https://data.gov.tw/short.csv"
+
+
+def connect():
+    return http.client.HTTPConnection("127.0.0.1", port, timeout=120)
+
+
+def call(connection, method, path, body=None, headers={}):
+    connection.request(method, path, body, headers)
+    reply = connection.getresponse()
+    return reply.status, json.loads(reply.read())
+
+
+def history(address):
+    return call(connect(), "GET", "/history?" + urlencode({"address": address}))
+
+
+def join_and_upload(name, captures):
+    """Each capture is an address, a number of seconds since 1970, and the bytes."""
+    login = json.dumps({"name": name, "password": "a long password"})
+    _, joined = call(connect(), "POST", "/join", login, {"content-type": "application/json"})
+    headers = {"authorization": f"Bearer {joined['token']}"}
+
+    def write(first):
+        connection = connect()
+        for address, second, body in captures[first::WRITERS]:
+            at = datetime.fromtimestamp(second, timezone.utc).isoformat()
+            query = urlencode({"address": address, "fetched_at": at})
+            status, reply = call(connection, "POST", f"/captures?{query}", body, headers)
+            assert status == 201, (status, reply)
+
+    with ThreadPoolExecutor(WRITERS) as pool:
+        list(pool.map(write, range(WRITERS)))
+
+
+def check_crowd(address, readers):
+    """A short history is read at once, while a crowd waits for a costly one or is turned away."""
+    with ThreadPoolExecutor(readers) as pool:
+        crowd = [pool.submit(history, address) for _ in range(readers)]
+        time.sleep(1)
+        started = time.monotonic()
+        for _ in range(10):
+            assert history(SHORT)[0] == 200
+        took = time.monotonic() - started
+
+    results = [reader.result() for reader in crowd]
+    answers = Counter((status, reply.get("error")) for status, reply in results)
+    print(f"{readers} readers got {dict(answers)}, and 10 short reads took {took:.3f} s")
+    assert took < 1
+    assert answers[200, None] > 0 and answers[200, None] + answers[503, "busy"] == readers
+
+
+def check_many_moves():
+    """An address has two captures, and its first file is then found at 100,000 long addresses."""
+    address = "https://data.gov.tw/moved.csv"
+    join_and_upload("bo", [(address, 0, b"old"), (address, 1, b"new")])
+    places = [f"https://a.tw/{number:a>2035}" for number in range(100_000)]
+    join_and_upload("eve", [(place, 2, b"old") for place in places])
+
+    status, reply = history(address)
+    assert status == 200, reply
+    version = reply["periods"][0]["versions"][0]
+    assert version["moved_to_count"] == len(places)
+    assert [move["address"] for move in version["moved_to"]] == sorted(places)[:20]
+    for readers in [64, 700]:
+        check_crowd(address, readers)
+
+
+with socket.socket() as probe:
+    probe.bind(("127.0.0.1", 0))
+    port = probe.getsockname()[1]
+
+with tempfile.TemporaryDirectory() as folder:
+    server = subprocess.Popen(
+        [os.path.abspath(sys.argv[1])],
+        cwd=folder,
+        env={"PORT": str(port)},
+        stdout=subprocess.PIPE,
+        stderr=subprocess.DEVNULL,
+    )
+    try:
+        assert server.stdout.readline(), "the server didn't start"
+        join_and_upload("ann", [(SHORT, 0, b"short")])
+        check_many_moves()
+    finally:
+        server.terminate()
+        server.wait()
