@@ -41,3 +41,6 @@
   like any other, and nothing shows that the address is its member's.
 - A file may have 1 GiB. A volunteer may keep 100,000 captures and 20 GiB of files. A file counts
   only against whoever uploaded it first. An upload past the 20 GiB gets 403 `over_quota`.
+- A read of `/history` or `/dataset` is costly if the address has over 5,000 captures, or its files
+  have that many anywhere. Two of those run at once, and the others wait. One gets 503 `busy` if it
+  has waited 20 s, or if 100 are already under way.

@@ -9,6 +9,7 @@ import ./as_of { Span, Status }
 import ./inputs { PageSize }
 import ./sighting { Sighting }
 import ./state { database, State }
+import ./turns
 import ./views { FileView, PeriodView }
 
 pub fn add_routes(edit router: http.Router<Text>) {
@@ -29,7 +30,7 @@ HistoryReply is Json { writes_null = true }
 fn show_history(_: Anyone, request: Request, query: HistoryQuery) -> HistoryReply {
   inputs.refuse_other_parameters(request, ["address", "from", "limit"])
   address = inputs.address_in(query.address)
-  database.read(request, state => history_reply(state, address, query.from, query.limit))
+  turns.read(request, address, state => history_reply(state, address, query.from, query.limit))
 }
 
 fn history_reply(state: State, address: Address, from: Timestamp?, limit: Size) -> HistoryReply {
@@ -67,7 +68,11 @@ fn show_dataset(_: Anyone, request: Request, query: DatasetQuery) -> DatasetRepl
     "must be a date such as 2027-01-31, or a time such as 2027-01-31T02:00:00Z",
   )
 
-  database.read(request, state => dataset_reply(state, address, span, query.from, query.limit))
+  turns.read(
+    request,
+    address,
+    state => dataset_reply(state, address, span, query.from, query.limit),
+  )
 }
 
 fn dataset_reply(

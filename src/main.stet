@@ -10,6 +10,7 @@ import server/config
 import server/http
 import server/members
 import server/saved_state
+import server/slots
 import ./accounts
 import ./captures
 import ./catalog
@@ -51,7 +52,8 @@ fn serve(max_bytes_per_volunteer: Size) {
   // Check the settings first, since opening the data may upgrade it, and that can't be undone.
   http_config.validate(host)
   quotas = attachments.Options { max_bytes_per_owner: max_bytes_per_volunteer }
-  with saved_state.Store = database.open(saved_state.Options { files: quotas }) {
+  with saved_state.Store = database.open(saved_state.Options { files: quotas }),
+      slots.Slots = slots.SlotTable.new() {
     members.add_admin_from_env("ADMIN_NAME", "ADMIN_PASSWORD", database, role: roles.admin)
 
     // Up to four cores serve requests. They share what's provided above, and each has its own

@@ -3,30 +3,11 @@
 // read a limit to match.
 import json
 import tasks
-import server/attachments
 import ./address
-import ./scenes { budget, digest_of }
-import ./sighting { Content, Sighting }
-import ./state { Capture, capture_id, State }
+import ./samples { add_capture }
+import ./scenes { budget }
+import ./state { State }
 import ./views { PeriodPage }
-
-fn add(edit shelf: State, url: Str, second: Int, bytes: Str, volunteer: Str = "ann") {
-  digest = digest_of(bytes)
-  if not shelf.files.has(digest) { shelf.files.insert(digest, attachments.fake_file(bytes)) }
-  capture = Capture {
-    address: address.parse(url) else panic("it's valid"),
-    address_as_given: url,
-    sighting: Sighting {
-      at: Moment.from_seconds(second),
-      content: Content.file(digest),
-      volunteer,
-    },
-    uploader_id: volunteer,
-    uploaded_at: Moment.epoch(),
-  }
-
-  shelf.captures.insert(capture_id(capture.address, capture.sighting), capture)
-}
 
 // Returns the first page of the budget's history, or fails the test if that takes too much memory.
 fn read_within(memory: Int, shelf: State) -> PeriodPage {
@@ -40,9 +21,11 @@ fn longest_address(number: Int) -> Text { "https://a.tw/{number}/".pad_end(2_048
 
 test "a history can be read after its old file turns up at very many long addresses" {
   var shelf = State {}
-  add(edit shelf, budget, 0, "old")
-  add(edit shelf, budget, 1, "new")
-  for i in 0..1_000 { add(edit shelf, longest_address(i), 2 + i, "old", "eve") }
+  add_capture(edit shelf, budget, 0, "old")
+  add_capture(edit shelf, budget, 1, "new")
+  for i in 0..1_000 {
+    add_capture(edit shelf, longest_address(i), 2 + i, "old", "eve")
+  }
 
   expect json.encode(read_within((256 << 20) / 100, shelf).periods)
     .contains(`"moved_to_count":1000`)
@@ -53,13 +36,13 @@ test "a capture at another address costs a read under 200 bytes, however they're
   (addresses, seconds, absences) = (each(1, 30, 3_000), each(1, 3_000), each(1, 3))
   var shelf = State {}
   for turn in 0..absences {
-    add(edit shelf, budget, turn * 10_000, "old")
-    add(edit shelf, budget, turn * 10_000 + 1, "new")
+    add_capture(edit shelf, budget, turn * 10_000, "old")
+    add_capture(edit shelf, budget, turn * 10_000 + 1, "new")
   }
 
   for i in 0..3_000 {
     second = i % absences * 10_000 + 2 + i % seconds
-    add(edit shelf, longest_address(i % addresses), second, "old", "eve{i}")
+    add_capture(edit shelf, longest_address(i % addresses), second, "old", "eve{i}")
   }
 
   expect read_within(3_000 * 200 + absences * 100_000, shelf).periods.size == 2 * absences

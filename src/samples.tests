@@ -1,5 +1,9 @@
 // Sightings for tests. There are few times, contents and volunteers, so generated ones often tie.
+import server/attachments
+import ./address
+import ./scenes { digest_of }
 import ./sighting { Content, Digest, Sighting }
+import ./state { Capture, capture_id, State }
 
 pub type Found = nothing | a | b | c
 pub type Volunteer = ann | bo | cy
@@ -17,4 +21,24 @@ pub fn seen(second: Int, found: Found, volunteer: Volunteer = :ann) -> Sighting 
 
 pub fn sightings_of(samples: [Sample]) -> List<Sighting> {
   samples.map(sample => seen(sample.second, sample.found, sample.volunteer))
+}
+
+// Puts a capture straight on a shelf, which is much quicker than an upload in a scene.
+pub fn add_capture(edit shelf: State, url: Str, second: Int, bytes: Str?, volunteer: Str = "ann") {
+  var content = sighting.absent
+  if bytes is some(file) {
+    digest = digest_of(file)
+    if not shelf.files.has(digest) { shelf.files.insert(digest, attachments.fake_file(file)) }
+    content = Content.file(digest)
+  }
+
+  capture = Capture {
+    address: address.parse(url) else panic("it's valid"),
+    address_as_given: url,
+    sighting: Sighting { at: Moment.from_seconds(second), content, volunteer },
+    uploader_id: volunteer,
+    uploaded_at: Moment.epoch(),
+  }
+
+  shelf.captures.insert(capture_id(capture.address, capture.sighting), capture)
 }

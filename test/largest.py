@@ -8,7 +8,7 @@ import shutil
 import subprocess
 import sys
 import time
-from concurrent.futures import ThreadPoolExecutor
+from concurrent.futures import ThreadPoolExecutor, as_completed
 from datetime import datetime, timedelta, timezone
 from urllib.parse import urlencode
 
@@ -99,7 +99,7 @@ def check_crowd_of_readers():
 
     with ThreadPoolExecutor(READERS) as pool:
         long_reads = [pool.submit(read_quietly, ADDRESS) for _ in range(2 * READERS)]
-        long_reads[READERS // 4].result()
+        next(as_completed(long_reads))  # By now the crowd has arrived.
         for _ in range(10):
             read_quietly(LONGEST_ADDRESS)
         waiting = sum(not long_read.done() for long_read in long_reads)
@@ -107,7 +107,7 @@ def check_crowd_of_readers():
         long_read.result()
 
     print(f"{waiting} long reads were left after 10 short ones")
-    assert waiting > READERS // 2
+    assert waiting > READERS
 
 
 if shutil.disk_usage(".").free < 2 << 30:

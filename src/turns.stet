@@ -1,0 +1,49 @@
+// Has costly reads of a history wait their turn, so that the others don't queue behind them.
+import error
+import server/http { Request }
+import server/slots
+import ./address { Address }
+import ./state { database, State }
+
+// It takes a few milliseconds to go through this many captures.
+const max_cheap_captures = 5_000
+
+const max_running = 2
+const max_wait = 20s
+
+// A read that waits still holds one of the server's places for requests.
+const line = slots.Limit { name: "costly reads", max_per_key: 100 }
+
+// Reads the State for an answer about `address`. Fails with 503 if it can't get a turn.
+pub fn read<T: Copy + Owned>(request: Request, address: Address, answer: pure fn(State) -> T) -> T {
+  if not database.read(request, state => is_costly(state, address)) {
+    return database.read(request, answer)
+  }
+
+  slots.try_run(line, "", () => {
+    slots.run_when_free(
+      "costly read",
+      () => max_running,
+      max_wait,
+      () => database.read(request, answer),
+    ) else fail busy()
+  }) else fail busy()
+}
+
+fn busy() -> error.Error {
+  error.unavailable("too many long histories are being read", code: "busy")
+}
+
+// A read goes through the address's captures, and looks for moves among those of its files.
+fn is_costly(state: State, address: Address, max_cheap: Size = max_cheap_captures) -> Bool {
+  if state.captures.all_by(it => it.address).under(address.url).count() > max_cheap { return true }
+
+  var digests = Set<Text>(), of_its_files = 0
+  for row in state.captures.all_by(it => it.address).under(address.url) {
+    if row.value().sighting.content.digest() is some(digest) and digests.add(digest) {
+      of_its_files += state.captures.all_by(it => it.file).under(digest).count()
+    }
+  }
+
+  of_its_files > max_cheap
+}
