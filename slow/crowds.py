@@ -82,6 +82,19 @@ def check_many_moves():
         check_crowd(address, readers)
 
 
+def check_longest_history():
+    """Four volunteers with the longest names spend their whole quotas on a feed that stays the same."""
+    address = "https://data.gov.tw/feed.csv"
+    for letter in "wxyz":
+        join_and_upload(letter * 64, [(address, 60 * minute, b"same") for minute in range(100_000)])
+
+    status, reply = history(address)
+    assert status == 200, reply
+    version = reply["periods"][0]["versions"][0]
+    assert (version["sighting_count"], version["witness_count"]) == (400_000, 4)
+    check_crowd(address, 64)
+
+
 with socket.socket() as probe:
     probe.bind(("127.0.0.1", 0))
     port = probe.getsockname()[1]
@@ -98,6 +111,7 @@ with tempfile.TemporaryDirectory() as folder:
         assert server.stdout.readline(), "the server didn't start"
         join_and_upload("ann", [(SHORT, 0, b"short")])
         check_many_moves()
+        check_longest_history()
     finally:
         server.terminate()
         server.wait()
