@@ -1,9 +1,9 @@
 // A read that runs out of memory gets 507, and so does every later one, since captures are never
-// removed. These tests take a thousand captures where a volunteer may have 100,000, and give the
-// read a limit to match.
+// removed. These tests take a few thousand captures at most, and scale the read's limit to match.
 import json
 import tasks
 import ./address
+import ./datasets
 import ./samples { add_capture }
 import ./scenes { budget }
 import ./state { State }
@@ -46,4 +46,15 @@ test "a capture at another address costs a read under 200 bytes, however they're
   }
 
   expect read_within(3_000 * 200 + absences * 100_000, shelf).periods.size == 2 * absences
+}
+
+test "a read has room for a million captures of its address, however they fall into periods" {
+  (files, seconds) = (each(1, 2, 1_000), each(1, 30, 1_000))
+  var shelf = State {}
+  for i in 0..1_000 {
+    longest_name = "{i}".pad_end(64, 'a')
+    add_capture(edit shelf, budget, i % seconds, "{i % files}", longest_name)
+  }
+
+  expect not read_within(datasets.max_read_memory / 1_000, shelf).periods.is_empty()
 }
