@@ -44,3 +44,5 @@
 - A read of `/history` or `/dataset` is costly if the address has over 5,000 captures, or its files
   have that many anywhere. Two of those run at once, and the others wait. One gets 503 `busy` if it
   has waited 20 s, or if 100 are already under way.
+- Such a read may use 2 GiB, which is enough for an address with a million captures. Past that it
+  may get 507.

@@ -12,7 +12,8 @@ import ./state { database, State }
 import ./turns
 import ./views { FileView, PeriodView }
 
-pub const max_read_memory = 256 << 20
+// A read holds about 1 KB for each capture of its address, and only two long ones run at once.
+pub const max_read_memory = 2 << 30
 
 pub fn add_routes(edit router: http.Router<Text>) {
   // These read all of an address's captures, which can take longer than the usual CPU limit. `slow`
