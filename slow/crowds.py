@@ -1,5 +1,8 @@
 #!/usr/bin/env python3
-"""Has crowds read the costliest histories on the built server. Usage: slow/crowds.py tmp/main"""
+"""Has crowds read the costliest histories on the built server, in about ten minutes.
+
+Usage: slow/crowds.py tmp/main [moves] [longest] [times]
+"""
 import http.client
 import json
 import os
@@ -27,8 +30,8 @@ def call(connection, method, path, body=None, headers={}):
     return reply.status, json.loads(reply.read())
 
 
-def history(address):
-    return call(connect(), "GET", "/history?" + urlencode({"address": address}))
+def history(address, limit=50):
+    return call(connect(), "GET", "/history?" + urlencode({"address": address, "limit": limit}))
 
 
 def join_and_upload(name, captures):
@@ -95,6 +98,31 @@ def check_longest_history():
     check_crowd(address, 64)
 
 
+def check_read_times():
+    """A read may fail if it ends just as it reaches a limit on CPU time, so these aim for 2 s."""
+    address = "https://data.gov.tw/flapping.csv"
+
+    # Each version of these 100 conflicts is looked for in every later period.
+    join_and_upload("cy", [(address, number // 20, b"%d" % number) for number in range(2_000)])
+    for name, first in [("di", 100), ("ed", 100_100)]:
+        seconds = range(first, first + 100_000)
+        join_and_upload(name, [(address, second, b"ab"[second % 2 :][:1]) for second in seconds])
+
+    def read_many(_):
+        limit = 60
+        for _ in range(120):
+            started = time.monotonic()
+            status, reply = history(address, limit)
+            assert status == 200, (status, reply)
+            limit = min(limit + 1, 100) if time.monotonic() - started < 2.02 else max(limit - 1, 1)
+
+    with ThreadPoolExecutor(2) as pool:
+        list(pool.map(read_many, range(2)))
+    print("240 reads of about 2 s all got 200")
+
+
+CHECKS = {"moves": check_many_moves, "longest": check_longest_history, "times": check_read_times}
+
 with socket.socket() as probe:
     probe.bind(("127.0.0.1", 0))
     port = probe.getsockname()[1]
@@ -110,8 +138,8 @@ with tempfile.TemporaryDirectory() as folder:
     try:
         assert server.stdout.readline(), "the server didn't start"
         join_and_upload("ann", [(SHORT, 0, b"short")])
-        check_many_moves()
-        check_longest_history()
+        for name in sys.argv[2:] or CHECKS:
+            CHECKS[name]()
     finally:
         server.terminate()
         server.wait()
