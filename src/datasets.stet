@@ -16,10 +16,9 @@ import ./views { FileView, PeriodView }
 pub const max_read_memory = 2 << 30
 
 pub fn add_routes(edit router: http.Router<Text>) {
-  // These read all of an address's captures, which can take longer than the usual CPU limit. `slow`
-  // lets a read go on past `cpu`, but one that ends just as it gets there may get 500. So `cpu` is
-  // well above the 0.2 s that a volunteer's whole quota of captures takes.
-  router.with(http.Options { cpu: 2s, slow: :cut, memory: max_read_memory }, group => {
+  // A read that ends just as it reaches `cpu` may get 500, so that's set beyond the 30 s that any
+  // request may take. It's `turns` that keeps long reads from crowding out the rest.
+  router.with(http.Options { cpu: 60s, memory: max_read_memory }, group => {
     group.read("GET /history", show_history)
     group.read("GET /dataset", show_dataset)
   })
