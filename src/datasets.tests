@@ -84,13 +84,14 @@ test "volunteers who upload at the same time get the history that they would one
 test "a reader gets the file of a date, with its sightings" {
   with_server(() => {
     first = upload(sign_up("ann"), budget, january(2), "old")
-    _ = upload(sign_up("bo"), budget, january(4), "old")
+    second = upload(sign_up("bo"), budget, january(4), "old")
 
     answer = dataset(budget, "2027-01-03")
     expect answer.text_at("status") == "confirmed"
     expect anonymous().get(answer.text_at("file.download")).body == "old"
     expect column(answer, "periods.0.versions.0.sightings", "volunteer") == "ann bo"
-    expect answer.text_at("periods.0.versions.0.sightings.0.capture") == first.text_at("id")
+    expect column(answer, "periods.0.versions.0.sightings", "capture")
+      == "{first.text_at("id")} {second.text_at("id")}"
 
     later = dataset(budget, "2099-01-01")
     expect later.text_at("status") == "last_seen"

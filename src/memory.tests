@@ -17,7 +17,8 @@ fn read_within(memory: Int, shelf: State) -> PeriodPage {
   })
 }
 
-fn longest_address(number: Int) -> Text { "https://a.tw/{number}/".pad_end(2_048, 'a') }
+// These differ only in their last bytes.
+fn longest_address(number: Int) -> Text { "https://a.tw/" + "{number}".pad_start(2_035, 'a') }
 
 test "a history can be read after its old file turns up at very many long addresses" {
   var shelf = State {}

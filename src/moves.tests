@@ -99,3 +99,29 @@ test "a file counts as replaced if any side of the next conflict has another" {
     expect first_moves(budget, "address") == if is_move { archive } else { "" }
   })
 }
+
+test "a file's time away starts and ends to the second" {
+  // The file is last seen at :10, is gone or replaced at :20, and is back at :30.
+  (is_replaced, second, is_move) = each(
+    (false, 10, false),
+    (false, 11, true),
+    (false, 29, true),
+    (false, 30, false),
+    (true, 19, false),
+    (true, 20, true),
+  )
+
+  minute = "2027-01-01T00:00"
+  with_server(() => {
+    ann = sign_up("ann")
+    for seen in [10, 30] { _ = upload(ann, budget, "{minute}:{seen}Z", "a") }
+    _ = if is_replaced {
+      upload(ann, budget, "{minute}:20Z", "b")
+    } else {
+      report_absence(ann, budget, "{minute}:20Z")
+    }
+
+    _ = upload(ann, archive, "{minute}:{second}Z", "a")
+    expect first_moves(budget, "address") == if is_move { archive } else { "" }
+  })
+}
