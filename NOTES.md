@@ -4,10 +4,22 @@
 - **How close in time do two differing captures have to be to conflict?** The same second. Any
   further apart, they're a change, and the time between them is uncertain.
 - **Whose day is "a date"?** Taiwan's (UTC+8), and the whole of it. If the captures of that day
-  differ, the day is uncertain and all of them are offered.
+  differ, the day is uncertain and all of them are offered. If they agree, it's confirmed, even when
+  the next day's differ and the change may have come that evening.
 - **Does discounting take a file down?** No. It takes the capture out of every history, but the
   capture and its bytes stay public. Anyone may join and upload, so an owner who has to remove
   unlawful files needs a takedown, which the spec doesn't describe.
+- **Who may join?** Anyone, at 600 accounts an hour from one IP address, and nobody can be banned.
+  So one person can be many witnesses, or take a name that looks like another's, such as "ann" with
+  a Cyrillic "а". Each account can fill 0.5 GB of memory and 20 GiB of disk for good, and a full
+  server takes no more uploads. Moderators discount one capture at a time. The alternative is to
+  join by invitation, with a way to ban a volunteer and discount all of their captures.
+- **What about an API key in an address?** It's published with the rest, for good, and volunteers
+  who use different keys get separate histories. The alternative is to drop or refuse parameters
+  such as `api_key`, which takes a list of the agencies' names for them.
+- **Are 100,000 captures enough for a volunteer?** That's the limit, and it's never reset. A bot
+  that fetches 12 datasets every hour reaches it in under a year. The alternative is a higher limit
+  for volunteers whom the admin trusts.
 
 ## Rules that must always hold
 1. What I uploaded is never lost or altered, and nobody can upload in my name.
@@ -28,6 +40,9 @@
 - An address is refused if it has a login, is over 2,048 bytes as given or once normalized, or has
   a host that isn't ASCII. Such a host can be sent in its `xn--` form.
 - A time needs an offset, is kept to the second, and may be up to 5 minutes ahead of the server's.
+- A date in a gap between two conflicts is uncertain, even if both are over the same files. They're
+  then one period, and that's what is offered.
+- `/addresses` normalizes its `prefix` as an address, so it has to have the whole host.
 - A route that takes an address refuses a query parameter that it doesn't know.
 - An account can't be renamed or deleted, since its name stays on its captures.
 - A file has moved if its address was next captured without it, and another address was captured
@@ -44,5 +59,5 @@
 - A read of `/history` or `/dataset` is costly if the address has over 5,000 captures, or its files
   have that many anywhere. Two of those run at once, and the others wait. One gets 503 `busy` if it
   has waited 20 s, or if 100 are already under way.
-- Such a read may use 2 GiB, which is enough for an address with a million captures. Past that it
-  may get 507.
+- A read of a history may use 2 GiB, which is enough for an address with a million captures. Past
+  that it may get 507.

@@ -82,9 +82,9 @@ What a reader gets:
   every field and list. So neither upload order nor a discounted capture changes one.
 - Periods don't overlap, neighbors differ, and each capture is in a period that has its content.
   Content that changes and returns forms separate periods.
-- A date between two differing captures is uncertain, and both are offered. Whatever was captured
-  on the date itself is offered. A date inside a period with one content is confirmed, and no
-  capture on a confirmed date or in its period says otherwise.
+- A date in the gap between two differing captures is uncertain, and both are offered. Whatever was
+  captured on the date itself is offered. A date inside a period with one content is confirmed, and
+  no capture on a confirmed date or in its period says otherwise.
 - A date is `last_seen` just if it's after every capture and the last ones agree. It's `conflicting`
   if they don't, or if its own captures are all of one second and disagree. A conflict always offers
   two captures of one second that disagree, and is never said of a date in a gap between captures.
@@ -122,7 +122,11 @@ volunteer's captures. That limit isn't proved.
 - The quota of bytes, at 10 bytes. `slow/quota.py tmp/main` fills the real one, and is run by hand,
   since it writes 20 GiB.
 - That an acknowledged upload outlasts a crash, a power failure or a failing disk.
+- The memory that a read takes, on a few thousand captures, and that a crowd on a long history
+  doesn't hold up a short one. `slow/crowds.py tmp/main` tries 400,000 captures, 100,000 moves and
+  700 readers, and is run by hand.
 
 A history is worked out on each request. That takes about 0.2 s for an address with 100,000
-captures, and 0.8 s with 300,000. A read that ends just as it reaches 2 s of CPU time may get 500,
-and can be sent again.
+captures, and 0.7 s with 300,000. A page of 100 conflicts with 20 versions each takes up to ten
+times as long. Costly reads take turns, so under a crowd one may wait, or get 503 and have to be
+sent again.
