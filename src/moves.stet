@@ -124,10 +124,7 @@ proof fn earliest_is_listed(
   require are_earliest(others, state, content, window, limit)
 
   claim every move in moves { others.has(move) } by {
-    if not others.has(move) {
-      prove every other in others { moves.has(other) }
-      pigeonhole(others, other => other, moves)
-    }
+    if not others.has(move) { pigeonhole(others, other => other, moves) }
   }
 }
 
