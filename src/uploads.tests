@@ -1,5 +1,5 @@
 import tasks
-import server/scenarios { anonymous, count_files_containing, kill, start, wait }
+import server/scenarios { Reply, TestClient, anonymous, count_files_containing, kill, start, wait }
 import ./scenes { budget, january, report_absence, digest_of, sign_up, upload, with_server }
 
 with scenarios
@@ -102,5 +102,32 @@ test "a file that's sent as an absence is refused" {
   with_server(() => {
     path = "/absences?{scenes.fetch_query(budget, january(1))}"
     expect sign_up("ann").call_with_bytes("POST", path, "roads,120").text_at("error") == "has_body"
+  })
+}
+
+// Sends a POST as raw text. `rest` is the headers that frame its body, a blank line, and the body.
+fn post_framed(volunteer: TestClient, path: Str, rest: Str) -> Reply {
+  headers = volunteer.headers.map(((name, value)) => "{name}: {value}\r\n").join("")
+  request = "POST {path} HTTP/1.1\r\nhost: 127.0.0.1\r\n{headers}{rest}"
+  [reply] = scenarios.write("raw", request, 5s) else panic("a request gets one reply")
+  scenarios.close("raw")
+  reply
+}
+
+fn chunked(chunks: [Text]) -> Text {
+  body = chunks.map(chunk => "{chunk.size.hex(1)}\r\n{chunk}\r\n").join("")
+  "transfer-encoding: chunked\r\n\r\n{body}0\r\n\r\n"
+}
+
+test "an absence may have a chunked body, but only an empty one" {
+  with_server(() => {
+    ann = sign_up("ann")
+    path = "/absences?{scenes.fetch_query(budget, january(1))}"
+    refused = post_framed(ann, path, chunked(["x"]))
+    expect refused.status() == 400 and refused.text_at("error") == "has_body"
+    expect scenarios.stored_rows("captures").is_empty()
+
+    expect post_framed(ann, path, chunked([])).status() == 201
+    expect post_framed(ann, path, "\r\n").status() == 200
   })
 }
