@@ -131,3 +131,33 @@ test "an absence may have a chunked body, but only an empty one" {
     expect post_framed(ann, path, "\r\n").status() == 200
   })
 }
+
+test "a report is judged by the bytes of its body, however they're framed" {
+  chunks: List<Text> = each([], ["0"], ["\r\n"], ["roads", ",120"])
+  route = each("/absences", "/captures")
+  bytes = chunks.join("")
+  var framings: List<Text> = [
+    "content-length: {bytes.size}\r\n\r\n{bytes}",
+    chunked(chunks),
+    chunked(chunks).trim_suffix("\r\n") + "x-trailer: 1\r\n\r\n",
+    "content-type: application/json\r\n" + chunked(chunks),
+    "content-type: application/x-www-form-urlencoded\r\n" + chunked(chunks),
+  ]
+
+  if bytes.is_empty() { framings.push("\r\n") }
+
+  with_server(() => {
+    ann = sign_up("ann")
+    for i, framing in framings {
+      reply = post_framed(ann, "{route}?{scenes.fetch_query(budget, january(i + 1))}", framing)
+      if route == "/captures" {
+        expect reply.status() == 201 and reply.text_at("file.sha256") == digest_of(bytes)
+      } else if bytes.is_empty() {
+        expect reply.status() == 201 and reply.json_at("file") == "null"
+      } else {
+        expect reply.status() == 400 and reply.text_at("error") == "has_body"
+        expect scenarios.stored_rows("captures").is_empty()
+      }
+    }
+  })
+}
