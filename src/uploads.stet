@@ -41,11 +41,17 @@ fn read_fetch(request: Request, query: FetchQuery) -> Fetch {
   Fetch { address, address_as_given: query.address, at }
 }
 
-fn save_absence(caller: SignedIn<Text>, request: Request, query: FetchQuery) -> Response {
+fn save_absence(
+  caller: SignedIn<Text>,
+  request: Request,
+  query: FetchQuery,
+  body: http.Body,
+) -> Response {
   fetch = read_fetch(request, query)
 
-  // A file that's sent here by mistake mustn't go on record as having vanished.
-  if request.has_body() {
+  // A file that's sent here by mistake mustn't go on record as having vanished. The headers don't
+  // say whether there is one, since a chunked body may turn out to be empty.
+  if not body.bytes.is_empty() {
     fail error.bad_request("An absence has no body. Send a file to /captures.", code: "has_body")
   }
 
