@@ -46,6 +46,10 @@ HOSTS lists the names that it answers to. In another terminal, with curl 7.87 or
 Percent-encode every value in a query. A list comes in pages of `limit` (50, and at most 100), and
 its `next` is the `from` of the following page. An error is `{"error": code, "message": text}`.
 
+**Addresses are public for good, so take your keys out of them.** An upload gets 400 `has_key` if its
+address has a parameter named `api_key`, `api-key`, `apikey`, `access_token` or `authorization`. A
+key under any other name, such as `key` or `token`, or in the path, is accepted and published.
+
 `/dataset` offers the `periods` that apply, with a `status`:
 
 | Status | Meaning | `file` |

@@ -36,6 +36,26 @@ pub fn parse(given: Str) -> Address? {
   if text.size > max_bytes { none } else { Address { url: text } }
 }
 
+const key_names: [Literal] = ["api_key", "api-key", "apikey", "access_token", "authorization"]
+
+const separators = ascii_set("?&;#")
+
+// Returns the name of a key that would be published with the address. A capture shows its address
+// as it was given, so that's also a name with a value outside the query, as in `#access_token=…`.
+pub fn key_name_in(given: Str) -> Literal? {
+  query = given.trim().cut('#').0.cut('?').1 else ""
+  with_values = given.split_in(separators)
+    .filter(pair => pair.cut('=').1 is some(value) and not value.is_empty())
+  for pair in query.split('&').list() + with_values {
+    name = pair.cut('=').0.percent_decode() else continue
+    for key_name in key_names {
+      if name.equals_no_case_ascii(key_name) { return key_name }
+    }
+  }
+
+  none
+}
+
 // The sort is stable, because the order of a repeated parameter's values can matter to a server.
 fn normalize_query(query: Str) -> Text {
   normalize_escapes(query)

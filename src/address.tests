@@ -76,3 +76,46 @@ test "a normalized address normalizes to itself" (choices: List<u8>) {
   given = "https://a.tw/" + choices.map(choice => pieces[choice % pieces.size]).join("")
   if normal(given) is some(once) { expect normal(once) == once }
 }
+
+test "a key's parameter is found in any case, however it's escaped, with or without a value" {
+  name: Str = each("api_key", "api-key", "apikey", "access_token", "authorization")
+  escaped = name.upper_ascii().bytes.map(byte => "%{byte.hex(2)}").join("")
+  for spelling in [Text(name), name.upper_ascii(), escaped, escaped.upper_ascii()] {
+    for before in ["?", "?a=1&", "/?%FF=%&&"] {
+      for after in ["", " ", "=", "=K", "=%", "&b=2", "#top"] {
+        expect key_name_in("https://a.tw{before}{spelling}{after}") == name
+      }
+    }
+  }
+}
+
+test "a key is found outside the query's own parameters too, if it has a value" {
+  before = each("#", "#/view?", "?a=1#b=2&", "?a=1;", "?a=1&amp;", "?a=1?", "data&", "data;")
+  expect key_name_in("https://a.tw/{before}Access%5Ftoken=K") == "access_token"
+  expect key_name_in("https://a.tw/{before}access_token") is none
+}
+
+test "other parameters aren't keys" {
+  rest = each(
+    "?key=5",
+    "?q=api_key",
+    "?q=api_key=5",
+    "?q=1%26api_key%3D5",
+    "?my_api_key=5&api_keys=5&api+key=5&api%255Fkey=5",
+    "api_key=5/authorization",
+  )
+
+  expect key_name_in("https://a.tw/{rest}") is none
+}
+
+const key_pieces: List<Text> = [
+  "?", "&", "=", "#", ";", " ", "%", "%26", "/..", "apikey", "API%5fKEY", "%61pi-key", "utm_",
+]
+
+test "normalizing never brings out a key that wasn't found" (choices: List<u8>) {
+  given = "https://a.tw/?" + choices.map(choice => key_pieces[choice % key_pieces.size]).join("")
+  if key_name_in(given) is none and normal(given) is some(filed) {
+    names = url.parse_query(filed.cut('?').1 else "").map(pair => pair.name.lower_ascii())
+    expect not names.any(name => name is "apikey" | "api_key" | "api-key")
+  }
+}

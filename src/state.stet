@@ -162,6 +162,15 @@ pub State is saved_state.Stored {
     kept_filed = tx.keeps_rule("a report is only ever saved under one id", is_filed)
     proved require kept_filed
 
+    // An older capture may have a key, and can still be ruled on.
+    is_keyless = captures.all_new_values(
+      before.captures,
+      row => row.address_as_given,
+      given => address.key_name_in(given) is none,
+    )
+    kept_keyless = tx.keeps_rule("a new capture's address has no key", is_keyless)
+    proved require kept_keyless
+
     by_moderator = captures.all_new_values(
       before.captures,
       row => row.rulings.size,

@@ -97,6 +97,11 @@ test "a report is only ever saved under one id" {
   )
 }
 
+test "a new capture's address has no key" {
+  address_as_given = "https://data.gov.tw/#api_key=K"
+  expect not may_add("bo", people => Capture { ..absence_by(people.bo), address_as_given })
+}
+
 // The proofs don't look inside the hash. If it left out a part, an upload would be dropped as a
 // repeat of another.
 test "reports that differ in any part have different ids" {

@@ -6,7 +6,7 @@ import server/http { Request, Response, SignedIn }
 import server/rules
 import server/saved_state { Tx }
 import server/verbs { Verbs }
-import ./address { Address }
+import ./address as addresses { Address }
 import ./captures
 import ./inputs
 import ./sighting { Content, Digest, Sighting }
@@ -28,11 +28,19 @@ pub fn add_routes(edit router: http.Router<Text>) {
 data FetchQuery is http.Query { address: Text, fetched_at: Timestamp }
 
 // Where and when a volunteer looked.
-data Fetch { address: Address, address_as_given: Text, at: Moment }
+type Fetch { address: Address, address_as_given: Text, at: Moment }
+  claim addresses.key_name_in(@address_as_given) is none
 
 fn read_fetch(request: Request, query: FetchQuery) -> Fetch {
   inputs.refuse_other_parameters(request, ["address", "fetched_at"])
   address = inputs.address_in(query.address)
+  if addresses.key_name_in(query.address) is some(name) {
+    fail error.bad_request(
+      "The address has the parameter {name}, which would be published. Send the address without it.",
+      code: "has_key",
+    )
+  }
+
   at = query.fetched_at.moment().round_down(1s)
   if at > Clock.now() + max_clock_lead {
     fail error.with_field(error.bad_request("fetched_at is in the future"), "fetched_at")

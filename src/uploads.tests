@@ -161,3 +161,43 @@ test "a report is judged by the bytes of its body, however they're framed" {
     }
   })
 }
+
+test "a report that would publish a key is refused, and nothing of it is kept" {
+  (rest, name) = each(
+    ("?format=csv&api_key=SECRET", "api_key"),
+    ("?Authorization=SECRET", "authorization"),
+    ("?API%5FKEY=SECRET", "api_key"),
+    ("?apikey", "apikey"),
+    ("#access_token=SECRET", "access_token"),
+  )
+
+  address = "https://data.gov.tw/aqi{rest}"
+  with_server(() => {
+    ann = sign_up("ann")
+    _ = report_absence(ann, budget, january(1))
+    listed = anonymous().get("/addresses").body
+    for refused in [
+      upload(ann, address, january(1), "pm2.5,12"),
+      report_absence(ann, address, january(1)),
+    ] {
+      expect refused.status() == 400 and refused.text_at("error") == "has_key"
+      expect refused.text_at("message").contains(name) and not refused.contains("SECRET")
+      expect refused.text_at("message").ends_with("Send the address without it.")
+    }
+
+    // Nor is it repeated when the report is refused for another reason.
+    expect not report_absence(ann, address, "yesterday").contains("SECRET")
+    expect not report_absence(ann, address.replace("https", "ftp"), january(1)).contains("SECRET")
+
+    wait(1m)
+    expect anonymous().get("/files/{digest_of("pm2.5,12")}").status() == 404
+    expect anonymous().get("/addresses").body == listed
+    expect scenarios.count_writes_containing(each("SECRET", "pm2.5,12")) == 0
+    expect not scenarios.server_log(0).any(line => line.contains("SECRET"))
+  })
+}
+
+test "an address may have a parameter with any other name" {
+  address = "https://data.gov.tw/aqi?{each("key=5", "q=api_key")}"
+  with_server(() => expect upload(sign_up("ann"), address, january(1), "pm2.5,12").status() == 201)
+}
