@@ -1,0 +1,36 @@
+// old_shelf/ is the data folder of an earlier build, less its padding. That build took addresses
+// with keys, and only saw conflicts within one second. These captures are from 1 March 2026:
+// - ann got "A" from `keyed` at 10:00:00.
+// - ann got "A" from the budget at 10:00:00, and bo got "B" at 10:00:20.
+import server/scenarios { anonymous }
+import ./main as server
+import ./scenes { dataset, history, log_in, rule_on }
+
+with scenarios
+
+const saved = embed "old_shelf/"
+const keyed = "https://data.gov.tw/old?api_key=K"
+
+fn with_old_shelf(scene: fn()) {
+  paths = saved.map(((name, _)) => "data/{name}")
+  scenarios.run(
+    server.main,
+    settings: ["ADMIN_NAME=admin", "ADMIN_PASSWORD=admin long phrase"],
+    files: List.filled_by(saved.size, i => (paths[i][..], saved[i].1)),
+    scene,
+  )
+}
+
+test "a capture that was saved with a key can still be read, and ruled on" {
+  with_old_shelf(() => {
+    id = history(keyed).text_at("periods.0.versions.0.sightings.0.capture")
+    capture = anonymous().get("/captures/{id}")
+    expect capture.text_at("address") == keyed and capture.text_at("volunteer") == "ann"
+    expect anonymous().get(dataset(keyed, "2026-03-01").text_at("file.download")).body == "A"
+    expect anonymous().get("/addresses?prefix={keyed.percent_encode()}").int_at("addresses.size")
+      == 1
+
+    expect rule_on(log_in("admin"), capture, "discount").status() == 200
+    expect history(keyed).int_at("period_count") == 0
+  })
+}

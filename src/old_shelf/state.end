@@ -1,0 +1,2 @@
+
+1122803878 7249 12 2 3892

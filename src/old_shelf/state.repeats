@@ -1,0 +1,1 @@
+‹ω#σοσaΜr½QΐJΞμbm6ζο§oYd:ªV³έi
