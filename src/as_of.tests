@@ -1,4 +1,4 @@
-import ./samples { Found, Sample, Second, seen, sightings_of }
+import ./samples { Found, Sample, second_of, seen, sightings_of, Tick }
 
 fn span_of(text: Str) -> Text? { parse_span(text).map(span => "{span.first} {span.last}") }
 
@@ -37,7 +37,7 @@ test "a conflict that's the last word stays a conflict" {
 
 // This works from the nearest captures alone, and knows nothing of periods.
 fn model(samples: [Sample], first: Int, last: Int) -> (Status, List<Found>) {
-  seconds: List<Int> = samples.map(sample => sample.second)
+  seconds: List<Int> = samples.map(sample => second_of(sample.tick))
   within = seconds.filter(second => first <= second <= last)
   (before, after) =
     (seconds.filter(second => second < first).max(), seconds.filter(second => second > last).min())
@@ -49,7 +49,9 @@ fn model(samples: [Sample], first: Int, last: Int) -> (Status, List<Found>) {
   }
 
   finds = relevant.map(
-    second => Found.all.filter(found => samples.any(s => s.second == second and s.found == found))
+    second => Found.all.filter(
+      found => samples.any(s => second_of(s.tick) == second and s.found == found)
+    )
   )
   offered = Found.all.filter(found => finds.any(find => find.has(found)))
   is_between = within.is_empty() and after is not none
@@ -60,8 +62,8 @@ fn model(samples: [Sample], first: Int, last: Int) -> (Status, List<Found>) {
   (if offered.size > 1 { :conflicting } else { agreed }, offered)
 }
 
-test "answers match a plain model" (samples: List<Sample>, one: Second, other: Second) {
-  (first, last) = (min(one, other), max(one, other))
+test "answers match a plain model" (samples: List<Sample>, one: Tick, other: Tick) {
+  (first, last) = (second_of(min(one, other)), second_of(max(one, other)))
   expect ask(sightings_of(samples), first, last) == model(samples, first, last)
 }
 
@@ -69,13 +71,14 @@ test "answers match a plain model" (samples: List<Sample>, one: Second, other: S
 test "they match it for whatever was found in each of three seconds" {
   finds: List<List<Found>> = [[], [:nothing], [:a], [:b], [:nothing, :a], [:a, :b]]
   var samples = List<Sample>()
-  for second in [1, 3, 5] {
-    for found in finds[each(0..finds.size)] { samples.push(Sample { second, found }) }
+  for tick in [1, 3, 5] {
+    for found in finds[each(0..finds.size)] { samples.push(Sample { tick, found }) }
   }
 
   for first in 0..=6 {
     for last in first..=6 {
-      expect ask(sightings_of(samples), first, last) == model(samples, first, last)
+      (from, to) = (second_of(first), second_of(last))
+      expect ask(sightings_of(samples), from, to) == model(samples, from, to)
     }
   }
 }

@@ -7,8 +7,11 @@ import ./state { Capture, capture_id, State }
 
 pub type Found = nothing | a | b | c
 pub type Volunteer = ann | bo | cy
-pub type Second = Int where 0 <= it <= 9
-pub data Sample { second: Second, found: Found, volunteer: Volunteer = :ann }
+pub type Tick = Int where 0 <= it <= 9
+pub data Sample { tick: Tick, found: Found, volunteer: Volunteer = :ann }
+
+// Many of these are 300 seconds apart, or a second more or less.
+pub fn second_of(tick: Tick) -> Int { [0, 1, 2, 150, 300, 301, 302, 450, 601, 602][tick] }
 
 pub fn Found.content(self) -> Content {
   if self is :nothing { return sighting.absent }
@@ -20,7 +23,7 @@ pub fn seen(second: Int, found: Found, volunteer: Volunteer = :ann) -> Sighting 
 }
 
 pub fn sightings_of(samples: [Sample]) -> List<Sighting> {
-  samples.map(sample => seen(sample.second, sample.found, sample.volunteer))
+  samples.map(sample => seen(second_of(sample.tick), sample.found, sample.volunteer))
 }
 
 // Puts a capture straight on a shelf, which is much quicker than an upload in a scene.

@@ -1,4 +1,4 @@
-import ./samples { Found, Sample, seen, sightings_of }
+import ./samples { Found, Sample, second_of, seen, sightings_of }
 
 fn period(first: Int, last: Int, found: [Found]) -> Period {
   Period {
@@ -27,13 +27,12 @@ test "captures of the same second that disagree form a period of their own" {
 // What was found in one second, in the order of `Found`, which is also that of the contents.
 fn found_in(samples: [Sample], second: Int) -> List<Found> {
   Found.all.filter(
-    found => samples.any(sample => sample.second == second and sample.found == found)
+    found => samples.any(sample => second_of(sample.tick) == second and sample.found == found)
   )
 }
 
 test "the periods are the longest ranges whose captured seconds all agree" (samples: List<Sample>) {
-  captured =
-    [0, 1, 2, 3, 4, 5, 6, 7, 8, 9].filter(second => not found_in(samples, second).is_empty())
+  captured = samples.map(sample => second_of(sample.tick)).sorted()
   expected = captured
     .chunks_by(second => found_in(samples, second))
     .map(run => period(run[0], run[run.size - 1], found_in(samples, run[0])))

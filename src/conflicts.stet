@@ -1,0 +1,86 @@
+// Finds where the captures of an address contradict each other.
+import ./sighting { Sighting }
+
+// How far apart two volunteers' captures can be and still clash, and how long a conflict can last.
+const window = 300s
+
+pub spec fn clash(one: Sighting, other: Sighting) -> Bool {
+  one.content != other.content
+    and (one.at == other.at
+      or (one.volunteer != other.volunteer
+        and one.at - other.at <= 300s
+        and other.at - one.at <= 300s))
+}
+
+// The sighting clashes with one of the same second or later.
+pub spec fn clashes_ahead(sightings: [Sighting], s: Sighting) -> Bool {
+  any other in sightings { s.at <= other.at and clash(s, other) }
+}
+
+// The conflict that begins at `start` takes in whatever is captured at `at`.
+pub spec fn takes_in(start: Moment, at: Moment) -> Bool { start <= at and at - start <= 300s }
+
+pub spec fn is_in_one(starts: [Moment], at: Moment) -> Bool {
+  any start in starts { takes_in(start, at) }
+}
+
+// Each conflict begins with a clash, after the one before it is over, and no clash is passed over.
+// Only one list of times is like that.
+pub spec fn are_starts(starts: [Moment], sightings: [Sighting]) -> Bool {
+  are_apart(starts)
+    and (every start in starts {
+      any s in sightings { s.at == start and clashes_ahead(sightings, s) }
+    })
+    and every s in sightings {
+      if clashes_ahead(sightings, s) { is_in_one(starts, s.at) }
+    }
+}
+
+pub spec fn are_apart(starts: [Moment]) -> Bool {
+  every j in 0..starts.size {
+    every i in 0..j { starts[j] - starts[i] > 300s }
+  }
+}
+
+// Returns the time at which each conflict begins, from first to last.
+pub fn starts_in(sorted: [Sighting]) -> List<Moment> {
+  proved require sorted.is_sorted()
+  claim are_starts(result, sorted)
+
+  var starts = List<Moment>(), lookahead = Lookahead {}
+  for index, s in sorted {
+    if starts.last() is some(start) and s.at - start <= window { continue }
+    if lookahead.finds_clash(sorted, index) { starts.push(s.at) }
+  }
+
+  starts
+}
+
+// Any number of captures may fall within five minutes, so it would be too slow to compare each with
+// all of those. These positions let one sighting's search carry on from the last one's. From that
+// sighting up to each position, all have its content, its volunteer, or at least one of the two.
+type Lookahead { same_content: Size = 0, same_volunteer: Size = 0, same_either: Size = 0 }
+
+// Returns whether the sighting at `index` clashes with a later one. `index` must never go back.
+fn Lookahead.finds_clash(edit self, sorted: [Sighting], index: Size) -> Bool {
+  s = sorted[index]
+  if index >= min(@same_content, @same_volunteer) {
+    @same_content = skip_while(sorted, max(@same_content, index), it => it.content == s.content)
+    @same_volunteer =
+      skip_while(sorted, max(@same_volunteer, index), it => it.volunteer == s.volunteer)
+    @same_either = max(@same_content, @same_volunteer)
+  }
+
+  @same_either = skip_while(sorted, @same_either, it => {
+    it.at - s.at <= window and (it.content == s.content or it.volunteer == s.volunteer)
+  })
+
+  (sorted.get(@same_content) is some(differing) and differing.at == s.at)
+    or (sorted.get(@same_either) is some(rival) and rival.at - s.at <= window)
+}
+
+inline fn skip_while(sightings: [Sighting], from: Size, is_skipped: fn(Sighting) -> Bool) -> Size {
+  var index = from
+  while index < sightings.size and is_skipped(sightings[index]) { index += 1 }
+  index
+}
