@@ -1,5 +1,6 @@
 // What an address held on a date.
 import time { Date }
+import ./conflicts
 import ./sighting { Sighting }
 import ./timeline { Period }
 
@@ -23,8 +24,9 @@ pub fn parse_span(text: Str) -> Span? {
 // - `no_record`: nothing was captured until later.
 // - `confirmed`: the captures during the span, or on both sides of it, agree.
 // - `last_seen`: the span is after the last capture, so the content may have changed since.
-// - `conflicting`: the span's own captures are all of one conflict, or it's after a final conflict.
-// - `uncertain`: the span is between differing captures, or takes in more than one period.
+// - `conflicting`: the span has captures, all in one period of conflict, or is after a final one.
+// - `uncertain`: the span is between differing captures, is inside a period of conflict and has no
+// captures, or takes in more than one period.
 pub type Status = no_record | confirmed | last_seen | conflicting | uncertain
 
 // The periods from `start` to before `end` are the ones to offer.
@@ -68,7 +70,7 @@ pub fn answer_for(periods: [Period], sightings: [Sighting], span: Span) -> Answe
 
   if end - start > 1 { return Answer { status: :uncertain, start, end } }
 
-  // A conflict that was seen before the span and again after it doesn't say what the span had.
+  // Captures that conflict before the span and after it don't say what the span had.
   if periods[start].contents.size > 1 and not sightings.any(s => span.first <= s.at <= span.last) {
     return Answer { status: :uncertain, start, end }
   }
@@ -113,9 +115,7 @@ pub proof fn gap_is_uncertain(
   spec j = periods.find_where(
     p => p.first_seen <= later.at <= p.last_seen and p.contents.has(later.content)
   ) else 0
-  prove every p in periods { p.first_seen <= earlier.at or later.at <= p.first_seen } by {
-    prove timeline.was_seen(sightings, p.first_seen, p.contents[0])
-  }
+  prove every p in periods { p.first_seen <= earlier.at or later.at <= p.first_seen }
 
   // So the date falls inside one conflict, or in the gap between two neighbors.
   if i != j {
@@ -157,8 +157,7 @@ spec fn is_undisputed(period: Period, sightings: [Sighting], span: Span) -> Bool
     }
 }
 
-// After the last capture, what it found is offered as last seen, unless a capture of the same
-// second disagrees.
+// After the last capture, what it found is offered as last seen, unless it's in a conflict.
 pub proof fn last_capture_is_offered(sightings: [Sighting], span: Span, last: Sighting) {
   require sightings.has(last), last.at < span.first
   require every s in sightings { s.at <= last.at }
@@ -166,24 +165,17 @@ pub proof fn last_capture_is_offered(sightings: [Sighting], span: Span, last: Si
   spec periods = timeline.periods_of(sightings)
   spec answer = answer_for(periods, sightings, span)
   claim offers(periods, answer, last)
-  claim if every s in sightings { s.at < last.at or s.content == last.content } {
-    answer.status is :last_seen
-  } else {
+  claim if conflicts.is_in_one(timeline.conflict_starts(sightings), last.at) {
     answer.status is :conflicting
+  } else {
+    answer.status is :last_seen
   }
 
-  prove every p in periods { p.last_seen <= last.at } by {
-    prove timeline.was_seen(sightings, p.last_seen, p.contents[0])
-  }
+  prove every p in periods { p.last_seen <= last.at }
 
-  // So the last period ends with that capture, and any other content of it is of the same second.
+  // So the last period ends with that capture.
   spec p = periods[periods.size - 1]
   prove p.last_seen == last.at and p.contents.has(last.content)
-  prove if p.contents.size > 1 {
-    p.contents[0] < p.contents[1]
-      and timeline.was_seen(sightings, last.at, p.contents[0])
-      and timeline.was_seen(sightings, last.at, p.contents[1])
-  }
 }
 
 // `last_seen` is only said of a date that's after every capture, and of what the last ones found.
@@ -202,21 +194,20 @@ spec fn is_latest(period: Period, sightings: [Sighting], span: Span) -> Bool {
     }
 }
 
-// `conflicting` is only said if two captures of one second disagree, and both are offered.
+// `conflicting` is only said if two captures clash, and both are offered.
 pub proof fn conflict_is_real(sightings: [Sighting], span: Span) {
   spec periods = timeline.periods_of(sightings)
   spec answer = answer_for(periods, sightings, span)
   claim if answer.status is :conflicting {
     any one in sightings {
       offers(periods, answer, one) and any other in sightings {
-        other.at == one.at and other.content != one.content and offers(periods, answer, other)
+        conflicts.clash(one, other) and offers(periods, answer, other)
       }
     }
   }
 
   if answer.status is :conflicting {
-    spec p = periods[answer.start]
-    prove p.contents[0] < p.contents[1]
+    timeline.conflict_has_a_clash(sightings, periods[answer.start])
   }
 }
 
@@ -246,8 +237,5 @@ pub proof fn conflict_is_reported(
     if span.first <= p.last_seen and p.first_seen <= span.last {
       p.first_seen <= one.at <= p.last_seen
     }
-  } by {
-    prove timeline.was_seen(sightings, p.first_seen, p.contents[0])
-    prove timeline.was_seen(sightings, p.last_seen, p.contents[0])
   }
 }

@@ -1,4 +1,5 @@
-import ./samples { Found, Sample, second_of, seen, sightings_of, Tick }
+import ./rounds { looks_of, rounds_of }
+import ./samples { Found, Sample, Volunteer, second_of, seen, sightings_of, Tick }
 
 fn span_of(text: Str) -> Text? { parse_span(text).map(span => "{span.first} {span.last}") }
 
@@ -20,14 +21,14 @@ fn ask(sightings: [Sighting], first: Int, last: Int) -> (Status, List<Found>) {
 }
 
 test "each part of a history gets its own answer" {
-  sightings = [seen(1, :a), seen(3, :a), seen(5, :b), seen(7, :b), seen(7, :c), seen(8, :nothing)]
+  sightings = [seen(1, :a), seen(3, :a), seen(5, :b), seen(7, :b), seen(7, :c), seen(308, :nothing)]
   expect ask(sightings, 0, 0) == (:no_record, [])
   expect ask(sightings, 0, 1) == (:confirmed, [:a])
   expect ask(sightings, 2, 2) == (:confirmed, [:a])
   expect ask(sightings, 4, 4) == (:uncertain, [:a, :b])
   expect ask(sightings, 3, 5) == (:uncertain, [:a, :b])
   expect ask(sightings, 7, 7) == (:conflicting, [:b, :c])
-  expect ask(sightings, 9, 9) == (:last_seen, [:nothing])
+  expect ask(sightings, 309, 309) == (:last_seen, [:nothing])
   expect ask([], 0, 9) == (:no_record, [])
 }
 
@@ -35,7 +36,7 @@ test "a conflict that's the last word stays a conflict" {
   expect ask([seen(1, :a), seen(1, :b, :bo), seen(1, :b, :cy)], 9, 9) == (:conflicting, [:a, :b])
 }
 
-// This works from the nearest captures alone, and knows nothing of periods.
+// This works from the rounds of the nearest captures alone, and knows nothing of periods.
 fn model(samples: [Sample], first: Int, last: Int) -> (Status, List<Found>) {
   seconds: List<Int> = samples.map(sample => second_of(sample.tick))
   within = seconds.filter(second => first <= second <= last)
@@ -48,11 +49,9 @@ fn model(samples: [Sample], first: Int, last: Int) -> (Status, List<Found>) {
     if after is some(second) { relevant.push(second) } else { agreed = :last_seen }
   }
 
-  finds = relevant.map(
-    second => Found.all.filter(
-      found => samples.any(s => second_of(s.tick) == second and s.found == found)
-    )
-  )
+  finds = rounds_of(looks_of(samples))
+    .filter(round => relevant.any(second => round.first <= second <= round.last))
+    .map(round => round.found)
   offered = Found.all.filter(found => finds.any(find => find.has(found)))
   is_between = within.is_empty() and after is not none
   if finds.any(find => find != offered) or (is_between and offered.size > 1) {
@@ -71,12 +70,13 @@ test "answers match a plain model" (samples: List<Sample>, one: Tick, other: Tic
 test "they match it for whatever was found in each of three seconds" {
   finds: List<List<Found>> = [[], [:nothing], [:a], [:b], [:nothing, :a], [:a, :b]]
   var samples = List<Sample>()
-  for tick in [1, 3, 5] {
-    for found in finds[each(0..finds.size)] { samples.push(Sample { tick, found }) }
+  for tick in [1, 3, each(5, 6)] {
+    volunteer: Volunteer = each(:ann, :bo)
+    for found in finds[each(0..finds.size)] { samples.push(Sample { tick, found, volunteer }) }
   }
 
-  for first in 0..=6 {
-    for last in first..=6 {
+  for first in 0..=7 {
+    for last in first..=7 {
       (from, to) = (second_of(first), second_of(last))
       expect ask(sightings_of(samples), from, to) == model(samples, from, to)
     }

@@ -24,6 +24,11 @@ pub spec fn is_in_one(starts: [Moment], at: Moment) -> Bool {
   any start in starts { takes_in(start, at) }
 }
 
+// The two times are the same second, or are in the same conflict.
+pub spec fn are_together(starts: [Moment], one: Moment, other: Moment) -> Bool {
+  one == other or any start in starts { takes_in(start, one) and takes_in(start, other) }
+}
+
 // Each conflict begins with a clash, after the one before it is over, and no clash is passed over.
 // Only one list of times is like that.
 pub spec fn are_starts(starts: [Moment], sightings: [Sighting]) -> Bool {
@@ -54,6 +59,19 @@ pub fn starts_in(sorted: [Sighting]) -> List<Moment> {
   }
 
   starts
+}
+
+// Returns the start of the conflict that takes in `at`, or else `at` itself.
+pub fn round_start(starts: [Moment], at: Moment) -> Moment {
+  proved require are_apart(starts)
+  claim if is_in_one(starts, at) {
+    starts.has(result) and takes_in(result, at)
+  } else {
+    result == at
+  }
+
+  begun = starts.partition_point(start => start <= at)
+  if starts.get(begun - 1) is some(start) and at - start <= window { start } else { at }
 }
 
 // Any number of captures may fall within five minutes, so it would be too slow to compare each with

@@ -1,8 +1,9 @@
+import arrays
 import tasks
-import server/scenarios { anonymous }
+import server/scenarios { Reply, anonymous }
 import ./scenes {
-  budget, column, dataset, digest_of, history, january, report_absence, sign_up, upload,
-  with_server,
+  budget, column, dataset, digest_of, history, january, log_in, report_absence, rule_on, sign_up,
+  upload, with_server,
 }
 
 with scenarios
@@ -212,5 +213,127 @@ test "an uncertain answer comes in pages that stay within the date" {
     expect second.json_at("next") == "null" and second.int_at("period_count") == 3
     expect second.text_at("status") == "uncertain" and second.json_at("file") == "null"
     expect anonymous().get("{path}&from={january(3)}").int_at("periods.size") == 0
+  })
+}
+
+// A time in Taiwan, on a day of March 2026.
+fn march(day: Int, clock: Str) -> Text { "2026-03-{day.zero_pad(2)}T{clock}+08:00" }
+
+// Each period's event, and the times in Taiwan of its first and last captures.
+fn outline(reply: Reply) -> Text {
+  List
+    .filled_by(reply.int_at("periods.size"), i => {
+      [first, last] = arrays.map(["first_seen", "last_seen"], field => {
+        at = time.parse(reply.text_at("periods.{i}.{field}")) else panic("it's a time")
+        Text("{at + 8h}"[11..19])
+      })
+
+      "{reply.text_at("periods.{i}.event")} {first}-{last}"
+    })
+    .join(", ")
+}
+
+test "volunteers who get different files 20 seconds apart each day make one conflict" {
+  with_server(() => {
+    (ann, bo) = (sign_up("ann"), sign_up("bo"))
+    for day in 1..=10 {
+      _ = upload(ann, budget, march(day, "10:00:00"), "A")
+      _ = upload(bo, budget, march(day, "10:00:20"), "B")
+    }
+
+    shown = history(budget)
+    expect column(shown, "periods", "event") == "conflicted"
+    expect shown.text_at("periods.0.first_seen") == "2026-03-01T02:00:00Z"
+    expect shown.text_at("periods.0.last_seen") == "2026-03-10T02:00:20Z"
+    expect column(shown, "periods.0.versions", "file.sha256") == "{digest_of("A")} {digest_of("B")}"
+    expect column(shown, "periods.0.versions", "witness_count") == "1 1"
+    expect column(shown, "periods.0.versions", "sighting_count") == "10 10"
+
+    for (as_of, status) in [
+      (Text("2026-03-05"), "conflicting"),
+      (Text("2026-03-20"), "conflicting"),
+      (march(5, "10:00:10"), "uncertain"),
+      (march(5, "15:00:00"), "uncertain"),
+    ] {
+      answer = dataset(budget, as_of)
+      expect answer.text_at("status") == status and answer.json_at("file") == "null"
+      expect answer.json_at("periods") == shown.json_at("periods")
+    }
+  })
+}
+
+test "a different file is a conflict if another volunteer gets it within five minutes" {
+  (name, clock, expected) = each(
+    ("bo", "10:05:00", "conflicted"),
+    ("bo", "10:05:01", "first_captured changed"),
+    ("ann", "10:00:20", "first_captured changed"),
+  )
+
+  with_server(() => {
+    (ann, bo) = (sign_up("ann"), sign_up("bo"))
+    _ = upload(ann, budget, march(1, "10:00:00"), "A")
+    _ = upload(if name == "ann" { ann } else { bo }, budget, march(1, clock), "B")
+    expect column(history(budget), "periods", "event") == expected
+  })
+}
+
+test "conflicts don't chain, and are found among the captures that count" {
+  with_server(() => {
+    by_ann = upload(sign_up("ann"), budget, march(1, "10:00:00"), "A")
+    by_bo = upload(sign_up("bo"), budget, march(1, "10:03:20"), "B")
+    _ = upload(sign_up("cy"), budget, march(1, "10:06:40"), "A")
+    shown = history(budget)
+    expect outline(shown) == "conflicted 10:00:00-10:03:20, settled 10:06:40-10:06:40"
+    expect shown.text_at("periods.1.versions.0.file.sha256") == digest_of("A")
+    day = dataset(budget, "2026-03-01")
+    expect day.text_at("status") == "uncertain" and outline(day) == outline(shown)
+
+    admin = log_in("admin")
+    _ = rule_on(admin, by_ann, "discount")
+    expect outline(history(budget)) == "conflicted 10:03:20-10:06:40"
+
+    _ = rule_on(admin, by_ann, "restore")
+    _ = rule_on(admin, by_bo, "discount")
+    agreed = history(budget)
+    expect outline(agreed) == "first_captured 10:00:00-10:06:40"
+    expect agreed.text_at("periods.0.versions.0.file.sha256") == digest_of("A")
+    expect agreed.int_at("periods.0.versions.0.witness_count") == 2
+  })
+}
+
+test "a conflict takes its captures out of the runs on both sides" {
+  with_server(() => {
+    (ann, bo) = (sign_up("ann"), sign_up("bo"))
+    for clock in ["10:00:00", "10:04:50"] { _ = upload(ann, budget, march(1, clock), "A") }
+    for clock in ["10:05:10", "10:09:00", "10:10:00"] {
+      _ = upload(bo, budget, march(1, clock), "B")
+    }
+
+    shown = history(budget)
+    expect outline(shown)
+      == "first_captured 10:00:00-10:00:00, conflicted 10:04:50-10:09:00, settled 10:10:00-10:10:00"
+    expect column(shown, "periods.1.versions", "file.sha256") == "{digest_of("A")} {digest_of("B")}"
+    expect column(shown, "periods.1.versions", "sighting_count") == "1 2"
+    expect shown.text_at("periods.2.versions.0.file.sha256") == digest_of("B")
+  })
+}
+
+test "a conflict across midnight is one on both days" {
+  with_server(() => {
+    ann = sign_up("ann")
+    _ = upload(ann, budget, march(1, "23:59:50"), "A")
+    _ = report_absence(sign_up("bo"), budget, march(2, "00:00:10"))
+    _ = report_absence(ann, budget, march(4, "10:00:00"))
+
+    shown = history(budget)
+    expect outline(shown) == "conflicted 23:59:50-00:00:10, vanished 10:00:00-10:00:00"
+    expect shown.json_at("periods.0.versions.0.file") == "null"
+    expect shown.text_at("periods.0.versions.1.file.sha256") == digest_of("A")
+    for day in [1, 2] {
+      expect dataset(budget, "2026-03-0{day}").text_at("status") == "conflicting"
+    }
+
+    gap = dataset(budget, "2026-03-03")
+    expect gap.text_at("status") == "uncertain" and outline(gap) == outline(shown)
   })
 }

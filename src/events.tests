@@ -12,6 +12,6 @@ expect events_of([seen(1, :a), seen(2, :nothing), seen(3, :a)])
   == "first_captured vanished returned"
 
 expect events_of([seen(1, :nothing), seen(2, :a)]) == "not_found appeared"
-expect events_of([seen(1, :a), seen(1, :b), seen(2, :b)]) == "conflicted settled"
-expect events_of([seen(1, :a), seen(1, :nothing), seen(2, :nothing)]) == "conflicted vanished"
-expect events_of([seen(1, :a), seen(1, :nothing), seen(2, :b)]) == "conflicted changed"
+expect events_of([seen(1, :a), seen(1, :b), seen(302, :b)]) == "conflicted settled"
+expect events_of([seen(1, :a), seen(1, :nothing), seen(302, :nothing)]) == "conflicted vanished"
+expect events_of([seen(1, :a), seen(1, :nothing), seen(302, :b)]) == "conflicted changed"

@@ -6,7 +6,7 @@ import ./timeline { Period }
 pub data Version { content: Content, sightings: List<Sighting>, witnesses: List<Text> }
 
 // Returns a version for each content that was seen during the period, with the best witnessed
-// first. That only sets their order: a conflict isn't settled by a vote.
+// first, and then by digest. That only sets their order: a conflict isn't settled by a vote.
 pub fn versions_in(period: Period, sightings: [Sighting]) -> List<Version> {
   claim every version in result { is_seen_in(version, period, sightings) }
   claim every version in result { is_whole(version, period, sightings) }
@@ -19,11 +19,16 @@ pub fn versions_in(period: Period, sightings: [Sighting]) -> List<Version> {
 
   claim contents_differ(result)
   claim every i in 1..result.size { result[i - 1].witnesses.size >= result[i].witnesses.size }
+  claim every i in 1..result.size {
+    if result[i - 1].witnesses.size == result[i].witnesses.size {
+      result[i - 1].content <= result[i].content
+    }
+  }
 
   during = sightings.filter(s => period.first_seen <= s.at <= period.last_seen).sorted()
   versions = versions_of(during)
   prove every version in versions { is_whole(version, period, sightings) }
-  versions.sorted_by(version => -version.witnesses.size)
+  versions.sorted_by(version => (-version.witnesses.size, version.content.digest() else ""))
 }
 
 fn versions_of(sightings: [Sighting]) -> List<Version> {

@@ -6,8 +6,8 @@ test "repeated captures by one volunteer are one witness" {
     seen(2, :a),
     seen(3, :a, :bo),
     seen(4, :a),
-    seen(5, :b, :cy),
-    seen(6, :a, :cy),
+    seen(305, :b, :cy),
+    seen(306, :a, :cy),
   ]
   [version] = versions_in(timeline.periods_of(sightings)[0], sightings) else panic("it has one")
   expect version.witnesses == ["ann", "bo"] and version.sightings == sightings[..4]
@@ -17,6 +17,12 @@ test "each side of a conflict has its own witnesses, and the better witnessed co
   sightings = [seen(1, :a), seen(1, :b, :cy), seen(1, :b, :bo)]
   versions = versions_in(timeline.periods_of(sightings)[0], sightings)
   expect versions.map(version => version.witnesses.join(" ")) == ["bo cy", "ann"]
+}
+
+test "sides that are as well witnessed go by digest, whichever was seen first" {
+  sightings = [seen(1, :b), seen(2, :a, :bo), seen(3, :nothing, :cy)]
+  versions = versions_in(timeline.periods_of(sightings)[0], sightings)
+  expect versions.map(version => version.witnesses.join(" ")) == ["cy", "bo", "ann"]
 }
 
 test "a period has one version for each content, whatever the order" (samples: List<Sample>) {

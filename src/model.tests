@@ -2,16 +2,35 @@
 // plain model that's written from SPEC.md and NOTES.md and calls none of the server's code.
 import json { Json }
 import random
+import time { Timestamp }
 import server/scenarios { anonymous, power_loss, start, TestClient }
+import ./rounds { Look, Round, rounds_of }
 import ./samples { Found, Volunteer }
 import ./scenes {
-  dataset, digest_of, history, january, log_in, report_absence, sign_up, upload, with_server,
+  dataset, digest_of, history, log_in, report_absence, sign_up, upload, with_server,
 }
 
 type Place = here | there | elsewhere
 type Day = Int where 1 <= it <= 6
 
-data Report { place: Place, day: Day, found: Found, volunteer: Volunteer }
+// Times of day in Taiwan. Some are 300 seconds apart or just over, on one day or across midnight.
+table TimeOfDay | second: Int {
+  midnight      | 0
+  a_second_on   | 1
+  minutes_on    | 200
+  five_on       | 301
+  five_to       | 86_101
+  a_second_to   | 86_399
+}
+
+data Report { place: Place, day: Day, time: TimeOfDay, found: Found, volunteer: Volunteer }
+
+// The model counts seconds from the start of 2027 in Taiwan.
+fn Report.second(self) -> Int { (@day - 1) * 86_400 + @time.second }
+
+fn time_of(second: Int) -> Text {
+  "{Timestamp.of(Moment.from_seconds(1_798_732_800 + second))}"
+}
 
 // `rule` discounts one of the captures so far, or restores it if it's discounted.
 type Step = report(Report) | rule(u8) | restart
@@ -48,108 +67,107 @@ data ShownDataset is Json { status: Text, file: ShownFile?, periods: List<ShownP
 
 fn Found.shown(self) -> ShownFile? { ShownFile { sha256: try @sha256() } }
 
-const all_days: List<Int> = [1, 2, 3, 4, 5, 6]
+// The reports that count, as they bear on one address. `runs` are its periods.
+data Model { reports: List<Report>, place: Place, runs: List<Round> }
 
-// The reports that count, as they bear on one address.
-data Model { reports: List<Report>, place: Place }
-
-fn Model.found_on(self, day: Int) -> List<Found> {
-  Found.all.filter(
-    found => @reports.any(r => r.place == @place and r.day == day and r.found == found)
-  )
+fn Model.new(reports: [Report], place: Place) -> Model {
+  looks = reports
+    .filter(r => r.place == place)
+    .map(r => Look { second: r.second(), found: r.found, volunteer: r.volunteer })
+  runs = rounds_of(looks)
+    .chunks_by(round => copy round.found)
+    .map(run => Round { ..run[0], last: run[run.size - 1].last })
+  Model { reports, place, runs }
 }
 
-fn Model.days(self) -> List<Int> { all_days.filter(day => not @found_on(day).is_empty()) }
-
-fn Model.day_before(self, day: Int) -> Int? { @days().filter(other => other < day).max() }
-
-fn Model.day_after(self, day: Int) -> Int? { @days().filter(other => other > day).min() }
-
-fn Model.periods(self) -> List<ShownPeriod> {
-  @days().chunks_by(day => @found_on(day)).map(run => {
-    (first, last) = (run[0], run[run.size - 1])
-    ShownPeriod {
-      event: @event_on(first),
-      began_after: @day_before(first).map(day => january(day)),
-      first_seen: january(first),
-      last_seen: january(last),
-      versions: @found_on(first)
-        .map(found => @version(found, first, last))
-        .sorted_by(version => (-version.witnesses.size, version.file?.sha256 else "")),
-    }
-  })
+// Lists the sightings around the second `near`, or else the earliest.
+fn Model.period(self, index: Int, near: Int? = none) -> ShownPeriod {
+  run = @runs[index]
+  ShownPeriod {
+    event: @event(index),
+    began_after: @runs.get(index - 1).map(previous => time_of(previous.last)),
+    first_seen: time_of(run.first),
+    last_seen: time_of(run.last),
+    versions: run.found
+      .map(found => @version(index, found, near else run.first))
+      .sorted_by(version => (-version.witnesses.size, version.file?.sha256 else "")),
+  }
 }
 
-fn Model.event_on(self, day: Int) -> Text {
-  [found] = @found_on(day) else return "conflicted"
-  previous = @day_before(day)
+fn Model.event(self, index: Int) -> Text {
+  [found] = @runs[index].found else return "conflicted"
+  previous = @runs.get(index - 1)
     else return if found is :nothing { "not_found" } else { "first_captured" }
   if found is :nothing { return "vanished" }
-  if @found_on(previous).has(found) { return "settled" }
-  if all_days.any(other => other < day and @found_on(other).has(found)) { return "returned" }
-  if @found_on(previous) == [:nothing] { "appeared" } else { "changed" }
+  if previous.found.has(found) { return "settled" }
+  if @runs[..index].any(run => run.found.has(found)) { return "returned" }
+  if previous.found == [:nothing] { "appeared" } else { "changed" }
 }
 
-fn Model.version(self, found: Found, first: Int, last: Int) -> ShownVersion {
-  reports = @reports.filter(r => r.place == @place and r.found == found and first <= r.day <= last)
+fn Model.version(self, index: Int, found: Found, near: Int) -> ShownVersion {
+  run = @runs[index]
+  reports = @reports
+    .filter(r => r.place == @place and r.found == found and run.first <= r.second() <= run.last)
+    .sorted_by(r => (r.second(), r.volunteer.name))
+  skipped = (reports.count(r => r.second() < near) - 10).clamp(0, max(reports.size - 20, 0))
   ShownVersion {
     file: found.shown(),
     witnesses: Volunteer.all
       .filter(who => reports.any(r => r.volunteer == who))
       .map(who => Text(who.name)),
-    sightings: reports
-      .sorted_by(r => (r.day, r.volunteer.name))
-      .map(r => ShownSighting { fetched_at: january(r.day), volunteer: r.volunteer.name }),
-    moved_to: @moves(found, last),
+    sightings: reports[skipped..].first_items(20)
+      .map(r => ShownSighting { fetched_at: time_of(r.second()), volunteer: r.volunteer.name }),
+    moved_to: @moves(index, found),
   }
 }
 
-// Where the file went after `last`, which is the end of one of its periods.
-fn Model.moves(self, found: Found, last: Int) -> List<ShownMove> {
-  next = @day_after(last) else return []
-  if found is :nothing { return [] }
+// Where the file went after one of its periods.
+fn Model.moves(self, index: Int, found: Found) -> List<ShownMove> {
+  next = @runs.get(index + 1) else return []
+  if found is :nothing or next.found.has(found) { return [] }
 
   var moves = List<ShownMove>()
-  for day in all_days.filter(day => day > last) {
-    if @found_on(max(day, next)).has(found) { break }
-    if day < next and @found_on(next) != [:nothing] { continue }
-
-    for place in Place.all.sorted_by(place => place.url()) {
-      is_there = @reports.any(r => r.place == place and r.day == day and r.found == found)
-      if is_there and not moves.any(move => move.address == place.url()) {
-        moves.push(ShownMove { address: place.url(), seen_at: january(day) })
-      }
+  for r in @reports.sorted_by(r => (r.second(), r.place.url())) {
+    if r.found != found or r.second() <= @runs[index].last { continue }
+    if r.second() < next.first and next.found != [:nothing] { continue }
+    if @runs[index + 1..].any(run => run.found.has(found) and run.first <= r.second()) { break }
+    if not moves.any(move => move.address == r.place.url()) {
+      moves.push(ShownMove { address: r.place.url(), seen_at: time_of(r.second()) })
     }
   }
 
   moves
 }
 
-fn Model.dataset(self, day: Int) -> ShownDataset {
-  var (earlier, later, status) = (day, day, "confirmed")
-  if @found_on(day).is_empty() {
-    earlier = @day_before(day)
-      else return ShownDataset { status: "no_record", file: none, periods: [] }
-    later = @day_after(day) else earlier
-    if later == earlier { status = "last_seen" }
+// The answer for the seconds from `first` to `last`.
+fn Model.dataset(self, first: Int, last: Int) -> ShownDataset {
+  seconds = @reports.filter(r => r.place == @place).map(r => r.second())
+  var relevant = seconds.filter(second => first <= second <= last), status = "confirmed"
+  if relevant.is_empty() {
+    relevant.push(seconds.filter(second => second < first).max()
+      else return ShownDataset { status: "no_record", file: none, periods: [] })
+    if seconds.filter(second => second > last).min() is some(later) {
+      relevant.push(later)
+    } else {
+      status = "last_seen"
+    }
   }
 
-  periods =
-    @periods().filter(p => january(earlier) <= p.last_seen and p.first_seen <= january(later))
-  if earlier < later
-      and @found_on(earlier).any(one => @found_on(later).any(other => other != one)) {
-    return ShownDataset { status: "uncertain", file: none, periods }
-  }
+  offered = List
+    .filled_by(@runs.size, index => index)
+    .filter(index => relevant.any(second => @runs[index].first <= second <= @runs[index].last))
+  periods = offered.map(index => @period(index, near: first))
+  [only] = offered else return ShownDataset { status: "uncertain", file: none, periods }
+  if @runs[only].found is [found] { return ShownDataset { status, file: found.shown(), periods } }
 
-  [found] = @found_on(earlier)
-    else return ShownDataset { status: "conflicting", file: none, periods }
-  ShownDataset { status, file: found.shown(), periods }
+  is_between = relevant.any(second => second > last)
+  ShownDataset { status: if is_between { "uncertain" } else { "conflicting" }, file: none, periods }
 }
 
 data Shelved { report: Report, id: Text, counts: Bool = true }
 
 fn send(volunteer: TestClient, report: Report) -> scenarios.Reply {
-  (url, at) = (report.place.url(), january(report.day))
+  (url, at) = (report.place.url(), time_of(report.second()))
   if report.found is :nothing {
     report_absence(volunteer, url, at)
   } else {
@@ -183,15 +201,18 @@ fn check_against_model(steps: [Step]) {
     }
 
     for place in Place.all {
-      model = Model {
-        reports: shelf.filter(entry => entry.counts).map(entry => entry.report),
-        place,
+      model = Model(shelf.filter(entry => entry.counts).map(entry => entry.report), place)
+      expect json.decode<ShownHistory>(history(place.url()).body).periods
+        == List.filled_by(model.runs.size, index => model.period(index))
+      for day in 1..=7 {
+        midnight = (day - 1) * 86_400
+        expect json.decode<ShownDataset>(dataset(place.url(), "2027-01-0{day}").body)
+          == model.dataset(midnight, midnight + 86_399)
       }
 
-      expect json.decode<ShownHistory>(history(place.url()).body).periods == model.periods()
-      for day in 1..=7 {
-        expect json.decode<ShownDataset>(dataset(place.url(), "2027-01-0{day}").body)
-          == model.dataset(day)
+      for second in [86_399, 86_500, 86_600] {
+        expect json.decode<ShownDataset>(dataset(place.url(), time_of(second)).body)
+          == model.dataset(second, second)
       }
     }
   })
@@ -206,12 +227,14 @@ test "the server's replies match a plain model" (steps: Steps) with scenarios {
 test "they match on a crowded shelf too" (seed: u64) with scenarios {
   set_time_limit(120s)
   var rng = random.new(seed)
+  (days, times) = (2 + rng.below(5), 1 + rng.below(TimeOfDay.all.size))
   check_against_model(List.filled_by(30, turn => if turn % 6 == 5 {
     :rule(u8(rng.below(256)))
   } else {
     :report(Report {
       place: Place.all[rng.below(3)],
-      day: 1 + rng.below(6),
+      day: 1 + rng.below(days),
+      time: TimeOfDay.all[rng.below(times)],
       found: Found.all[rng.below(4)],
       volunteer: Volunteer.all[rng.below(3)],
     })

@@ -4,7 +4,7 @@
 // - ann got "A" from the budget at 10:00:00, and bo got "B" at 10:00:20.
 import server/scenarios { anonymous }
 import ./main as server
-import ./scenes { dataset, history, log_in, rule_on }
+import ./scenes { budget, column, dataset, history, log_in, rule_on }
 
 with scenarios
 
@@ -32,5 +32,12 @@ test "a capture that was saved with a key can still be read, and ruled on" {
 
     expect rule_on(log_in("admin"), capture, "discount").status() == 200
     expect history(keyed).int_at("period_count") == 0
+  })
+}
+
+test "captures that were saved as a change are shown as a conflict" {
+  with_old_shelf(() => {
+    expect column(history(budget), "periods", "event") == "conflicted"
+    expect dataset(budget, "2026-03-20").text_at("status") == "conflicting"
   })
 }

@@ -1,22 +1,30 @@
 // Works out an address's history from its sightings.
+import ./conflicts { are_together, is_in_one }
 import ./sighting { Content, Sighting }
 
-// A stretch of time in which every capture found the same. `contents` is sorted, and has more than
-// one entry if captures of the same second disagreed.
+// A stretch of time in which every capture found the same, or one of conflicts over the same
+// contents. `contents` is sorted, and has more than one entry just if it's conflicts.
 pub data Period { first_seen: Moment, last_seen: Moment, contents: List<Content> }
 
 // Returns the periods from first to last. The sightings may be in any order.
 pub fn periods_of(sightings: [Sighting]) -> List<Period> {
+  spec starts = conflict_starts(sightings)
+  claim conflicts.are_starts(starts, sightings)
   claim is_in_order(result)
   claim covers_all(result, sightings)
   claim is_supported(result, sightings)
-  claim is_uniform(result, sightings)
+  claim is_uniform(result, sightings, starts)
+  claim shows_conflicts(result, sightings, starts)
   claim neighbors_differ(result)
 
-  seconds = seconds_of(sightings.sorted())
-  periods = merge_runs(seconds)
-  proof merging_is_uniform(periods, seconds, sightings)
-  periods
+  sorted = sightings.sorted()
+  rounds = rounds_of(sorted, conflicts.starts_in(sorted))
+  merge_runs(rounds)
+}
+
+// When each of the address's conflicts begins, for claims to refer to.
+pub fn conflict_starts(sightings: [Sighting]) -> List<Moment> {
+  conflicts.starts_in(sightings.sorted())
 }
 
 pub proof fn upload_order_is_ignored(a: [Sighting], b: [Sighting]) {
@@ -27,14 +35,29 @@ pub proof fn upload_order_is_ignored(a: [Sighting], b: [Sighting]) {
   prove identical(a.sorted(), b.sorted())
 }
 
-// No period reaches across a sighting of something else, even if the old content comes back.
+// No period reaches across a sighting of something else, even if the old content comes back, unless
+// that's in a conflict with the old content.
 pub proof fn returning_content_is_separate(sightings: [Sighting], one: Sighting, other: Sighting) {
   require sightings.has(one), sightings.has(other)
-  require not was_seen(sightings, one.at, other.content)
+  require not was_seen_around(sightings, conflict_starts(sightings), one.at, other.content)
 
   claim every p in periods_of(sightings) {
     not (p.first_seen <= one.at <= p.last_seen and p.first_seen <= other.at <= p.last_seen)
   }
+}
+
+// A period with several contents has two sightings that clash.
+pub proof fn conflict_has_a_clash(sightings: [Sighting], period: Period) {
+  require periods_of(sightings).has(period), period.contents.size > 1
+
+  claim any one in sightings {
+    shows(period, one)
+      and any other in sightings { shows(period, other) and conflicts.clash(one, other) }
+  }
+}
+
+pub spec fn shows(period: Period, s: Sighting) -> Bool {
+  period.first_seen <= s.at <= period.last_seen and period.contents.has(s.content)
 }
 
 // No two periods overlap.
@@ -53,24 +76,46 @@ pub spec fn covers_all(periods: [Period], sightings: [Sighting]) -> Bool {
   }
 }
 
-// Whatever a period has was seen at both of its ends.
+// A period begins and ends with a sighting of something that it has.
 pub spec fn is_supported(periods: [Period], sightings: [Sighting]) -> Bool {
   every p in periods {
-    p.contents.size > 0 and every c in p.contents {
-      was_seen(sightings, p.first_seen, c) and was_seen(sightings, p.last_seen, c)
+    (any c in p.contents { was_seen(sightings, p.first_seen, c) })
+      and any c in p.contents { was_seen(sightings, p.last_seen, c) }
+  }
+}
+
+// Whatever a period has was seen in each of its conflicts, or in each second that has a sighting.
+pub spec fn is_uniform(periods: [Period], sightings: [Sighting], starts: [Moment]) -> Bool {
+  every p in periods {
+    every s in sightings {
+      if p.first_seen <= s.at <= p.last_seen {
+        every c in p.contents { was_seen_around(sightings, starts, s.at, c) }
+      }
     }
   }
 }
 
-// It was also seen in each second between them that has a sighting.
-pub spec fn is_uniform(periods: [Period], sightings: [Sighting]) -> Bool {
+// A period has several contents just if its sightings are in conflicts, and no conflict is split.
+pub spec fn shows_conflicts(periods: [Period], sightings: [Sighting], starts: [Moment]) -> Bool {
   every p in periods {
     every s in sightings {
       if p.first_seen <= s.at <= p.last_seen {
-        every c in p.contents { was_seen(sightings, s.at, c) }
+        (p.contents.size > 1) == is_in_one(starts, s.at) and every other in sightings {
+          if are_together(starts, s.at, other.at) { p.first_seen <= other.at <= p.last_seen }
+        }
       }
     }
   }
+}
+
+// It was seen in that second, or in the conflict that takes it in.
+pub spec fn was_seen_around(
+  sightings: [Sighting],
+  starts: [Moment],
+  at: Moment,
+  content: Content,
+) -> Bool {
+  any s in sightings { are_together(starts, at, s.at) and s.content == content }
 }
 
 pub spec fn was_seen(sightings: [Sighting], at: Moment, content: Content) -> Bool {
@@ -90,44 +135,32 @@ spec fn has_sorted_contents(periods: [Period]) -> Bool {
   }
 }
 
-// Returns a period for each second in which anything was captured.
-fn seconds_of(sorted: [Sighting]) -> List<Period> {
-  proved require sorted.is_sorted()
-  claim is_in_order(result), has_sorted_contents(result)
-  claim covers_all(result, sorted), is_supported(result, sorted)
-  claim every p in result { p.first_seen == p.last_seen }
-
-  var seconds = List<Period>()
-  for done, s in sorted {
-    invariant every p in seconds { p.first_seen == p.last_seen }
-    invariant if seconds.last() is some(p) {
-      p.last_seen == sorted[done - 1].at and p.contents.last() == sorted[done - 1].content
-    }
-
-    if edit seconds.last() is some(last) and last.first_seen == s.at {
-      if last.contents.last() != s.content { last.contents.push(s.content) }
-    } else {
-      seconds.push(Period { first_seen: s.at, last_seen: s.at, contents: [s.content] })
-    }
+// Returns a period for each conflict, and for each other second in which anything was captured.
+fn rounds_of(sorted: [Sighting], starts: [Moment]) -> List<Period> {
+  var rounds = List<Period>()
+  for round in sorted.chunks_by(s => conflicts.round_start(starts, s.at)) {
+    var contents = round.map(s => s.content).sorted()
+    contents.dedup()
+    rounds.push(Period { first_seen: round[0].at, last_seen: round[round.size - 1].at, contents })
   }
 
-  seconds
+  rounds
 }
 
-fn merge_runs(seconds: [Period]) -> List<Period> {
-  proved require is_in_order(seconds), has_sorted_contents(seconds)
+fn merge_runs(rounds: [Period]) -> List<Period> {
+  proved require is_in_order(rounds), has_sorted_contents(rounds)
   claim is_in_order(result), neighbors_differ(result)
-  claim every second in seconds { is_within_one(second, result) }
-  claim every p in result { has_ends_in(p, seconds) }
+  claim every round in rounds { is_within_one(round, result) }
+  claim every p in result { has_ends_in(p, rounds) }
 
   var periods = List<Period>()
-  for done, second in seconds {
-    invariant if periods.last() is some(p) { p.last_seen == seconds[done - 1].last_seen }
+  for done, round in rounds {
+    invariant if periods.last() is some(p) { p.last_seen == rounds[done - 1].last_seen }
 
-    if edit periods.last() is some(last) and last.contents == second.contents {
-      last.last_seen = second.last_seen
+    if edit periods.last() is some(last) and last.contents == round.contents {
+      last.last_seen = round.last_seen
     } else {
-      periods.push(second)
+      periods.push(round)
     }
   }
 
@@ -149,13 +182,4 @@ spec fn has_ends_in(whole: Period, parts: [Period]) -> Bool {
     and any p in parts {
       p.last_seen == whole.last_seen and p.contents == whole.contents
     }
-}
-
-proof fn merging_is_uniform(periods: [Period], seconds: [Period], sightings: [Sighting]) {
-  require is_in_order(periods), covers_all(seconds, sightings), is_supported(seconds, sightings)
-  require every second in seconds {
-    second.first_seen == second.last_seen and is_within_one(second, periods)
-  }
-
-  claim is_uniform(periods, sightings)
 }
