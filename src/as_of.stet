@@ -49,6 +49,18 @@ pub fn answer_for(periods: [Period], sightings: [Sighting], span: Span) -> Answe
     }
   }
 
+  claim every i, p in periods {
+    if p.first_seen <= span.first and span.last <= p.last_seen and p.contents.size > 1 {
+      result.start == i
+        and result.end == i + 1
+        and if any s in sightings { span.first <= s.at <= span.last } {
+          result.status is :conflicting
+        } else {
+          result.status is :uncertain
+        }
+    }
+  }
+
   claim match result.status {
     :no_record => result.end == result.start
     :uncertain => result.end > result.start + 1
@@ -216,6 +228,31 @@ pub proof fn conflict_is_not_guessed(sightings: [Sighting], span: Span) {
   claim if answer_for(timeline.periods_of(sightings), sightings, span).status is :conflicting {
     (any s in sightings { span.first <= s.at <= span.last })
       or every s in sightings { s.at < span.first }
+  }
+}
+
+// If a date has captures, and they all lie in one period of conflict, that's what is reported.
+pub proof fn conflict_period_is_reported(
+  sightings: [Sighting],
+  span: Span,
+  index: Size,
+  one: Sighting,
+) {
+  spec periods = timeline.periods_of(sightings)
+
+  require index < periods.size, periods[index].contents.size > 1
+  require sightings.has(one), span.first <= one.at <= span.last
+  require every s in sightings {
+    if span.first <= s.at <= span.last {
+      periods[index].first_seen <= s.at <= periods[index].last_seen
+    }
+  }
+
+  claim answer_for(periods, sightings, span)
+    == Answer { status: :conflicting, start: index, end: index + 1 }
+
+  prove every i, p in periods {
+    if span.first <= p.last_seen and p.first_seen <= span.last { i == index }
   }
 }
 

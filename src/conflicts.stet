@@ -54,24 +54,42 @@ pub fn starts_in(sorted: [Sighting]) -> List<Moment> {
 
   var starts = List<Moment>(), lookahead = Lookahead {}
   for index, s in sorted {
+    invariant are_apart(starts)
+    invariant every start in starts {
+      any first in sorted[..index] { first.at == start and clashes_ahead(sorted, first) }
+    }
+
+    invariant every i in 0..index {
+      if clashes_with_later(sorted, i) { is_in_one(starts, sorted[i].at) }
+    }
+
+    invariant lookahead.holds_from(sorted, index)
+
     if starts.last() is some(start) and s.at - start <= window { continue }
     if lookahead.finds_clash(sorted, index) { starts.push(s.at) }
+  }
+
+  prove every i in 0..sorted.size {
+    if clashes_ahead(sorted, sorted[i]) { is_in_one(starts, sorted[i].at) }
   }
 
   starts
 }
 
-// Returns the start of the conflict that takes in `at`, or else `at` itself.
-pub fn round_start(starts: [Moment], at: Moment) -> Moment {
+spec fn clashes_with_later(sorted: [Sighting], index: Int) -> Bool {
+  0 <= index < sorted.size and any j in index + 1..sorted.size { clash(sorted[index], sorted[j]) }
+}
+
+// Returns the last time that's taken in by the same conflict as `at`, or else `at` itself.
+pub fn reach_of(starts: [Moment], at: Moment) -> Moment {
   proved require are_apart(starts)
-  claim if is_in_one(starts, at) {
-    starts.has(result) and takes_in(result, at)
-  } else {
-    result == at
+  claim at <= result
+  claim every later: Moment {
+    if at <= later { (later <= result) == are_together(starts, at, later) }
   }
 
   begun = starts.partition_point(start => start <= at)
-  if starts.get(begun - 1) is some(start) and at - start <= window { start } else { at }
+  if starts.get(begun - 1) is some(start) { max(start + window, at) } else { at }
 }
 
 // Any number of captures may fall within five minutes, so it would be too slow to compare each with
@@ -79,8 +97,28 @@ pub fn round_start(starts: [Moment], at: Moment) -> Moment {
 // sighting up to each position, all have its content, its volunteer, or at least one of the two.
 type Lookahead { same_content: Size = 0, same_volunteer: Size = 0, same_either: Size = 0 }
 
-// Returns whether the sighting at `index` clashes with a later one. `index` must never go back.
+spec fn Lookahead.holds_from(self, sorted: [Sighting], index: Int) -> Bool {
+  0 <= index
+    and max(@same_content, @same_volunteer) <= @same_either <= sorted.size
+    and (every j in index..@same_content { sorted[j].content == sorted[index].content })
+    and (every j in index..@same_volunteer { sorted[j].volunteer == sorted[index].volunteer })
+    and if index < min(@same_content, @same_volunteer) {
+      (@same_content == sorted.size or sorted[@same_content].content != sorted[index].content)
+        and every j in index..@same_either {
+          sorted[j].content == sorted[index].content
+            or sorted[j].volunteer == sorted[index].volunteer
+        }
+    } else {
+      true
+    }
+}
+
+// Returns whether the sighting at `index` clashes with one that comes after it.
 fn Lookahead.finds_clash(edit self, sorted: [Sighting], index: Size) -> Bool {
+  proved require sorted.is_sorted(), index < sorted.size, @holds_from(sorted, index)
+  claim result == clashes_with_later(sorted, index)
+  claim @holds_from(sorted, index + 1)
+
   s = sorted[index]
   if index >= min(@same_content, @same_volunteer) {
     @same_content = skip_while(sorted, max(@same_content, index), it => it.content == s.content)
@@ -99,6 +137,12 @@ fn Lookahead.finds_clash(edit self, sorted: [Sighting], index: Size) -> Bool {
 
 inline fn skip_while(sightings: [Sighting], from: Size, is_skipped: fn(Sighting) -> Bool) -> Size {
   var index = from
-  while index < sightings.size and is_skipped(sightings[index]) { index += 1 }
+  while index < sightings.size and is_skipped(sightings[index]) {
+    invariant from <= index and (index == from or index <= sightings.size)
+    invariant every i in from..index { is_skipped(sightings[i]) }
+
+    index += 1
+  }
+
   index
 }

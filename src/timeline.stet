@@ -9,7 +9,6 @@ pub data Period { first_seen: Moment, last_seen: Moment, contents: List<Content>
 // Returns the periods from first to last. The sightings may be in any order.
 pub fn periods_of(sightings: [Sighting]) -> List<Period> {
   spec starts = conflict_starts(sightings)
-  claim conflicts.are_starts(starts, sightings)
   claim is_in_order(result)
   claim covers_all(result, sightings)
   claim is_supported(result, sightings)
@@ -19,11 +18,17 @@ pub fn periods_of(sightings: [Sighting]) -> List<Period> {
 
   sorted = sightings.sorted()
   rounds = rounds_of(sorted, conflicts.starts_in(sorted))
-  merge_runs(rounds)
+  periods = merge_runs(rounds)
+  prove every round in rounds { is_round(round, sightings, starts) }
+  proof merging_is_supported(periods, rounds, sightings, starts)
+  proof merging_keeps_rounds(periods, rounds, sightings, starts)
+  periods
 }
 
 // When each of the address's conflicts begins, for claims to refer to.
 pub fn conflict_starts(sightings: [Sighting]) -> List<Moment> {
+  claim conflicts.are_starts(result, sightings)
+
   conflicts.starts_in(sightings.sorted())
 }
 
@@ -44,6 +49,14 @@ pub proof fn returning_content_is_separate(sightings: [Sighting], one: Sighting,
   claim every p in periods_of(sightings) {
     not (p.first_seen <= one.at <= p.last_seen and p.first_seen <= other.at <= p.last_seen)
   }
+}
+
+// A sighting that clashes with one of the same second or later is shown in a conflict.
+pub proof fn clash_is_shown(sightings: [Sighting], mine: Sighting, other: Sighting) {
+  require sightings.has(mine), sightings.has(other)
+  require mine.at <= other.at, conflicts.clash(mine, other)
+
+  claim any p in periods_of(sightings) { shows(p, mine) and p.contents.size > 1 }
 }
 
 // A period with several contents has two sightings that clash.
@@ -137,14 +150,85 @@ spec fn has_sorted_contents(periods: [Period]) -> Bool {
 
 // Returns a period for each conflict, and for each other second in which anything was captured.
 fn rounds_of(sorted: [Sighting], starts: [Moment]) -> List<Period> {
-  var rounds = List<Period>()
-  for round in sorted.chunks_by(s => conflicts.round_start(starts, s.at)) {
-    var contents = round.map(s => s.content).sorted()
-    contents.dedup()
-    rounds.push(Period { first_seen: round[0].at, last_seen: round[round.size - 1].at, contents })
+  proved require sorted.is_sorted(), conflicts.are_apart(starts)
+  claim is_in_order(result), has_sorted_contents(result), covers_all(result, sorted)
+  claim every round in result { is_round(round, sorted, starts) }
+
+  var rounds = List<Period>(), done = 0
+  while done < sorted.size {
+    invariant 0 <= done <= sorted.size
+    invariant is_in_order(rounds), has_sorted_contents(rounds), covers_all(rounds, sorted[..done])
+    invariant every round in rounds { is_round(round, sorted, starts) }
+    invariant done == 0
+      or done == sorted.size
+      or not are_together(starts, sorted[done - 1].at, sorted[done].at)
+    invariant every round in rounds { done > 0 and round.last_seen <= sorted[done - 1].at }
+
+    rest = sorted[done..]
+    reach = conflicts.reach_of(starts, rest[0].at)
+    count = rest.find_where(s => s.at > reach) else rest.size
+    round = period_over(rest[..count])
+    prove every i in 0..done {
+      sorted[i].at < round.first_seen and not are_together(starts, round.first_seen, sorted[i].at)
+    }
+
+    prove every i in done + count..sorted.size { reach < sorted[i].at }
+    prove round.last_seen <= reach
+    prove every i in done..done + count {
+      rest[..count][i - done] == sorted[i] and round.first_seen <= sorted[i].at <= round.last_seen
+    }
+
+    prove every i in 0..sorted.size {
+      (round.first_seen <= sorted[i].at <= round.last_seen)
+        == are_together(starts, round.first_seen, sorted[i].at)
+    } by {
+      if i < done {
+        prove sorted[i].at < round.first_seen
+      } else {
+        prove round.first_seen <= sorted[i].at
+        prove (sorted[i].at <= reach) == are_together(starts, round.first_seen, sorted[i].at)
+      }
+    }
+
+    prove every s in rest[..count] { sorted.has(s) and shows(round, s) }
+    prove every c in round.contents {
+      any s in sorted { s.content == c and shows(round, s) }
+    }
+
+    prove is_round(round, sorted, starts)
+    rounds.push(round)
+    done += count
   }
 
   rounds
+}
+
+fn period_over(sorted: [Sighting]) -> Period {
+  proved require sorted.size > 0
+  claim result.first_seen == sorted[0].at, result.last_seen == sorted[sorted.size - 1].at
+  claim every s in sorted { result.contents.has(s.content) }
+  claim every c in result.contents {
+    any s in sorted { s.content == c }
+  }
+
+  claim every i in 1..result.contents.size { result.contents[i - 1] < result.contents[i] }
+
+  var contents = sorted.map(s => s.content)
+  contents.sort()
+  contents.dedup()
+  Period { first_seen: sorted[0].at, last_seen: sorted[sorted.size - 1].at, contents }
+}
+
+// The period has the sightings that are together with its first, and their contents, and no more.
+spec fn is_round(round: Period, sightings: [Sighting], starts: [Moment]) -> Bool {
+  (any s in sightings { s.at == round.first_seen })
+    and (any s in sightings { s.at == round.last_seen })
+    and (every s in sightings {
+      (round.first_seen <= s.at <= round.last_seen) == are_together(starts, round.first_seen, s.at)
+    })
+    and every c in round.contents {
+      any s in sightings { s.content == c and shows(round, s) }
+    }
 }
 
 fn merge_runs(rounds: [Period]) -> List<Period> {
@@ -182,4 +266,95 @@ spec fn has_ends_in(whole: Period, parts: [Period]) -> Bool {
     and any p in parts {
       p.last_seen == whole.last_seen and p.contents == whole.contents
     }
+}
+
+proof fn merging_is_supported(
+  periods: [Period],
+  rounds: [Period],
+  sightings: [Sighting],
+  starts: [Moment],
+) {
+  require is_in_order(rounds), covers_all(rounds, sightings)
+  require every round in rounds { is_round(round, sightings, starts) }
+  require every p in periods { has_ends_in(p, rounds) }
+
+  claim is_supported(periods, sightings)
+
+  prove every round in rounds {
+    every s in sightings {
+      if round.first_seen <= s.at <= round.last_seen { round.contents.has(s.content) }
+    }
+  }
+
+  prove is_supported(rounds, sightings)
+}
+
+proof fn merging_keeps_rounds(
+  periods: [Period],
+  rounds: [Period],
+  sightings: [Sighting],
+  starts: [Moment],
+) {
+  require conflicts.are_starts(starts, sightings)
+  require is_in_order(periods),
+    is_in_order(rounds),
+    has_sorted_contents(rounds),
+    covers_all(rounds, sightings)
+  require every round in rounds {
+    is_round(round, sightings, starts) and is_within_one(round, periods)
+  }
+
+  claim is_uniform(periods, sightings, starts), shows_conflicts(periods, sightings, starts)
+
+  prove every round in rounds {
+    every s in sightings {
+      if round.first_seen <= s.at <= round.last_seen { round.contents.has(s.content) }
+    }
+  }
+
+  prove every p in periods {
+    every s in sightings {
+      if p.first_seen <= s.at <= p.last_seen {
+        (every c in p.contents { was_seen_around(sightings, starts, s.at, c) })
+          and (p.contents.size > 1) == is_in_one(starts, s.at)
+          and every other in sightings {
+            if are_together(starts, s.at, other.at) { p.first_seen <= other.at <= p.last_seen }
+          }
+      }
+    }
+  } by {
+    if rounds.first_where(round => shows(round, s)) is some(round) {
+      prove p.contents == round.contents
+        and p.first_seen <= round.first_seen
+        and round.last_seen <= p.last_seen
+      round_is_whole(round, sightings, starts, s)
+    }
+  }
+}
+
+proof fn round_is_whole(round: Period, sightings: [Sighting], starts: [Moment], s: Sighting) {
+  require conflicts.are_starts(starts, sightings), is_round(round, sightings, starts)
+  require every i in 1..round.contents.size { round.contents[i - 1] < round.contents[i] }
+  require every other in sightings {
+    if round.first_seen <= other.at <= round.last_seen { round.contents.has(other.content) }
+  }
+
+  require sightings.has(s), shows(round, s)
+
+  claim every other in sightings {
+    are_together(starts, s.at, other.at) == (round.first_seen <= other.at <= round.last_seen)
+  }
+
+  claim every c in round.contents { was_seen_around(sightings, starts, s.at, c) }
+  claim (round.contents.size > 1) == is_in_one(starts, s.at)
+
+  prove every other in sightings {
+    are_together(starts, s.at, other.at) == (round.first_seen <= other.at <= round.last_seen)
+  }
+
+  if round.contents.size > 1 {
+    prove round.contents[0] < round.contents[1]
+    prove any other in sightings { shows(round, other) and other.content != s.content }
+    prove is_in_one(starts, s.at)
+  }
 }
