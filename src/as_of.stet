@@ -120,13 +120,14 @@ pub proof fn gap_is_uncertain(
   claim answer.status is :uncertain
   claim offers(periods, answer, earlier), offers(periods, answer, later)
 
-  // No period can begin between the two captures.
   spec i = periods.find_where(
     p => p.first_seen <= earlier.at <= p.last_seen and p.contents.has(earlier.content)
   ) else 0
   spec j = periods.find_where(
     p => p.first_seen <= later.at <= p.last_seen and p.contents.has(later.content)
   ) else 0
+
+  // No period can begin between the two captures.
   prove every p in periods { p.first_seen <= earlier.at or later.at <= p.first_seen }
 
   // So the date falls inside one conflict, or in the gap between two neighbors.

@@ -2,8 +2,8 @@
 import ./conflicts { are_together, is_in_one }
 import ./sighting { Content, Sighting }
 
-// A stretch of time in which every capture found the same, or one of conflicts over the same
-// contents. `contents` is sorted, and has more than one entry just if it's conflicts.
+// A stretch of time in which every capture found the same, or else a run of conflicts over the same
+// contents. `contents` is sorted, and has more than one entry only in that case.
 pub data Period { first_seen: Moment, last_seen: Moment, contents: List<Content> }
 
 // Returns the periods from first to last. The sightings may be in any order.
@@ -148,7 +148,8 @@ spec fn has_sorted_contents(periods: [Period]) -> Bool {
   }
 }
 
-// Returns a period for each conflict, and for each other second in which anything was captured.
+// Returns a period for each round, which is a conflict, or else a second in which anything was
+// captured.
 fn rounds_of(sorted: [Sighting], starts: [Moment]) -> List<Period> {
   proved require sorted.is_sorted(), conflicts.are_apart(starts)
   claim is_in_order(result), has_sorted_contents(result), covers_all(result, sorted)
@@ -159,48 +160,36 @@ fn rounds_of(sorted: [Sighting], starts: [Moment]) -> List<Period> {
     invariant 0 <= done <= sorted.size
     invariant is_in_order(rounds), has_sorted_contents(rounds), covers_all(rounds, sorted[..done])
     invariant every round in rounds { is_round(round, sorted, starts) }
-    invariant done == 0
-      or done == sorted.size
-      or not are_together(starts, sorted[done - 1].at, sorted[done].at)
+    invariant is_boundary(sorted, starts, done)
     invariant every round in rounds { done > 0 and round.last_seen <= sorted[done - 1].at }
 
-    rest = sorted[done..]
-    reach = conflicts.reach_of(starts, rest[0].at)
-    count = rest.find_where(s => s.at > reach) else rest.size
-    round = period_over(rest[..count])
-    prove every i in 0..done {
-      sorted[i].at < round.first_seen and not are_together(starts, round.first_seen, sorted[i].at)
-    }
-
-    prove every i in done + count..sorted.size { reach < sorted[i].at }
-    prove round.last_seen <= reach
-    prove every i in done..done + count {
-      rest[..count][i - done] == sorted[i] and round.first_seen <= sorted[i].at <= round.last_seen
-    }
-
-    prove every i in 0..sorted.size {
-      (round.first_seen <= sorted[i].at <= round.last_seen)
-        == are_together(starts, round.first_seen, sorted[i].at)
-    } by {
-      if i < done {
-        prove sorted[i].at < round.first_seen
-      } else {
-        prove round.first_seen <= sorted[i].at
-        prove (sorted[i].at <= reach) == are_together(starts, round.first_seen, sorted[i].at)
-      }
-    }
-
-    prove every s in rest[..count] { sorted.has(s) and shows(round, s) }
-    prove every c in round.contents {
-      any s in sorted { s.content == c and shows(round, s) }
-    }
-
-    prove is_round(round, sorted, starts)
-    rounds.push(round)
-    done += count
+    end = round_end(sorted, starts, done)
+    period = period_over(sorted[done..end])
+    proof slice_is_round(sorted, starts, done, end, period)
+    rounds.push(period)
+    done = end
   }
 
   rounds
+}
+
+// Returns the index after the last sighting that's together with the one at `first`.
+fn round_end(sorted: [Sighting], starts: [Moment], first: Size) -> Size {
+  proved require sorted.is_sorted(), conflicts.are_apart(starts), first < sorted.size
+  claim first < result <= sorted.size, is_boundary(sorted, starts, result)
+  claim every i in first..sorted.size {
+    (i < result) == are_together(starts, sorted[first].at, sorted[i].at)
+  }
+
+  reach = conflicts.reach_of(starts, sorted[first].at)
+  sorted.partition_point(s => s.at <= reach)
+}
+
+// No round reaches from before `index` to it.
+spec fn is_boundary(sorted: [Sighting], starts: [Moment], index: Int) -> Bool {
+  index <= 0
+    or index >= sorted.size
+    or not are_together(starts, sorted[index - 1].at, sorted[index].at)
 }
 
 fn period_over(sorted: [Sighting]) -> Period {
@@ -268,6 +257,40 @@ spec fn has_ends_in(whole: Period, parts: [Period]) -> Bool {
     }
 }
 
+proof fn slice_is_round(
+  sorted: [Sighting],
+  starts: [Moment],
+  first: Size,
+  end: Size,
+  period: Period,
+) {
+  require sorted.is_sorted(), first < end <= sorted.size, is_boundary(sorted, starts, first)
+  require every i in first..sorted.size {
+    (i < end) == are_together(starts, sorted[first].at, sorted[i].at)
+  }
+
+  require period.first_seen == sorted[first].at, period.last_seen == sorted[end - 1].at
+  require every c in period.contents {
+    any s in sorted[first..end] { s.content == c }
+  }
+
+  claim is_round(period, sorted, starts)
+
+  prove every i in 0..first {
+    sorted[i].at < period.first_seen and not are_together(starts, period.first_seen, sorted[i].at)
+  }
+
+  prove every i in end..sorted.size { period.last_seen < sorted[i].at }
+  prove every i in 0..sorted.size {
+    (period.first_seen <= sorted[i].at <= period.last_seen)
+      == are_together(starts, period.first_seen, sorted[i].at)
+  }
+
+  prove every s in sorted[first..end] {
+    sorted.has(s) and period.first_seen <= s.at <= period.last_seen
+  }
+}
+
 proof fn merging_is_supported(
   periods: [Period],
   rounds: [Period],
@@ -279,12 +302,6 @@ proof fn merging_is_supported(
   require every p in periods { has_ends_in(p, rounds) }
 
   claim is_supported(periods, sightings)
-
-  prove every round in rounds {
-    every s in sightings {
-      if round.first_seen <= s.at <= round.last_seen { round.contents.has(s.content) }
-    }
-  }
 
   prove is_supported(rounds, sightings)
 }
@@ -306,12 +323,6 @@ proof fn merging_keeps_rounds(
 
   claim is_uniform(periods, sightings, starts), shows_conflicts(periods, sightings, starts)
 
-  prove every round in rounds {
-    every s in sightings {
-      if round.first_seen <= s.at <= round.last_seen { round.contents.has(s.content) }
-    }
-  }
-
   prove every p in periods {
     every s in sightings {
       if p.first_seen <= s.at <= p.last_seen {
@@ -324,9 +335,6 @@ proof fn merging_keeps_rounds(
     }
   } by {
     if rounds.first_where(round => shows(round, s)) is some(round) {
-      prove p.contents == round.contents
-        and p.first_seen <= round.first_seen
-        and round.last_seen <= p.last_seen
       round_is_whole(round, sightings, starts, s)
     }
   }
@@ -347,14 +355,4 @@ proof fn round_is_whole(round: Period, sightings: [Sighting], starts: [Moment], 
 
   claim every c in round.contents { was_seen_around(sightings, starts, s.at, c) }
   claim (round.contents.size > 1) == is_in_one(starts, s.at)
-
-  prove every other in sightings {
-    are_together(starts, s.at, other.at) == (round.first_seen <= other.at <= round.last_seen)
-  }
-
-  if round.contents.size > 1 {
-    prove round.contents[0] < round.contents[1]
-    prove any other in sightings { shows(round, other) and other.content != s.content }
-    prove is_in_one(starts, s.at)
-  }
 }
