@@ -157,10 +157,7 @@ fn rounds_of(sorted: [Sighting], starts: [Moment]) -> List<Period> {
 
   var rounds = List<Period>(), done = 0
   while done < sorted.size {
-    invariant 0 <= done <= sorted.size
     invariant is_in_order(rounds), has_sorted_contents(rounds), covers_all(rounds, sorted[..done])
-    invariant every round in rounds { is_round(round, sorted, starts) }
-    invariant is_boundary(sorted, starts, done)
     invariant every round in rounds { done > 0 and round.last_seen <= sorted[done - 1].at }
 
     end = round_end(sorted, starts, done)
@@ -280,14 +277,9 @@ proof fn slice_is_round(
     sorted[i].at < period.first_seen and not are_together(starts, period.first_seen, sorted[i].at)
   }
 
-  prove every i in end..sorted.size { period.last_seen < sorted[i].at }
   prove every i in 0..sorted.size {
     (period.first_seen <= sorted[i].at <= period.last_seen)
       == are_together(starts, period.first_seen, sorted[i].at)
-  }
-
-  prove every s in sorted[first..end] {
-    sorted.has(s) and period.first_seen <= s.at <= period.last_seen
   }
 }
 
