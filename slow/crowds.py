@@ -102,9 +102,10 @@ def check_read_times():
     """A read may fail if it ends just as it reaches a limit on CPU time, so these aim for 2 s."""
     address = "https://data.gov.tw/flapping.csv"
 
-    # Each version of these 100 conflicts is looked for in every later period.
-    join_and_upload("cy", [(address, number // 20, b"%d" % number) for number in range(2_000)])
-    for name, first in [("di", 100), ("ed", 100_100)]:
+    # Each version of these 100 conflicts is looked for in every later period. The gaps of over
+    # 300 seconds keep the conflicts apart, and keep the others' captures out of them.
+    join_and_upload("cy", [(address, n // 20 * 301, b"%d" % n) for n in range(2_000)])
+    for name, first in [("di", 31_000), ("ed", 132_000)]:
         seconds = range(first, first + 100_000)
         join_and_upload(name, [(address, second, b"ab"[second % 2 :][:1]) for second in seconds])
 

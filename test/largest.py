@@ -45,8 +45,8 @@ def join(name):
     return {"authorization": f"Bearer {reply['token']}"}
 
 
-def fetch_query(address, hour):
-    at = datetime(2010, 1, 1, tzinfo=timezone.utc) + timedelta(hours=hour)
+def fetch_query(address, hour, second=0):
+    at = datetime(2010, 1, 1, tzinfo=timezone.utc) + timedelta(hours=hour, seconds=second)
     return urlencode({"address": address, "fetched_at": at.isoformat()})
 
 
@@ -91,6 +91,31 @@ def check_longest_history(volunteer):
     assert len(read(file["download"] + "/captures", limit=100)["captures"]) == 100
 
 
+def check_many_conflicts(volunteer):
+    """Each time that the longest history has its file, someone finds nothing five minutes later."""
+
+    def write(first):
+        connection = connect()
+        for hour in range(50 * first, MAX_CAPTURES, 50 * WRITERS):
+            call(connection, 201, "POST", "/absences?" + fetch_query(ADDRESS, hour, 300), None, volunteer)
+
+    with ThreadPoolExecutor(WRITERS) as pool:
+        list(pool.map(write, range(WRITERS)))
+
+    history = read("/history", address=ADDRESS, limit=100)
+    assert history["period_count"] == MAX_CAPTURES // 25
+    assert [period["event"] for period in history["periods"]] == ["conflicted", "vanished"] * 50
+    assert read("/dataset", address=ADDRESS, as_of="2010-01-01T00:05:00Z")["status"] == "conflicting"
+
+
+def check_longest_address_with_key(volunteer):
+    address = "https://data.gov.tw/?" + "a=1&" * 504 + "api_key=KEY"
+    assert len(address) == len(LONGEST_ADDRESS)
+    for route, body in [("/captures", b"pm2.5,12"), ("/absences", None)]:
+        refused = call(connect(), 400, "POST", f"{route}?{fetch_query(address, 0)}", body, volunteer)
+        assert refused["error"] == "has_key"
+
+
 def check_crowd_of_readers():
     """While a crowd reads the longest history, a short one's reader doesn't wait in line with them."""
 
@@ -120,6 +145,8 @@ try:
     assert server.stdout.readline(), "the server didn't start"
     check_largest_file(join("ann"))
     check_longest_history(join("bo"))
+    check_many_conflicts(join("cy"))
+    check_longest_address_with_key(join("di"))
     check_crowd_of_readers()
 finally:
     server.terminate()
