@@ -56,8 +56,8 @@ key under any other name, such as `key` or `token`, or in the path, is accepted 
 |-|-|-|
 | `confirmed` | The captures on that date agree, or it has none and those on both sides do | The file, or null if nothing was there |
 | `last_seen` | The date is after the last capture, so it may have changed since | The same |
-| `uncertain` | The date is between differing captures, or the content changed that day | null |
-| `conflicting` | Captures of the same second disagree, and are of that date or the last of all | null |
+| `uncertain` | The date is between differing captures, is inside a conflict and has no captures, or the content changed that day | null |
+| `conflicting` | The date's captures are all in one period of conflict, or it's after a final one | null |
 | `no_record` | Nothing was captured until later | null |
 
 A period begins with an `event`, which happened between `began_after` and `first_seen`. It's
@@ -67,6 +67,15 @@ several in a conflict. Each has its `file` (null for nothing), its `witnesses`, 
 (those around the date, or else the earliest) and the addresses that it `moved_to`. These lists stop
 at 20, and come with their full counts. The routes that list captures have the rest.
 
+Two captures *clash* if their contents differ, and they're of the same second, or by different
+volunteers and at most 300 seconds apart. A conflict begins at the earliest capture that clashes,
+and takes in every capture of the next 300 seconds. The rule then starts afresh, so conflicts don't
+chain. Neighboring conflicts over just the same contents are one period.
+
+**A real change between two volunteers' fetches can't be told from a conflict.** If an agency
+replaces a file in the five minutes between them, that's shown as a conflict, and later dates are
+`conflicting` until someone captures the address again after it.
+
 ## What's proved
 A capture *counts* if it isn't discounted.
 
@@ -75,6 +84,8 @@ What's saved, by any route:
 - A capture is saved under the account that sent it, in that member's name, and under the one id
   that its address, time, content and name give it.
 - Only a moderator adds a ruling, and it bears their name.
+- No capture is added if the check for keys finds one in its address as given. That the check finds
+  every spelling is only tested.
 
 What an upload does, once its address, time and bytes have been read:
 - It's saved with just those, and counts, unless its id is taken. That capture is then left as it
@@ -85,19 +96,24 @@ What a reader gets:
 - Two shelves on which the same captures count give the same reply to `/history` and `/dataset`, in
   every field and list. So neither upload order nor a discounted capture changes one.
 - Periods don't overlap, neighbors differ, and each capture is in a period that has its content.
-  Content that changes and returns forms separate periods.
+  Outside conflicts, content that changes and returns forms separate periods.
+- Conflicts begin and end just as described above, and none is split between periods. A period has
+  several contents just if its captures are in conflicts, and each of those had all of them.
+- A capture that clashes with one of the same second or later is shown in a conflict. Every conflict
+  has two captures that clash.
 - A date in the gap between two differing captures is uncertain, and both are offered. Whatever was
   captured on the date itself is offered. A date inside a period with one content is confirmed, and
   no capture on a confirmed date or in its period says otherwise.
-- A date is `last_seen` just if it's after every capture and the last ones agree. It's `conflicting`
-  if they don't, or if its own captures are all of one second and disagree. A conflict always offers
-  two captures of one second that disagree, and is never said of a date in a gap between captures.
+- A date is `last_seen` just if it's after every capture and the last is in no conflict. It's
+  `conflicting` if that one is, or if it has captures and they all lie in one period of conflict.
+  That status always offers two captures that clash, and is never said of a date in a gap between
+  captures. Such a date inside a period of conflict is uncertain, and that period is offered.
 - `/dataset`'s `file` is null unless the status is `confirmed` or `last_seen`, and then it's the
   offered period's only content. That was captured there by the end of the date, and every capture
   of that date that counts agrees with it.
-- A period has one version for each of its contents, with the best witnessed first. A version has
-  all of the period's sightings of that content and no others, and each name among them is a witness
-  exactly once.
+- A period has one version for each of its contents, with the best witnessed first, and then by
+  digest. A version has all of the period's sightings of that content and no others, and each name
+  among them is a witness exactly once.
 - A version's moves are the addresses with a capture of its file that counts, during the time that
   it was away, each once and earliest first. One is left off the list only if that's full of earlier
   ones. None is the address itself, or from before the period's end.
@@ -113,11 +129,15 @@ What a reader gets:
   counted by their addresses' SHA-256s, which are taken to differ too.
 
 ## What's checked at run time
-Every change is checked against the three points under "What's saved", and against the limit on a
+Every change is checked against the four points under "What's saved", and against the limit on a
 volunteer's captures. That limit isn't proved.
 
 ## What's only tested
 - Normalizing addresses, reading dates and times, and naming events.
+- Finding a key in an address, and keeping its value out of the reply, the log and the disk.
+- That an absence is refused just if its body has bytes, however they're framed.
+- That a shelf from an earlier build opens, and that its captures with keys can still be read.
+- That the search for clashes stays quick when very many captures fall within five minutes.
 - That the last ruling on a capture stands, and the exact start and end of a file's time away.
 - That the routes pass on what was sent, and turn the answers into JSON, pages and lists of 20.
   src/model.tests compares the server's replies with a plain model's, after generated uploads,
