@@ -1,4 +1,3 @@
-import arrays
 import tasks
 import server/scenarios { Reply, anonymous }
 import ./scenes {
@@ -219,15 +218,17 @@ test "an uncertain answer comes in pages that stay within the date" {
 // A time in Taiwan, on a day of March 2026.
 fn march(day: Int, clock: Str) -> Text { "2026-03-{day.zero_pad(2)}T{clock}+08:00" }
 
-// Each period's event, and the times in Taiwan of its first and last captures.
+fn clock_in_taiwan(timestamp: Str) -> Text {
+  at = time.parse(timestamp) else panic("it's a time")
+  Text("{at + 8h}"[11..19])
+}
+
+// Each period's event, and when its first and last captures were made.
 fn outline(reply: Reply) -> Text {
   List
     .filled_by(reply.int_at("periods.size"), i => {
-      [first, last] = arrays.map(["first_seen", "last_seen"], field => {
-        at = time.parse(reply.text_at("periods.{i}.{field}")) else panic("it's a time")
-        Text("{at + 8h}"[11..19])
-      })
-
+      first = clock_in_taiwan(reply.text_at("periods.{i}.first_seen"))
+      last = clock_in_taiwan(reply.text_at("periods.{i}.last_seen"))
       "{reply.text_at("periods.{i}.event")} {first}-{last}"
     })
     .join(", ")
