@@ -36,7 +36,7 @@ fn read_fetch(request: Request, query: FetchQuery) -> Fetch {
   address = inputs.address_in(query.address)
   if addresses.key_name_in(query.address) is some(name) {
     fail error.bad_request(
-      "The address has the parameter {name}, which would be published. Send the address without it.",
+      "The parameter {name} would be published. Send the address without it.",
       code: "has_key",
     )
   }
