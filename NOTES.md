@@ -1,10 +1,7 @@
 # Notes
 
 ## Open questions about the spec
-- **What about a key that isn't strictly a query parameter?** A capture shows its address as it was
-  given, so `#access_token=…` or `?year=115;api_key=…` would publish a key too. Rule 8 rules that
-  out, so one of the five names is also refused after any `#`, `;`, `?` or `&`, if it has a value.
-  A plain `#authorization` is accepted. The alternative is to accept these, and publish them.
+None.
 
 ## Rules that must always hold
 1. What I uploaded is never lost or altered, and nobody can upload in my name.
@@ -21,6 +18,10 @@
    conflict has two captures that clash, whatever order they were uploaded in.
 8. A key that I send under the name `api_key`, `api-key`, `apikey`, `access_token` or
    `authorization` is never saved or shown.
+9. The list of changes agrees with the histories. Every change that passes my filters is listed
+   once, or with `latest` each address's latest, and nothing else is.
+10. A change that may have happened in my window is never left out for its dates, and is never
+    called certain if it may have happened outside it.
 
 ## Other rules
 - An address is normalized by lowering its scheme and host, dropping a default port, a fragment,
@@ -30,8 +31,9 @@
 - An address is refused if it has a login, is over 2,048 bytes as given or once normalized, or has
   a host that isn't ASCII. Such a host can be sent in its `xn--` form.
 - A capture or an absence gets 400 `has_key` if its address has a query parameter with one of rule
-  8's names, in any case, however it's escaped, and with or without a value. The message names the
-  parameter, and never its value. Captures that were saved with a key stay readable.
+  8's names, in any case, however it's escaped, and with or without a value. So does one that has
+  such a name and a value after any `#`, `;`, `?` or `&`. The message names the parameter, and never
+  its value. Captures that were saved with a key stay readable.
 - A time needs an offset, is kept to the second, and may be up to 5 minutes ahead of the server's.
 - A date is Taiwan's (UTC+8) whole day. If its captures agree and are in no conflict, it's confirmed,
   even when the next day's differ and the change may have come that evening.
@@ -45,8 +47,16 @@
   it's after a final conflict. One inside a conflict period that has no capture of its own is
   `uncertain`, and that period is offered.
 - Discounting takes a capture out of every history, but the capture and its file stay public.
-- `/addresses` normalizes its `prefix` as an address, so it has to have the whole host.
-- A route that takes an address refuses a query parameter that it doesn't know.
+- `/addresses` and `/changes` normalize `prefix` as an address, so it has to have the whole host.
+- A route that takes an address or a prefix refuses a query parameter that it doesn't know.
+- A change is the beginning of a period. It's in a window if its `first_seen` is at or after the
+  start, and its `began_after` is before the end. It's `certain` if `began_after` is at or after the
+  start, and `first_seen` at or before the end. An address's first period is in a window, and
+  certain, just if its `first_seen` is in it.
+- A page of changes goes on from the time and address of the last one listed, even if that change
+  has gone since. So a change that keeps its place is listed exactly once. `latest` and
+  `change_count` take in every page.
+- `/changes` refuses a parameter that's empty, even `from` or `prefix`, which other lists ignore.
 - Anyone may join, at 600 accounts an hour from one IP address, and nobody can be banned.
 - An account can't be renamed or deleted, since its name stays on its captures.
 - A file has moved if its address was next captured without it, and another address was captured
@@ -64,5 +74,6 @@
 - A read of `/history` or `/dataset` is costly if the address has over 5,000 captures, or its files
   have that many anywhere. Two of those run at once, and the others wait. One gets 503 `busy` if it
   has waited 20 s, or if 100 are already under way.
+- Every read of `/changes` waits in a line of its own, with the same limits.
 - A read of a history may use 2 GiB, which is enough for an address with a million captures. Past
   that it may get 507.
