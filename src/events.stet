@@ -1,6 +1,6 @@
 // What happened to an address at the start of each period.
 import ./timeline { Period }
-import ./sighting
+import ./sighting { Content }
 
 // - `first_captured`: there's no earlier period, and this one has a file.
 // - `not_found`: there's no earlier period, and nothing was there.
@@ -18,13 +18,27 @@ pub type Event =
   | settled
 
 pub fn event_at(periods: [Period], index: Size) -> Event {
+  event_given(periods, index, content => periods[..index].any(it => it.contents.has(content)))
+}
+
+// Returns every period's event in one pass. A live feed has too many for each to search the rest.
+pub fn events_of(periods: [Period]) -> List<Event> {
+  var events = List<Event>(), earlier = Set<Content>()
+  for index, period in periods {
+    events.push(event_given(periods, index, content => earlier.has(content)))
+    earlier.extend(period.contents)
+  }
+
+  events
+}
+
+inline fn event_given(periods: [Period], index: Size, was_earlier: fn(Content) -> Bool) -> Event {
   [content] = periods[index].contents else return :conflicted
-  earlier = periods[..index]
-  previous = earlier.last()
+  previous = periods[..index].last()
     else return if content == sighting.absent { :not_found } else { :first_captured }
 
   if content == sighting.absent { return :vanished }
   if previous.contents.has(content) { return :settled }
-  if earlier.any(period => period.contents.has(content)) { return :returned }
+  if was_earlier(content) { return :returned }
   if previous.contents == [sighting.absent] { :appeared } else { :changed }
 }
