@@ -3,7 +3,7 @@ import json { Json }
 import server/http { Anyone, Request }
 import server/verbs { Verbs }
 import ./inputs { PageSize }
-import ./state { database, State }
+import ./state { database }
 
 pub fn add_routes(edit router: http.Router<Text>) { router.read("GET /addresses", list) }
 
@@ -21,8 +21,9 @@ fn list(_: Anyone, request: Request, query: CatalogQuery) -> CatalogPage {
   prefix = if query.prefix is some(given) { inputs.address_in(given, "prefix").url } else { "" }
   database.read(request, state => {
     var addresses = List<Entry>(), last = query.from
-    while address_after(state, prefix, last) is some(address) {
+    while state.address_after(prefix, last) is some(found) {
       if addresses.size == query.limit { return CatalogPage { addresses, next: last } }
+      address = found.url
       capture_count = state.captures.all_by(it => it.address).under(address).count()
       addresses.push(Entry { address, capture_count })
       last = address
@@ -30,10 +31,4 @@ fn list(_: Anyone, request: Request, query: CatalogQuery) -> CatalogPage {
 
     CatalogPage { addresses, next: none }
   })
-}
-
-// This skips all of the captures of `last` in one step, however many there are.
-fn address_after(state: State, prefix: Str, last: Str) -> Text? {
-  rows = state.captures.all_by(it => it.address).with_prefix(prefix).after(last)
-  rows.limit(1).values().first()?.address.url
 }

@@ -12,13 +12,15 @@ import ./state { database, State }
 import ./turns
 import ./views { FileView, PeriodView }
 
-// A read holds about 1 KB for each capture of its address, and only two long ones run at once.
+// A read holds about 1 KB for each capture of its address, and only a few long ones run at once.
 pub const max_read_memory = 2 << 30
 
+// A read that ends just as it reaches `cpu` may get 500, so that's set beyond the 30 s that any
+// request may take. It's `turns` that keeps long reads from crowding out the rest.
+pub const long_reads = http.Options { cpu: 60s, memory: max_read_memory }
+
 pub fn add_routes(edit router: http.Router<Text>) {
-  // A read that ends just as it reaches `cpu` may get 500, so that's set beyond the 30 s that any
-  // request may take. It's `turns` that keeps long reads from crowding out the rest.
-  router.with(http.Options { cpu: 60s, memory: max_read_memory }, group => {
+  router.with(long_reads, group => {
     group.read("GET /history", show_history)
     group.read("GET /dataset", show_dataset)
   })

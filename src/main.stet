@@ -14,6 +14,7 @@ import server/slots
 import ./accounts
 import ./captures
 import ./catalog
+import ./change_list
 import ./datasets
 import ./files
 import ./moderation
@@ -26,6 +27,7 @@ fn add_routes(edit router: http.Router<Text>) {
   uploads.add_routes(edit router)
   captures.add_routes(edit router)
   catalog.add_routes(edit router)
+  change_list.add_routes(edit router)
   datasets.add_routes(edit router)
   files.add_routes(edit router)
   moderation.add_routes(edit router)

@@ -114,6 +114,12 @@ pub fn State.sightings_at(self, address: Address) -> List<Sighting> {
   found
 }
 
+// This skips all of the captures of `last` in one step, however many there are.
+pub fn State.address_after(self, prefix: Str, last: Str) -> Address? {
+  rows = @captures.all_by(it => it.address).with_prefix(prefix).after(last)
+  rows.limit(1).values().first()?.address
+}
+
 // Returns true if `now` is `was` with nothing changed but rulings added to the end.
 fn only_adds_rulings(was: Capture, now: Capture) -> Bool {
   Capture { ..now, rulings: was.rulings } == was

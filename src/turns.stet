@@ -1,4 +1,4 @@
-// Has costly reads of a history wait their turn, so that the others don't queue behind them.
+// Has costly reads wait their turn, so that the others don't queue behind them.
 import error
 import server/http { Request }
 import server/slots
@@ -11,8 +11,11 @@ const max_cheap_captures = 5_000
 const max_running = 2
 const max_wait = 20s
 
+// Each has turns of its own, so a crowd that asks for changes doesn't shut out long histories.
+type Line = histories | changes
+
 // A read that waits still holds one of the server's places for requests.
-const line = slots.Limit { name: "costly reads", max_per_key: 100 }
+const line_limit = slots.Limit { name: "costly reads", max_per_key: 100 }
 
 // Reads the State for an answer about `address`. Fails with 503 if it can't get a turn.
 pub fn read<T: Copy + Owned>(request: Request, address: Address, answer: pure fn(State) -> T) -> T {
@@ -20,9 +23,18 @@ pub fn read<T: Copy + Owned>(request: Request, address: Address, answer: pure fn
     return database.read(request, answer)
   }
 
-  slots.try_run(line, "", () => {
+  read_in_turn(request, :histories, answer)
+}
+
+// The same for a list of changes, which may go through every capture on the shelf.
+pub fn read_changes<T: Copy + Owned>(request: Request, answer: pure fn(State) -> T) -> T {
+  read_in_turn(request, :changes, answer)
+}
+
+fn read_in_turn<T: Copy + Owned>(request: Request, line: Line, answer: pure fn(State) -> T) -> T {
+  slots.try_run(line_limit, line.name, () => {
     slots.run_when_free(
-      "costly read",
+      line.name,
       () => max_running,
       max_wait,
       () => database.read(request, answer),

@@ -4,14 +4,14 @@ import time { Timestamp }
 import ./address { Address }
 import ./events { Event }
 import ./evidence { Version }
-import ./moves
+import ./moves { Move }
 import ./sighting { Content, Sighting }
 import ./state { capture_id, State }
 import ./timeline { Period }
 
 // Volunteers decide how long the lists inside a period get, so each is cut short, and is sent with
 // its full count.
-const max_listed = 20
+pub const max_listed = 20
 
 // All that's known of an address. The sightings are sorted, and have no repeats.
 pub data History { address: Address, sightings: List<Sighting>, periods: List<Period> }
@@ -53,7 +53,12 @@ VersionView is Json { writes_null = true }
 
 data SightingView is Json { capture: Text, fetched_at: Timestamp, volunteer: Text }
 
-data MoveView is Json { address: Text, seen_at: Timestamp }
+pub data MoveView { address: Text, seen_at: Timestamp }
+pub MoveView is Json
+
+pub fn move_view(move: Move) -> MoveView {
+  MoveView { address: move.address.url, seen_at: Timestamp.of(move.seen_at) }
+}
 
 pub data FileView { sha256: Text, size: Int, download: Text }
 pub FileView is Json
@@ -142,10 +147,7 @@ fn version_view(
       volunteer: s.volunteer,
     }),
     moved_to_count: destinations.fingerprints.size,
-    moved_to: destinations.earliest.map(move => MoveView {
-      address: move.address.url,
-      seen_at: Timestamp.of(move.seen_at),
-    }),
+    moved_to: destinations.earliest.map(move_view),
   }
 }
 
