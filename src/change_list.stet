@@ -1,9 +1,11 @@
 // The route that lists what changed across the whole shelf.
+import error
 import json { Json }
 import server/http { Anyone, Request }
 import server/verbs { Verbs }
-import ./changes { Filter }
+import ./changes { Filter, Quorum, Window }
 import ./datasets
+import ./events { Event }
 import ./inputs { PageSize }
 import ./state { State }
 import ./summaries { PeriodSummary, summary_of }
@@ -14,12 +16,59 @@ pub fn add_routes(edit router: http.Router<Text>) {
   router.with(datasets.long_reads, group => group.read("GET /changes", list))
 }
 
-data ChangesQuery is http.Query { limit: PageSize = 50 }
+data ChangesQuery {
+  since: Text?,
+  until: Text?,
+  event: Text?,
+  prefix: Text?,
+  min_witnesses: Quorum = 1,
+  latest: Text = "false",
+  limit: PageSize = 50,
+}
+
+// An empty value is refused. If it were ignored, a script's unset variable would drop a filter.
+ChangesQuery is http.Query { null_is_none = false }
+
+fn filter_in(query: ChangesQuery) -> Filter {
+  window = Window {
+    start: query.since.map(given => inputs.span_in(given, "since").first),
+    end: query.until.map(given => inputs.span_in(given, "until").last),
+  }
+
+  if window.start is some(start) and window.end is some(end) and end < start {
+    fail error.with_field(error.bad_request("is before since"), "until")
+  }
+
+  if query.latest is not "true" | "false" {
+    fail error.with_field(error.bad_request("must be true or false"), "latest")
+  }
+
+  Filter {
+    prefix: query.prefix.map(given => inputs.address_in(given, "prefix").url) else "",
+    window,
+    events: query.event.map(given => events_in(given)) else changes.usual_events,
+    min_witnesses: query.min_witnesses,
+    latest: query.latest == "true",
+  }
+}
+
+// Each event is in the result once, however often it's named.
+fn events_in(given: Str) -> List<Event> {
+  named = given.split(',').map(
+    name => error.check_field(
+      "event",
+      Event.from_name(name),
+      "must be names of events, separated by commas, such as changed,vanished",
+    )
+  )
+  Event.all.filter(event => named.has(event))
+}
 
 data ChangeView {
   address: Text,
   period: PeriodSummary,
   previous: PeriodSummary?,
+  certain: Bool,
   change_count: Int,
 }
 
@@ -28,8 +77,11 @@ ChangeView is Json { writes_null = true }
 data ChangePage is Json { changes: List<ChangeView> }
 
 fn list(_: Anyone, request: Request, query: ChangesQuery) -> ChangePage {
-  inputs.refuse_other_parameters(request, ["limit"])
-  turns.read_changes(request, state => page_of(state, Filter {}, query.limit))
+  inputs.refuse_other_parameters(request, [
+    "since", "until", "event", "prefix", "min_witnesses", "latest", "limit",
+  ])
+  filter = filter_in(query)
+  turns.read_changes(request, state => page_of(state, filter, query.limit))
 }
 
 fn page_of(state: State, filter: Filter, limit: Size) -> ChangePage {
@@ -40,6 +92,7 @@ fn page_of(state: State, filter: Filter, limit: Size) -> ChangePage {
         address: source.history.address.url,
         period: summary_of(state, source.value, index),
         previous: if index > 0 { summary_of(state, source.value, index - 1) } else { none },
+        certain: filter.window.must_hold(source.history.periods, index),
         change_count: source.change_count,
       }
     }),

@@ -1,5 +1,7 @@
 import server/scenarios { anonymous, Reply, TestClient }
-import ./scenes { column, digest_of, history, report_absence, sign_up, upload, with_server }
+import ./scenes {
+  column, digest_of, history, log_in, report_absence, rule_on, sign_up, upload, with_server,
+}
 
 with scenarios
 
@@ -48,6 +50,7 @@ test "every change is listed, with the latest first and ties by address" {
     reply = ask()
     expect listed(reply) == "a returned, a changed, m conflicted, b vanished"
     expect column(reply, "changes", "change_count") == "2 2 1 1"
+    expect column(reply, "changes", "certain") == "true true true true"
     expect reply.text_at("changes.1.previous.versions.0.file.sha256") == digest_of("A")
     expect reply.text_at("changes.1.period.versions.0.file.sha256") == digest_of("B")
     expect reply.int_at("changes.1.period.versions.0.witness_count") == 2
@@ -77,5 +80,107 @@ test "a change's periods are as the history shows them, less the witnesses and s
         expect reply.json_at("changes.{place}.previous") == without_lists(address, index - 1)
       }
     }
+  })
+}
+
+test "a window lists what may have happened in it, and says what's certain to have" {
+  cases: List<(Text, Text, Text)> = [
+    ("since=2026-03-03&until=2026-03-07", "a changed, b vanished", "false true"),
+    ("since=2026-03-10&until=2026-03-10", "a returned", "false"),
+    ("since=2026-03-21", "", ""),
+    ("until=2026-03-01T10:00:00%2B08:00", "", ""),
+    ("until=2026-03-01T10:00:01%2B08:00", "a changed", "false"),
+    ("since=2026-03-20T02:00:00Z", "a returned", "false"),
+    ("since=2026-03-20T02:00:01Z", "", ""),
+    ("since=2026-03-04T02:00:00Z&until=2026-03-06T02:00:00Z&prefix={b}", "b vanished", "true"),
+    ("since=2026-03-04T02:00:01Z&until=2026-03-06T02:00:00Z&prefix={b}", "b vanished", "false"),
+    ("since=2026-03-04T02:00:00Z&until=2026-03-06T01:59:59Z&prefix={b}", "b vanished", "false"),
+    ("since=2026-03-09T02:00:00Z&until=2026-03-09T02:00:00Z&prefix={m}", "m conflicted", "true"),
+    ("until=2026-03-09T01:59:59Z&prefix={m}", "", ""),
+    ("since=2026-03-09T02:00:01Z&prefix={m}", "", ""),
+    ("since=0001-01-01&until=9999-12-31&prefix={m}", "m conflicted", "true"),
+  ]
+
+  with_shelf((_, _) => {
+    for (query, expected, certain) in cases {
+      reply = ask(query)
+      expect (listed(reply), column(reply, "changes", "certain")) == (expected, certain)
+    }
+  })
+}
+
+test "events and a prefix choose among changes, and hide no move" {
+  with_shelf((_, _) => {
+    expect listed(ask("event=vanished,first_captured"))
+      == "c first_captured, b vanished, b first_captured, a first_captured"
+    expect listed(ask("event=vanished,vanished")) == "b vanished"
+    expect listed(ask("prefix=HTTPS://MOI.gov.tw/")) == "m conflicted"
+
+    reply = ask("prefix=https://data.gov.tw/b")
+    expect listed(reply) == "b vanished"
+    expect reply.text_at("changes.0.previous.versions.0.moved_to.0.address") == c
+  })
+}
+
+test "the latest change is chosen among those with enough witnesses" {
+  with_shelf((_, _) => {
+    expect listed(ask("min_witnesses=2")) == "a changed, m conflicted"
+    expect ask("latest=false").body == ask().body
+
+    latest = ask("latest=true")
+    expect listed(latest) == "a returned, m conflicted, b vanished"
+    expect column(latest, "changes", "change_count") == "2 1 1"
+
+    both = ask("latest=true&min_witnesses=2")
+    expect listed(both) == "a changed, m conflicted"
+    expect column(both, "changes", "change_count") == "1 1"
+  })
+}
+
+test "witnesses are counted once each, in every version, even past the 20 shown" {
+  with_server(() => {
+    people = List.filled_by(21, i => sign_up("v{i}"))
+    for i, volunteer in people { _ = upload(volunteer, a, march(1), "{i}") }
+    _ = upload(people[0], a, march(1), "1")
+
+    expect ask("min_witnesses=21").int_at("changes.0.period.versions.size") == 20
+    expect ask("min_witnesses=21").json_at("changes.0.period") == without_lists(a, 0)
+    expect listed(ask("min_witnesses=22")) == ""
+  })
+}
+
+test "a discount, a restore and an upload each show in the next reply" {
+  with_shelf((ann, _) => {
+    (admin, at_first, capture) = (log_in("admin"), ask().body, upload(ann, a, march(9), "B"))
+    _ = rule_on(admin, capture, "discount")
+    expect ask("event=changed").text_at("changes.0.period.first_seen") == "2026-03-10T02:00:00Z"
+    expect listed(ask("min_witnesses=2")) == "m conflicted"
+
+    _ = rule_on(admin, capture, "restore")
+    expect ask().body == at_first
+
+    _ = report_absence(sign_up("cy"), b, march(5))
+    reply = ask("min_witnesses=2")
+    expect listed(reply) == "a changed, m conflicted, b vanished"
+    expect reply.text_at("changes.2.period.first_seen") == "2026-03-05T02:00:00Z"
+  })
+}
+
+test "a value that's malformed or empty is refused, and its parameter is named" {
+  with_server(() => {
+    for query in [
+      "since=yesterday", "until=2026-02-30", "until=2026-03-07&since=2026-03-08", "event=deleted",
+      "event=changed,", "event=Changed", "prefix=data.gov.tw", "min_witnesses=0",
+      "min_witnesses=-1", "min_witnesses=1.5", "latest=maybe", "latest=1", "limit=0", "limit=101",
+      "since=", "until=", "event=", "prefix=", "min_witnesses=", "latest=", "limit=", "latest",
+      "event=changed&event=vanished",
+    ] {
+      (reply, name) = (ask(query), query.cut('=').0)
+      expect reply.status() == 400 and reply.text_at("field") == name
+      expect reply.text_at("message").contains(name)
+    }
+
+    unknown = ask("address=x")
+    expect unknown.status() == 400 and unknown.body == history(a, "&other=x").body
   })
 }

@@ -1,5 +1,4 @@
 // The routes by which readers ask about one address.
-import error
 import json { Json }
 import time { Timestamp }
 import server/http { Anyone, Request }
@@ -66,12 +65,7 @@ DatasetReply is Json { writes_null = true }
 fn show_dataset(_: Anyone, request: Request, query: DatasetQuery) -> DatasetReply {
   inputs.refuse_other_parameters(request, ["address", "as_of", "from", "limit"])
   address = inputs.address_in(query.address)
-  span = error.check_field(
-    "as_of",
-    as_of.parse_span(query.as_of),
-    "must be a date such as 2027-01-31, or a time such as 2027-01-31T02:00:00Z",
-  )
-
+  span = inputs.span_in(query.as_of, "as_of")
   turns.read(
     request,
     address,

@@ -110,7 +110,13 @@ pub spec fn is_seen_in(version: Version, period: Period, sightings: [Sighting]) 
   }
 }
 
-fn witnesses_of(sightings: [Sighting]) -> List<Text> {
+// Finds a period's sightings without going through the others.
+pub fn sightings_in(period: Period, sorted: [Sighting]) -> [Sighting] {
+  later = sorted[sorted.partition_point(s => s.at < period.first_seen)..]
+  later[..later.partition_point(s => s.at <= period.last_seen)]
+}
+
+pub fn witnesses_of(sightings: [Sighting]) -> List<Text> {
   claim are_witnesses(result, sightings)
 
   var names = sightings.map(s => s.volunteer).sorted()

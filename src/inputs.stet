@@ -3,6 +3,7 @@ import error
 import url
 import server/http { Request }
 import ./address { Address }
+import ./as_of { Span }
 
 pub type PageSize = Int where 1 <= it <= 100
 
@@ -11,6 +12,14 @@ pub fn address_in(given: Str, field: Str = "address") -> Address {
     field,
     address.parse(given),
     "must be an http or https URL of up to 2,048 bytes, with an ASCII host and no login",
+  )
+}
+
+pub fn span_in(given: Str, field: Str) -> Span {
+  error.check_field(
+    field,
+    as_of.parse_span(given),
+    "must be a date such as 2027-01-31, or a time such as 2027-01-31T02:00:00Z",
   )
 }
 

@@ -32,7 +32,7 @@ VersionSummary is Json { writes_null = true }
 pub fn summary_of(state: State, source: Source, index: Size) -> PeriodSummary {
   periods = source.history.periods
   period = periods[index]
-  versions = evidence.versions_in(period, source.history.sightings)
+  versions = evidence.versions_in(period, evidence.sightings_in(period, source.history.sightings))
   PeriodSummary {
     event: source.events[index],
     began_after: periods.get(index - 1).map(previous => Timestamp.of(previous.last_seen)),

@@ -20,12 +20,12 @@ fn Change.order(self) -> (Duration, Str) {
 // Returns the first `limit` of the changes that pass the filter, in order.
 pub fn first_changes(state: State, filter: Filter, limit: Size) -> List<Change> {
   var listed = List<Change>(), last = ""
-  while state.address_after("", last) is some(address) {
+  while state.address_after(filter.prefix, last) is some(address) {
     history = views.history_of(state, address)
     period_events = events.events_of(history.periods)
-    indexes = changes.passing(filter, period_events)
+    indexes = changes.passing(filter, history.periods, period_events, history.sightings)
     source = Frozen.of(Source { history, events: period_events, change_count: indexes.size })
-    for index in indexes {
+    for index in if filter.latest { indexes.last_items(1) } else { indexes[..] } {
       change = Change { source, index, first_seen: source.history.periods[index].first_seen }
       keep_if_early(edit listed, change, limit)
     }
