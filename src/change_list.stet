@@ -7,9 +7,10 @@ import ./changes { Filter, Quorum, Window }
 import ./datasets
 import ./events { Event }
 import ./inputs { PageSize }
+import ./position { Position }
 import ./state { State }
 import ./summaries { PeriodSummary, summary_of }
-import ./survey
+import ./survey { Change }
 import ./turns
 
 pub fn add_routes(edit router: http.Router<Text>) {
@@ -23,6 +24,7 @@ data ChangesQuery {
   prefix: Text?,
   min_witnesses: Quorum = 1,
   latest: Text = "false",
+  from: Text?,
   limit: PageSize = 50,
 }
 
@@ -74,27 +76,35 @@ data ChangeView {
 
 ChangeView is Json { writes_null = true }
 
-data ChangePage is Json { changes: List<ChangeView> }
+data ChangePage { changes: List<ChangeView>, next: Text? }
+ChangePage is Json { writes_null = true }
 
 fn list(_: Anyone, request: Request, query: ChangesQuery) -> ChangePage {
   inputs.refuse_other_parameters(request, [
-    "since", "until", "event", "prefix", "min_witnesses", "latest", "limit",
+    "since", "until", "event", "prefix", "min_witnesses", "latest", "from", "limit",
   ])
   filter = filter_in(query)
-  turns.read_changes(request, state => page_of(state, filter, query.limit))
+  from = query.from.map(
+    given => error.check_field("from", position.parse(given), "must be a page's next")
+  )
+  turns.read_changes(request, state => reply(state, filter, from, query.limit))
 }
 
-fn page_of(state: State, filter: Filter, limit: Size) -> ChangePage {
+fn reply(state: State, filter: Filter, from: Position?, limit: PageSize) -> ChangePage {
+  page = survey.page_of(state, filter, from, limit)
   ChangePage {
-    changes: survey.first_changes(state, filter, limit).map(change => {
-      survey.Change { source, index, .. } = change
-      ChangeView {
-        address: source.history.address.url,
-        period: summary_of(state, source.value, index),
-        previous: if index > 0 { summary_of(state, source.value, index - 1) } else { none },
-        certain: filter.window.must_hold(source.history.periods, index),
-        change_count: source.change_count,
-      }
-    }),
+    changes: page.changes.map(change => view(state, filter.window, change)),
+    next: page.next.map(last => last.token()),
+  }
+}
+
+fn view(state: State, window: Window, change: Change) -> ChangeView {
+  Change { source, index, .. } = change
+  ChangeView {
+    address: source.history.address.url,
+    period: summary_of(state, source.value, index),
+    previous: if index > 0 { summary_of(state, source.value, index - 1) } else { none },
+    certain: window.must_hold(source.history.periods, index),
+    change_count: source.change_count,
   }
 }

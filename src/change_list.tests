@@ -1,3 +1,4 @@
+import tasks
 import server/scenarios { anonymous, Reply, TestClient }
 import ./scenes {
   column, digest_of, history, log_in, report_absence, rule_on, sign_up, upload, with_server,
@@ -54,7 +55,7 @@ test "every change is listed, with the latest first and ties by address" {
     expect reply.text_at("changes.1.previous.versions.0.file.sha256") == digest_of("A")
     expect reply.text_at("changes.1.period.versions.0.file.sha256") == digest_of("B")
     expect reply.int_at("changes.1.period.versions.0.witness_count") == 2
-    expect reply.json_at("changes.2.previous") == "null"
+    expect reply.json_at("changes.2.previous") == "null" and reply.json_at("next") == "null"
     expect reply.text_at("changes.3.previous.versions.0.moved_to.0.address") == c
   })
 }
@@ -173,7 +174,7 @@ test "a value that's malformed or empty is refused, and its parameter is named" 
       "event=changed,", "event=Changed", "prefix=data.gov.tw", "min_witnesses=0",
       "min_witnesses=-1", "min_witnesses=1.5", "latest=maybe", "latest=1", "limit=0", "limit=101",
       "since=", "until=", "event=", "prefix=", "min_witnesses=", "latest=", "limit=", "latest",
-      "event=changed&event=vanished",
+      "event=changed&event=vanished", "from=junk", "from=",
     ] {
       (reply, name) = (ask(query), query.cut('=').0)
       expect reply.status() == 400 and reply.text_at("field") == name
@@ -182,5 +183,83 @@ test "a value that's malformed or empty is refused, and its parameter is named" 
 
     unknown = ask("address=x")
     expect unknown.status() == 400 and unknown.body == history(a, "&other=x").body
+  })
+}
+
+test "an empty list has no next page" {
+  with_server(() => { expect ask().body == `{"changes":[],"next":null}` })
+}
+
+fn turn_page(query: Str, page: Reply) -> Reply { ask("{query}&from={page.text_at("next")}") }
+
+test "changes of one second come in pages, which an upload doesn't shift" {
+  places = List.filled_by(120, i => "https://data.gov.tw/more/{i.zero_pad(3)}.csv")
+  with_shelf((ann, bo) => {
+    for place in reverse places {
+      _ = upload(ann, place, march(22), "A")
+      _ = upload(ann, place, march(23), "B")
+    }
+
+    query = "since=2026-03-21"
+    first = ask(query)
+    expect column(first, "changes", "address") == places[..50].join(" ")
+    for last_count in [1, 2] {
+      second = turn_page(query, first)
+      third = turn_page(query, second)
+      expect column(second, "changes", "address") == places[50..100].join(" ")
+      expect column(third, "changes", "address") == places[100..].join(" ")
+      expect third.text_at("changes.19.period.first_seen") == "2026-03-23T02:00:00Z"
+      expect third.int_at("changes.19.change_count") == last_count
+      expect third.json_at("next") == "null"
+
+      _ = upload(bo, places[119], march(24), "E")
+    }
+  })
+}
+
+test "a full page is the last if nothing follows, and `latest` takes in the earlier pages" {
+  with_shelf((_, _) => {
+    expect ask("limit=4").json_at("next") == "null"
+
+    second = turn_page("latest=true&limit=2", ask("latest=true&limit=1"))
+    expect listed(second) == "m conflicted, b vanished" and second.json_at("next") == "null"
+  })
+}
+
+test "the next page follows on though the last change of this one has gone" {
+  with_shelf((ann, _) => {
+    first = ask("limit=1")
+    _ = rule_on(log_in("admin"), upload(ann, a, march(20), "A"), "discount")
+    expect listed(turn_page("", first)) == "a changed, m conflicted, b vanished"
+  })
+}
+
+// Turns every page, one change at a time.
+fn read_slowly() -> List<Text> {
+  var page = ask("limit=1"), names: List<Text> = [listed(page)]
+  while page.json_at("next") != "null" {
+    page = turn_page("limit=1", page)
+    names.push(listed(page))
+  }
+
+  names
+}
+
+test "readers get each change that keeps its place once, while others come and go" {
+  with_shelf((ann, bo) => {
+    (admin, last_of_a) = (log_in("admin"), upload(ann, a, march(20), "A"))
+    (readings, _, _) = simulate(
+      only: [],
+      () => tasks.all(
+        () => tasks.map([1, 2, 3], _ => read_slowly()),
+        () => rule_on(admin, last_of_a, "discount"),
+        () => tasks.map([7, 21], day => upload(bo, c, march(day), "{day}")),
+      ),
+    )
+
+    for names in readings {
+      expect names.filter(name => name != "a returned" and name != "c changed")
+        == ["a changed", "m conflicted", "b vanished"]
+    }
   })
 }
