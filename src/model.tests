@@ -164,6 +164,139 @@ fn Model.dataset(self, first: Int, last: Int) -> ShownDataset {
   ShownDataset { status: if is_between { "uncertain" } else { "conflicting" }, file: none, periods }
 }
 
+// A request for changes. The window's ends are in the model's seconds.
+data Question {
+  since: Int?,
+  until: Int?,
+  events: List<Text>?,
+  place: Place?,
+  min_witnesses: Int,
+  latest: Bool,
+  limit: Int,
+}
+
+const event_names: List<Text> = [
+  "first_captured", "not_found", "changed", "vanished", "appeared", "returned", "conflicted",
+  "settled",
+]
+
+// The window's ends are at a report's time, or a second to either side.
+fn Question.draw(edit rng: random.Rng) -> Question {
+  ends = List
+    .filled_by(2, _ => {
+      rng.below(6) * 86_400 + TimeOfDay.all[rng.below(TimeOfDay.all.size)].second + rng.below(3) - 1
+    })
+    .sorted()
+  events = event_names.filter(_ => rng.below(3) > 0)
+  Question {
+    since: if rng.below(2) == 0 { ends[0] } else { none },
+    until: if rng.below(2) == 0 { ends[1] } else { none },
+    events: if rng.below(2) == 0 and not events.is_empty() { events } else { none },
+    place: Place.all.get(rng.below(12)),
+    min_witnesses: [1, 1, 1, 2, 2, 3][rng.below(6)],
+    latest: rng.below(3) == 0,
+    limit: 1 + rng.below(8),
+  }
+}
+
+fn Question.path(self) -> Text {
+  var path = "/changes?min_witnesses={@min_witnesses}&latest={@latest}&limit={@limit}"
+  if @since is some(second) { path.add("&since={time_of(second)}") }
+  if @until is some(second) { path.add("&until={time_of(second)}") }
+  if @events is some(names) { path.add("&event={names.join(",")}") }
+  if @place is some(place) { path.add("&prefix={place.url()}") }
+  path
+}
+
+data BriefVersion {
+  file: ShownFile?,
+  witness_count: Int,
+  moved_to_count: Int,
+  moved_to: List<ShownMove>,
+}
+
+data BriefPeriod {
+  event: Text,
+  began_after: Text?,
+  first_seen: Text,
+  last_seen: Text,
+  versions: List<BriefVersion>,
+}
+
+data ShownChange {
+  address: Text,
+  period: BriefPeriod,
+  previous: BriefPeriod?,
+  certain: Bool,
+  change_count: Int,
+}
+
+data ShownChanges is Json { changes: List<ShownChange>, next: Text? }
+
+fn Model.brief(self, index: Int) -> BriefPeriod {
+  ShownPeriod { event, began_after, first_seen, last_seen, versions } = @period(index)
+  brief = versions.map(version => BriefVersion {
+    file: version.file,
+    witness_count: version.witnesses.size,
+    moved_to_count: version.moved_to.size,
+    moved_to: version.moved_to,
+  })
+
+  BriefPeriod { event, began_after, first_seen, last_seen, versions: brief }
+}
+
+// Returns the address's changes that are listed, each with the second that it was first seen.
+fn Model.changes(self, question: Question) -> List<(Int, ShownChange)> {
+  if question.place is some(only) and only != @place { return [] }
+
+  (start, end) = (question.since else Int.min_value(), question.until else Int.max_value())
+  var passed = List<(Int, Bool)>()
+  for index, run in @runs {
+    // The change came at one of the seconds from this one to the run's first.
+    earliest = if index == 0 { run.first } else { @runs[index - 1].last + 1 }
+    witnesses = Volunteer.all.count(who => {
+      @reports.any(
+        r => r.place == @place and r.volunteer == who and run.first <= r.second() <= run.last
+      )
+    })
+
+    if max(earliest, start) <= min(run.first, end)
+        and (question.events else copy event_names[2..]).has(@event(index))
+        and witnesses >= question.min_witnesses {
+      passed.push((index, index == 0 or (start < earliest and run.first <= end)))
+    }
+  }
+
+  passed.last_items(if question.latest { 1 } else { passed.size }).map(((index, certain)) => {
+    previous = if index == 0 { none } else { some(@brief(index - 1)) }
+    change = ShownChange {
+      address: @place.url(),
+      period: @brief(index),
+      previous,
+      certain,
+      change_count: passed.size,
+    }
+
+    (@runs[index].first, change)
+  })
+}
+
+fn check_changes(reports: [Report], question: Question) {
+  expected = Place.all
+    .flat_map(place => Model(reports, place).changes(question))
+    .sorted_by(((second, change)) => (-second, copy change.address))
+    .map(((_, change)) => change)
+
+  var done = 0, from = ""
+  loop {
+    page = json.decode<ShownChanges>(anonymous().get("{question.path()}{from}").body)
+    expect page.changes == expected[done..].first_items(question.limit)
+    done += page.changes.size
+    expect (page.next is none) == (done == expected.size)
+    from = "&from={page.next else break}"
+  }
+}
+
 data Shelved { report: Report, id: Text, counts: Bool = true }
 
 fn send(volunteer: TestClient, report: Report) -> scenarios.Reply {
@@ -175,7 +308,7 @@ fn send(volunteer: TestClient, report: Report) -> scenarios.Reply {
   }
 }
 
-fn check_against_model(steps: [Step]) {
+fn check_against_model(steps: [Step], seed: u64) {
   with_server(() => {
     (admin, people) = (log_in("admin"), Volunteer.all.map(who => sign_up(who.name)))
     var shelf = List<Shelved>()
@@ -200,8 +333,12 @@ fn check_against_model(steps: [Step]) {
       }
     }
 
+    reports = shelf.filter(entry => entry.counts).map(entry => entry.report)
+    var rng = random.new(seed)
+    for _ in 0..8 { check_changes(reports, Question.draw(edit rng)) }
+
     for place in Place.all {
-      model = Model(shelf.filter(entry => entry.counts).map(entry => entry.report), place)
+      model = Model(reports, place)
       expect json.decode<ShownHistory>(history(place.url()).body).periods
         == List.filled_by(model.runs.size, index => model.period(index))
       for day in 1..=7 {
@@ -218,9 +355,9 @@ fn check_against_model(steps: [Step]) {
   })
 }
 
-test "the server's replies match a plain model" (steps: Steps) with scenarios {
+test "the server's replies match a plain model" (steps: Steps, seed: u64) with scenarios {
   set_time_limit(120s)
-  check_against_model(steps)
+  check_against_model(steps, seed)
 }
 
 // Generated lists are mostly short, and it takes a crowded shelf to get conflicts, ties and moves.
@@ -228,7 +365,7 @@ test "they match on a crowded shelf too" (seed: u64) with scenarios {
   set_time_limit(120s)
   var rng = random.new(seed)
   (days, times) = (2 + rng.below(5), 1 + rng.below(TimeOfDay.all.size))
-  check_against_model(List.filled_by(30, turn => if turn % 6 == 5 {
+  steps: List<Step> = List.filled_by(30, turn => if turn % 6 == 5 {
     :rule(u8(rng.below(256)))
   } else {
     :report(Report {
@@ -238,5 +375,7 @@ test "they match on a crowded shelf too" (seed: u64) with scenarios {
       found: Found.all[rng.below(4)],
       volunteer: Volunteer.all[rng.below(3)],
     })
-  }))
+  })
+
+  check_against_model(steps, seed)
 }
