@@ -1,7 +1,8 @@
 import tasks
 import server/scenarios { anonymous, Reply, TestClient }
 import ./scenes {
-  column, digest_of, history, log_in, report_absence, rule_on, sign_up, upload, with_server,
+  column, digest_of, history, log_in, report_absence, rule_on, sign_up, upload, with_saved_shelf,
+  with_server,
 }
 
 with scenarios
@@ -58,6 +59,16 @@ test "every change is listed, with the latest first and ties by address" {
     expect reply.json_at("changes.2.previous") == "null" and reply.json_at("next") == "null"
     expect reply.text_at("changes.3.previous.versions.0.moved_to.0.address") == c
   })
+}
+
+// The build before `/changes` wrote this data folder from the same captures. Its padding is cut
+// off.
+const saved_shelf = embed "march_shelf/"
+
+test "captures that an earlier build saved give the same reply" {
+  var expected = ""
+  with_shelf((_, _) => { expected = ask().body })
+  with_saved_shelf(saved_shelf, () => { expect ask().body == expected })
 }
 
 // Returns an address's period as `/history` has it, less the two lists that a change leaves out.

@@ -3,26 +3,15 @@
 // - ann got "A" from `keyed` at 10:00:00.
 // - ann got "A" from the budget at 10:00:00, and bo got "B" at 10:00:20.
 import server/scenarios { anonymous }
-import ./main as server
-import ./scenes { budget, column, dataset, history, log_in, rule_on }
+import ./scenes { budget, column, dataset, history, log_in, rule_on, with_saved_shelf }
 
 with scenarios
 
 const saved = embed "old_shelf/"
 const keyed = "https://data.gov.tw/old?api_key=K"
 
-fn with_old_shelf(scene: fn()) {
-  paths = saved.map(((name, _)) => "data/{name}")
-  scenarios.run(
-    server.main,
-    settings: ["ADMIN_NAME=admin", "ADMIN_PASSWORD=admin long phrase"],
-    files: List.filled_by(saved.size, i => (paths[i][..], saved[i].1)),
-    scene,
-  )
-}
-
 test "a capture that was saved with a key can still be read, and ruled on" {
-  with_old_shelf(() => {
+  with_saved_shelf(saved, () => {
     id = history(keyed).text_at("periods.0.versions.0.sightings.0.capture")
     capture = anonymous().get("/captures/{id}")
     expect capture.text_at("address") == keyed and capture.text_at("volunteer") == "ann"
@@ -36,7 +25,7 @@ test "a capture that was saved with a key can still be read, and ruled on" {
 }
 
 test "captures that were saved as a change are shown as a conflict" {
-  with_old_shelf(() => {
+  with_saved_shelf(saved, () => {
     expect column(history(budget), "periods", "event") == "conflicted"
     expect dataset(budget, "2026-03-20").text_at("status") == "conflicting"
   })

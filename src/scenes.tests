@@ -8,10 +8,15 @@ import ./sighting { Digest }
 
 pub const budget = "https://data.gov.tw/budget.csv"
 
-pub fn with_server(scene: fn()) {
+pub fn with_server(scene: fn()) { with_saved_shelf([], scene) }
+
+// `saved` has the files of a data folder.
+pub fn with_saved_shelf(saved: [(Str, [u8])], scene: fn()) {
+  paths = saved.map(((name, _)) => "data/{name}")
   scenarios.run(
     server.main,
     settings: ["ADMIN_NAME=admin", "ADMIN_PASSWORD=admin long phrase"],
+    files: List.filled_by(saved.size, i => (paths[i][..], saved[i].1)),
     scene,
   )
 }
