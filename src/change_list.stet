@@ -11,6 +11,7 @@ import ./position { Position }
 import ./state { State }
 import ./summaries { PeriodSummary, summary_of }
 import ./survey { Change }
+import ./trails { Trails }
 import ./turns
 
 pub fn add_routes(edit router: http.Router<Text>) {
@@ -92,18 +93,23 @@ fn list(_: Anyone, request: Request, query: ChangesQuery) -> ChangePage {
 
 fn reply(state: State, filter: Filter, from: Position?, limit: PageSize) -> ChangePage {
   page = survey.page_of(state, filter, from, limit)
+  var trails = Trails.new()
   ChangePage {
-    changes: page.changes.map(change => view(state, filter.window, change)),
+    changes: page.changes.map(change => view(state, edit trails, filter.window, change)),
     next: page.next.map(last => last.token()),
   }
 }
 
-fn view(state: State, window: Window, change: Change) -> ChangeView {
+fn view(state: State, edit trails: Trails, window: Window, change: Change) -> ChangeView {
   Change { source, index, .. } = change
   ChangeView {
     address: source.history.address.url,
-    period: summary_of(state, source.value, index),
-    previous: if index > 0 { summary_of(state, source.value, index - 1) } else { none },
+    period: summary_of(state, edit trails, source.value, index),
+    previous: if index > 0 {
+      summary_of(state, edit trails, source.value, index - 1)
+    } else {
+      none
+    },
     certain: window.must_hold(source.history.periods, index),
     change_count: source.change_count,
   }

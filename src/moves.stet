@@ -9,7 +9,7 @@ import ./timeline { Period }
 // An address that a file moved to, and when it was first seen there since.
 pub data Move { seen_at: Moment, address: Address }
 
-fn Move.order(self) -> (Moment, Str) { (@seen_at, @address.url) }
+pub fn Move.order(self) -> (Moment, Str) { (@seen_at, @address.url) }
 
 // The earliest of a file's moves, and a fingerprint of each address that it moved to. Anyone can
 // upload it at very many long addresses, so a read has no room to hold them all.
@@ -20,9 +20,9 @@ pub type Fingerprint = [u8; 32]
 fn fingerprint(address: Address) -> Fingerprint { sha256.sha256(address.url) }
 
 // When a sighting at another address shows a move. It doesn't include `until`.
-data Window { from: Moment, until: Moment? }
+pub data Window { from: Moment, until: Moment? }
 
-fn Window.has(self, at: Moment) -> Bool {
+pub fn Window.has(self, at: Moment) -> Bool {
   @from <= at and if @until is some(until) { at < until } else { true }
 }
 
@@ -41,19 +41,25 @@ fn time_away(periods: [Period], index: Size, content: Content) -> Window? {
     }
   }
 
-  later = periods[index + 1..]
-  next = try later.first()
+  from = try lost_at(periods, index, content)
+  back = periods[index + 1..].first_where(period => period.contents.has(content))
+  Window { from, until: back?.first_seen }
+}
+
+// Returns when that time away began.
+pub fn lost_at(periods: [Period], index: Size, content: Content) -> Moment? {
+  next = try periods[index + 1..].first()
   if next.contents.has(content) { return none }
 
   // A file that was replaced has to outlast its replacement's arrival. Otherwise two addresses that
   // are updated together would seem to trade every version, if one is always fetched first.
-  from = if next.contents == [sighting.absent] {
-    periods[index].last_seen + 1s
-  } else {
-    next.first_seen
-  }
+  if next.contents == [sighting.absent] { periods[index].last_seen + 1s } else { next.first_seen }
+}
 
-  Window { from, until: later.first_where(period => period.contents.has(content))?.first_seen }
+// Returns false for an absence, and for an empty file. Any two of those are the same, which says
+// nothing about where either came from.
+pub fn is_movable(state: State, content: Content) -> Bool {
+  content.digest() is some(digest) and state.file(digest).blob.size > 0
 }
 
 // Finds the other addresses that had `content` after the period at `index` and before it came back,
@@ -72,11 +78,7 @@ pub fn destinations(
     result.earliest.is_empty() and result.fingerprints.is_empty()
   }
 
-  digest = content.digest() else return Moves {}
-
-  // Any two empty files are the same, which says nothing about where either came from.
-  if state.file(digest).blob.size == 0 { return Moves {} }
-
+  if not is_movable(state, content) { return Moves {} }
   window = time_away(periods, index, content) else return Moves {}
   moves_during(state, content, window, limit)
 }

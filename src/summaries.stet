@@ -3,9 +3,9 @@ import json { Json }
 import time { Timestamp }
 import ./events { Event }
 import ./evidence
-import ./moves
 import ./state { State }
 import ./survey { Source }
+import ./trails { Trails }
 import ./views { FileView, max_listed, MoveView }
 
 pub data PeriodSummary {
@@ -29,7 +29,7 @@ data VersionSummary {
 
 VersionSummary is Json { writes_null = true }
 
-pub fn summary_of(state: State, source: Source, index: Size) -> PeriodSummary {
+pub fn summary_of(state: State, edit trails: Trails, source: Source, index: Size) -> PeriodSummary {
   periods = source.history.periods
   period = periods[index]
   versions = evidence.versions_in(period, evidence.sightings_in(period, source.history.sightings))
@@ -40,12 +40,14 @@ pub fn summary_of(state: State, source: Source, index: Size) -> PeriodSummary {
     last_seen: Timestamp.of(period.last_seen),
     version_count: versions.size,
     versions: versions.first_items(max_listed).map(version => {
-      destinations = moves.destinations(state, periods, index, version.content, max_listed)
+      destinations = trails.destinations(
+        state, source.history.address, periods, index, version.content, max_listed,
+      )
       VersionSummary {
         file: views.file_view(state, version.content),
         witness_count: version.witnesses.size,
         sighting_count: version.sightings.size,
-        moved_to_count: destinations.fingerprints.size,
+        moved_to_count: destinations.count,
         moved_to: destinations.earliest.map(views.move_view),
       }
     }),

@@ -1,0 +1,33 @@
+import random
+import ./address as addresses
+import ./samples { add_capture, second_of }
+import ./views
+
+test "a trail gives the moves that a history shows" (seed: u64) {
+  var rng = random.new(seed), shelf = State {}, trails = Trails.new()
+  urls = List.filled_by(6, i => "https://a.tw/{i}")
+  files: List<Text?> = [none, "", "a", "a", "b"]
+  for i in 0..rng.below(50) {
+    second = second_of(rng.below(10)) + 1_000 * rng.below(3)
+    add_capture(
+      edit shelf,
+      urls[rng.below(urls.size)],
+      second,
+      files[rng.below(files.size)],
+      "v{i}",
+    )
+  }
+
+  for url in urls {
+    address = addresses.parse(url) else panic("it's valid")
+    periods = views.history_of(shelf, address).periods
+    for index, period in periods {
+      for content in period.contents {
+        limit = rng.below(5)
+        shown = moves.destinations(shelf, periods, index, content, limit)
+        expect trails.destinations(shelf, address, periods, index, content, limit)
+          == Destinations { earliest: shown.earliest, count: shown.fingerprints.size }
+      }
+    }
+  }
+}
