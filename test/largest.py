@@ -116,6 +116,33 @@ def check_longest_address_with_key(volunteer):
         assert refused["error"] == "has_key"
 
 
+def check_changes(volunteer):
+    """The longest history is listed in pages, and so is the longest address, whose `next` is too."""
+    page = read("/changes", limit=100, min_witnesses=2)
+    assert [change["change_count"] for change in page["changes"]] == [MAX_CAPTURES // 50] * 100
+
+    call(connect(), 201, "POST", "/absences?" + fetch_query(LONGEST_ADDRESS, 1), None, volunteer)
+    query = {"prefix": LONGEST_ADDRESS, "event": "first_captured,vanished", "limit": 1}
+    page = read("/changes", **query, **{"from": read("/changes", **query)["next"]})
+    assert page["changes"][0]["period"]["event"] == "first_captured" and page["next"] is None
+
+
+def check_crowd_for_changes(volunteer):
+    """An upload, a short history and even a long one don't wait in line with a crowd for changes."""
+    with ThreadPoolExecutor(READERS // 2) as pool:
+        crowd = [pool.submit(call, connect(), 200, "GET", "/changes") for _ in range(READERS // 2)]
+        next(as_completed(crowd))  # By now the crowd has arrived.
+        call(connect(), 201, "POST", "/absences?" + fetch_query(LONGEST_ADDRESS, 2), None, volunteer)
+        for address in [LONGEST_ADDRESS, ADDRESS]:
+            read("/history", address=address)
+        waiting = sum(not reader.done() for reader in crowd)
+    for reader in crowd:
+        reader.result()
+
+    print(f"{waiting} lists of changes were left after an upload and two histories")
+    assert waiting > READERS // 8
+
+
 def check_crowd_of_readers():
     """While a crowd reads the longest history, a short one's reader doesn't wait in line with them."""
 
@@ -148,6 +175,8 @@ try:
     check_many_conflicts(join("cy"))
     check_longest_address_with_key(join("di"))
     check_crowd_of_readers()
+    check_changes(join("ed"))
+    check_crowd_for_changes(join("fay"))
 finally:
     server.terminate()
     server.wait()
