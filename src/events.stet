@@ -23,8 +23,15 @@ pub fn event_at(periods: [Period], index: Size) -> Event {
 
 // Returns every period's event in one pass. A live feed has too many for each to search the rest.
 pub fn events_of(periods: [Period]) -> List<Event> {
+  claim result.size == periods.size
+  claim every i in 0..periods.size { result[i] == event_at(periods, i) }
+
   var events = List<Event>(), earlier = Set<Content>()
   for index, period in periods {
+    invariant every content: Content {
+      earlier.has(content) == periods[..index].any(it => it.contents.has(content))
+    }
+
     events.push(event_given(periods, index, content => earlier.has(content)))
     earlier.extend(period.contents)
   }

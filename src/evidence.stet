@@ -112,8 +112,28 @@ pub spec fn is_seen_in(version: Version, period: Period, sightings: [Sighting]) 
 
 // Finds a period's sightings without going through the others.
 pub fn sightings_in(period: Period, sorted: [Sighting]) -> [Sighting] {
-  later = sorted[sorted.partition_point(s => s.at < period.first_seen)..]
-  later[..later.partition_point(s => s.at <= period.last_seen)]
+  proved require sorted.is_sorted()
+  claim result == sorted.filter(s => period.first_seen <= s.at <= period.last_seen)
+
+  start = sorted.partition_point(s => s.at < period.first_seen)
+  end = start + sorted[start..].partition_point(s => s.at <= period.last_seen)
+  proof filter_is_slice(sorted, start, end, s => period.first_seen <= s.at <= period.last_seen)
+  sorted[start..end]
+}
+
+proof fn filter_is_slice(all: [Sighting], start: Size, end: Size, is_kept: fn(Sighting) -> Bool) {
+  require start <= end <= all.size
+  require every i in 0..all.size { is_kept(all[i]) == (start <= i < end) }
+
+  claim all.filter(is_kept) == all[start..end]
+
+  prove identical(all, all[..start] + all[start..end] + all[end..])
+
+  filter_none(all[..start], is_kept)
+  filter_all(all[start..end], is_kept)
+  filter_none(all[end..], is_kept)
+  filter_join(all[..start], all[start..end], is_kept)
+  filter_join(all[..start] + all[start..end], all[end..], is_kept)
 }
 
 pub fn witnesses_of(sightings: [Sighting]) -> List<Text> {

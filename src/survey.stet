@@ -9,7 +9,12 @@ import ./views { History }
 
 // An address that has changes. `events` has one for each period, and `change_count` is how many of
 // those pass the filter.
-pub data Source { history: History, events: List<Event>, change_count: Int }
+pub type Source {
+  pub readonly history: History,
+  pub readonly events: List<Event>,
+  pub readonly change_count: Int,
+}
+  claim @history.sightings.is_sorted()
 
 // The beginning of the source's period at `index`. An address's changes share its history, which is
 // freed if none of them is on the page.

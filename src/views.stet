@@ -18,6 +18,7 @@ pub data History { address: Address, sightings: List<Sighting>, periods: List<Pe
 
 pub fn history_of(state: State, address: Address) -> History {
   claim result.address == address, result.periods == timeline.periods_of(result.sightings)
+  claim result.sightings.is_sorted()
   claim every s: Sighting { result.sightings.has(s) == state.counts(address, s) }
 
   var sightings = state.sightings_at(address)
