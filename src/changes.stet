@@ -86,10 +86,14 @@ pub const usual_events: List<Event> =
   Event.all.filter(event => event is not :first_captured | :not_found)
 
 // The change has one of the events, may have happened in the window, and has enough witnesses.
-pub spec fn passes(filter: Filter, periods: [Period], sightings: [Sighting], index: Size) -> Bool {
+pub spec fn passes(filter: Filter, periods: [Period], sightings: [Sighting], index: Int) -> Bool {
   is_in_window(periods, index, filter.window)
     and filter.events.has(events.event_at(periods, index))
     and witness_count(periods[index], sightings) >= filter.min_witnesses
+}
+
+pub spec fn count_of(filter: Filter, periods: [Period], sightings: [Sighting]) -> Int {
+  range_list(0, periods.size).count(index => passes(filter, periods, sightings, index))
 }
 
 spec fn witness_count(period: Period, sightings: [Sighting]) -> Int {
@@ -106,6 +110,7 @@ pub fn passing(
   proved require sightings.is_sorted(), periods == timeline.periods_of(sightings)
   proved require named == events.events_of(periods)
   claim every i: Size { result.has(i) == passes(filter, periods, sightings, i) }
+  claim result.size == count_of(filter, periods, sightings)
   claim every j in 0..result.size {
     every i in 0..j { result[i] < result[j] }
   }

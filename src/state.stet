@@ -114,10 +114,46 @@ pub fn State.sightings_at(self, address: Address) -> List<Sighting> {
   found
 }
 
-// This skips all of the captures of `last` in one step, however many there are.
-pub fn State.address_after(self, prefix: Str, last: Str) -> Address? {
-  rows = @captures.all_by(it => it.address).with_prefix(prefix).after(last)
-  rows.limit(1).values().first()?.address
+// Returns the first address after `last` that has the prefix and any captures. This skips all of
+// the captures of `last` in one step, however many there are.
+pub fn State.address_after(self, prefix: Str, last: Str?) -> Address? {
+  claim if result is some(next) { next.url.starts_with(prefix) and not is_passed(next, last) }
+  claim every id: Text {
+    if @captures.row(id) is some(c)
+        and c.address.url.starts_with(prefix)
+        and not is_passed(c.address, last) {
+      result is some(next) and next.url <= c.address.url
+    }
+  }
+
+  // A proof doesn't know which rows `with_prefix` keeps.
+  var rows = @captures.all_by(it => it.address).from(prefix)
+  if last is some(url) { rows = rows.after(url) }
+  first = rows.limit(1).values().first()?.address
+  prove every id: Text {
+    if @captures.row(id) is some(c)
+        and c.address.url.starts_with(prefix)
+        and not is_passed(c.address, last) {
+      first is some(next) and next.url <= c.address.url and next.url.starts_with(prefix)
+    }
+  } by {
+    if @captures.row(id) is some(c) {
+      prefix_is_a_range(prefix, c.address.url, c.address.url)
+      if first is some(next) { prefix_is_a_range(prefix, next.url, c.address.url) }
+    }
+  }
+
+  next = try first
+  if next.url.starts_with(prefix) { next } else { none }
+}
+
+pub spec fn is_passed(address: Address, last: Str?) -> Bool {
+  last is some(url) and address.url <= url
+}
+
+proof fn prefix_is_a_range(prefix: Str, between: Str, url: Str) {
+  claim if url.starts_with(prefix) { prefix <= url }
+  claim if url.starts_with(prefix) and prefix <= between <= url { between.starts_with(prefix) }
 }
 
 // Returns true if `now` is `was` with nothing changed but rulings added to the end.

@@ -19,6 +19,12 @@ pub data History { address: Address, sightings: List<Sighting>, periods: List<Pe
 pub fn history_of(state: State, address: Address) -> History {
   claim result.address == address, result.periods == timeline.periods_of(result.sightings)
   claim result.sightings.is_sorted()
+  claim if result.periods.size > 0 {
+    any id: Text {
+      state.captures.row(id) is some(capture) and capture.address == address
+    }
+  }
+
   claim every s: Sighting { result.sightings.has(s) == state.counts(address, s) }
 
   var sightings = state.sightings_at(address)
