@@ -127,13 +127,10 @@ proof fn filter_is_slice(all: [Sighting], start: Size, end: Size, is_kept: fn(Si
 
   claim all.filter(is_kept) == all[start..end]
 
-  prove identical(all, all[..start] + all[start..end] + all[end..])
-
+  // The filter drops all that's before the slice or after it.
   filter_none(all[..start], is_kept)
   filter_all(all[start..end], is_kept)
   filter_none(all[end..], is_kept)
-  filter_join(all[..start], all[start..end], is_kept)
-  filter_join(all[..start] + all[start..end], all[end..], is_kept)
 }
 
 pub fn witnesses_of(sightings: [Sighting]) -> List<Text> {

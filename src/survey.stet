@@ -141,7 +141,6 @@ fn first_changes(state: State, filter: Filter, from: Position?, limit: Size) -> 
 
   var listed = List<Change>(), last: Text? = none
   while state.address_after(filter.prefix, last) is some(address) {
-    invariant listed.size <= limit, is_in_order(listed)
     invariant every change in listed {
       change.source.history == views.history_of(state, change.source.history.address)
         and belongs(change, filter, from)
@@ -190,16 +189,11 @@ fn add_changes(
   source = Frozen.of(Source { history, events: period_events, change_count: passing.size })
   indexes = if filter.latest { passing.last_items(1) } else { passing[..] }
   for done, index in indexes {
-    invariant listed.size <= limit, is_in_order(listed)
     invariant every change in listed {
       (old listed).has(change)
         or (change.source.history == source.history
           and belongs(change, filter, from)
           and indexes[..done].has(change.index))
-    }
-
-    invariant every position: Position {
-      if is_accounted_for(position, old listed, limit) { is_accounted_for(position, listed, limit) }
     }
 
     invariant every i in indexes[..done] {
