@@ -76,4 +76,4 @@ None.
   has waited 20 s, or if 100 are already under way.
 - Every read of `/changes` waits in a line of its own, with the same limits.
 - A read of a history may use 2 GiB, which is enough for an address with a million captures. Past
-  that it may get 507.
+  that it may get 507. A read of `/changes` has the same limit.

@@ -25,6 +25,7 @@ HOSTS lists the names that it answers to. In another terminal, with curl 7.87 or
     curl $shelf/history --url-query "$address"
     curl $shelf/dataset --url-query "$address" --url-query as_of=2026-03-01  # confirmed
     curl $shelf/dataset --url-query "$address" --url-query as_of=2026-03-05  # uncertain, with both
+    curl $shelf/changes                                                      # vanished, and changed
 
 ## Routes
 
@@ -35,6 +36,7 @@ HOSTS lists the names that it answers to. In another terminal, with curl 7.87 or
 | `POST /absences?address&fetched_at` | member | The same with no body, to report that nothing was there |
 | `GET /dataset?address&as_of` | anyone | What the address held on a day in Taiwan, or at a time with an offset |
 | `GET /history?address` | anyone | Its periods, from first to last |
+| `GET /changes` | anyone | What changed across the whole shelf, latest first. Its filters are below |
 | `GET /addresses?prefix` | anyone | The addresses that have captures. `prefix` is optional |
 | `GET /files/:sha256` | anyone | The file's bytes |
 | `GET /captures/:id` | anyone | One capture, with any rulings on it |
@@ -75,6 +77,36 @@ chain. Neighboring conflicts over just the same contents are one period.
 **A real change between two volunteers' fetches can't be told from a conflict.** If an agency
 replaces a file in the five minutes between them, that's shown as a conflict, and later dates are
 `conflicting` until someone captures the address again after it.
+
+## What changed
+A *change* is the beginning of a period. `/changes` lists them with the latest `first_seen` first,
+and then by address. Each has its `address`, its `period` and the `previous` one or null, which are
+as in `/history` less the lists `witnesses` and `sightings`. `change_count` is how many of that
+address's changes pass the filters, on any page. The filters are optional, and none may be empty.
+
+| Filter | Keeps |
+|-|-|
+| `since`, `until` | Changes that *may* have happened in that window. Each is a date or a time, as for `as_of`. A change is `certain` if it can't have happened outside the window. An address's first period counts as happening at its `first_seen` |
+| `event` | Those events, separated by commas. The default is all but `first_captured` and `not_found` |
+| `prefix` | Addresses that begin so, as in `/addresses`. Moves to other addresses are still shown |
+| `min_witnesses` | New periods with at least that many different volunteers, over all of their versions |
+| `latest=true` | Only each address's latest change that passes the rest, so live feeds don't bury the others |
+
+This weekly check prints every page of the last seven days' changes, one for each address:
+
+    shelf=127.0.0.1:8080
+    since=$(date -u -d '7 days ago' +%F 2>/dev/null || date -u -v-7d +%F)
+    from=
+    while page=$(curl -fsS --retry 5 "$shelf/changes?since=$since&latest=true$from"); do
+      printf '%s\n' "$page"
+      next=$(printf '%s\n' "$page" | sed -n 's/.*"next":"\([^"]*\)"}$/\1/p')
+      [ -n "$next" ] || break
+      from="&from=$next"
+    done
+
+**An old capture that's uploaded late appears at its own date,** and not at its upload's. So a check
+of the last week misses a change that was captured a month ago and uploaded yesterday. A discount or
+a restore can alter the past too. Look further back now and then.
 
 ## What's proved
 A capture *counts* if it isn't discounted.
@@ -117,11 +149,20 @@ What a reader gets:
 - A version's moves are the addresses with a capture of its file that counts, during the time that
   it was away, each once and earliest first. One is left off the list only if that's full of earlier
   ones. None is the address itself, or from before the period's end.
+- A page of changes has only beginnings of periods in the histories, which pass the filters and come
+  after `from`. They're in order, and none is there twice. Every other such change comes after
+  `next`, which is null just if there are none. With `latest`, that's said of each address's latest
+  change that passes. `change_count` is the number that pass, on any page.
+- A change that may have happened in the window passes `since` and `until`, and one that's `certain`
+  can't have happened outside it. A first period is taken to have begun at its first capture.
 
 ### Where the proofs stop
 - They cover the calls that return, and trust the library's store, sign-in and hashing of files.
 - They follow `status` and `file` into `/dataset`'s reply. For periods, versions, witnesses and moves
   they end at the lists that are worked out, and copying those into the reply is only tested.
+- For `/changes` they begin once the filters and `from` have been read, and end at the page's choice
+  of periods, its counts and the rule for `certain`. It finds moves in a quicker way of its own
+  (src/trails.stet), and that those are the history's is only tested.
 - A member's name is their own because the library refuses one that's in use, which is tested, and
   because package.stet lets no code rename or remove an account. One person with two accounts is
   two witnesses.
@@ -142,6 +183,8 @@ volunteer's captures. That limit isn't proved.
 - That the routes pass on what was sent, and turn the answers into JSON, pages and lists of 20.
   src/model.tests compares the server's replies with a plain model's, after generated uploads,
   rulings and power failures.
+- That a page's `next` is read back as the same place, and that readers who turn pages during
+  uploads and discounts get each change that keeps its place once.
 - The limits on a file's size and a volunteer's captures, and who may appoint moderators.
 - The quota of bytes, at 10 bytes. `slow/quota.py tmp/main` fills the real one, and is run by hand,
   since it writes 20 GiB.
@@ -149,8 +192,14 @@ volunteer's captures. That limit isn't proved.
 - The memory that a read takes, on a few thousand captures, and that a crowd on a long history
   doesn't hold up a short one. `slow/crowds.py tmp/main` tries 400,000 captures, 100,000 moves and
   700 readers, and is run by hand.
+- That a crowd asking for changes doesn't hold up uploads or histories. `slow/changes.py tmp/main`
+  tries that, and times pages, on five shelves of 5,000 addresses and 300,000 captures. It's run by
+  hand.
 
 A history is worked out on each request. That takes about 0.2 s for an address with 100,000
 captures, and 0.7 s with 300,000. A page of 100 conflicts with 20 versions each takes up to ten
 times as long. Costly reads take turns, so under a crowd one may wait, or get 503 and have to be
 sent again.
+
+Each page of `/changes` works out the history of every address that has its `prefix`. With 300,000
+captures that takes 0.4 to 1 s, and the time grows with the shelf.
