@@ -8,8 +8,8 @@ import ./state { is_passed, State }
 import ./timeline
 import ./views { History }
 
-// An address that has changes. `events` has one for each period, and `change_count` is how many of
-// those pass the filter.
+// What one address's changes come from. `events` has one for each period, and `change_count` is how
+// many of those pass the filter.
 pub type Source {
   pub readonly history: History,
   pub readonly events: List<Event>,

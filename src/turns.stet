@@ -8,11 +8,14 @@ import ./state { database, State }
 // It takes a few milliseconds to go through this many captures.
 const max_cheap_captures = 5_000
 
-const max_running = 2
 const max_wait = 20s
 
 // Each has turns of its own, so a crowd that asks for changes doesn't shut out long histories.
-type Line = histories | changes
+// Together they leave one of four cores for uploads and short reads.
+table Line  | max_running: Int {
+  histories | 2
+  changes   | 1
+}
 
 // A read that waits still holds one of the server's places for requests.
 const line_limit = slots.Limit { name: "costly reads", max_per_key: 100 }
@@ -35,7 +38,7 @@ fn read_in_turn<T: Copy + Owned>(request: Request, line: Line, answer: pure fn(S
   slots.try_run(line_limit, line.name, () => {
     slots.run_when_free(
       line.name,
-      () => max_running,
+      () => line.max_running,
       max_wait,
       () => database.read(request, answer),
     ) else fail busy()

@@ -16,6 +16,7 @@ MAX_CAPTURES = 100_000
 MAX_FILE_MIB = 1024
 WRITERS = 16
 READERS = 64
+CHANGE_READERS = 16
 ADDRESS = "https://data.gov.tw/air/quality.csv"
 LONGEST_ADDRESS = "https://data.gov.tw/" + "/" * 2028
 
@@ -129,8 +130,8 @@ def check_changes(volunteer):
 
 def check_crowd_for_changes(volunteer):
     """An upload, a short history and even a long one don't wait in line with a crowd for changes."""
-    with ThreadPoolExecutor(READERS // 2) as pool:
-        crowd = [pool.submit(call, connect(), 200, "GET", "/changes") for _ in range(READERS // 2)]
+    with ThreadPoolExecutor(CHANGE_READERS) as pool:
+        crowd = [pool.submit(call, connect(), 200, "GET", "/changes") for _ in range(CHANGE_READERS)]
         next(as_completed(crowd))  # By now the crowd has arrived.
         call(connect(), 201, "POST", "/absences?" + fetch_query(LONGEST_ADDRESS, 2), None, volunteer)
         for address in [LONGEST_ADDRESS, ADDRESS]:
@@ -140,7 +141,7 @@ def check_crowd_for_changes(volunteer):
         reader.result()
 
     print(f"{waiting} lists of changes were left after an upload and two histories")
-    assert waiting > READERS // 8
+    assert waiting > CHANGE_READERS // 2
 
 
 def check_crowd_of_readers():
