@@ -81,6 +81,9 @@ def check_many_moves():
     version = reply["periods"][0]["versions"][0]
     assert version["moved_to_count"] == len(places)
     assert [move["address"] for move in version["moved_to"]] == sorted(places)[:20]
+    status, listed = call(connect(), "GET", "/changes")
+    assert status == 200, listed
+    assert listed["changes"][0]["previous"]["versions"][0]["moved_to"] == version["moved_to"]
     for readers in [64, 700]:
         check_crowd(address, readers)
 
