@@ -1,7 +1,12 @@
 # Notes
 
 ## Open questions about the spec
-None.
+- Should a name that was given up be kept from other members? The ticket doesn't say, so it's free at
+  once. Whoever takes it gets none of the earlier holder's captures, rulings or role. But they could
+  be mistaken for them by a reader with an old copy, and the earlier holder can't change back
+  meanwhile.
+- Is it enough that an old name is never shown? A capture's id is a hash that takes in the name that
+  its uploader first had, and ids have to stay. So someone who guesses that name can confirm it.
 
 ## Rules that must always hold
 1. What I uploaded is never lost or altered, and nobody can upload in my name.
@@ -11,7 +16,8 @@ None.
    date when a capture of that date says otherwise.
 4. Outside conflicts, content that changes and later returns forms separate periods, and an unbroken
    run of identical captures forms one.
-5. However often one volunteer captures the same thing, they're one witness.
+5. However often one volunteer captures the same thing, and under whatever names, they're one
+   witness.
 6. Only a moderator can discount a capture or restore it, in their own name, and a discounted
    capture supports no answer.
 7. If my capture clashes with one of the same second or later, mine is shown in a conflict. Every
@@ -22,6 +28,8 @@ None.
    once, or with `latest` each address's latest, and nothing else is.
 10. A change that may have happened in my window is never left out for its dates, and is never
     called certain if it may have happened outside it.
+11. Only I can change my name.
+12. Once I've changed my name, no reply calls me by the old one.
 
 ## Other rules
 - An address is normalized by lowering its scheme and host, dropping a default port, a fragment,
@@ -58,7 +66,15 @@ None.
   `change_count` take in every page.
 - `/changes` refuses a parameter that's empty, even `from` or `prefix`, which other lists ignore.
 - Anyone may join, at 600 accounts an hour from one IP address, and nobody can be banned.
-- An account can't be renamed or deleted, since its name stays on its captures.
+  A change of name counts as one of those 600.
+- An account can't be deleted.
+- A report that's sent again after a change of name is the same capture, and stays discounted if it
+  was. The same report from the next holder of the name is another capture.
+- A change of name doesn't rewrite what people typed, such as a ruling's reason. A request that was
+  already under way may still be answered with the old name.
+- A write that's repeated under its `idempotency-key` shows today's names. If it's an upload whose
+  capture names someone who has changed theirs, it gets 200 and the capture as it is now, in place
+  of the first reply.
 - A file has moved if its address was next captured without it, and another address was captured
   with it before it came back. That sighting has to be later than the file's last one at the old
   address, or, if another file replaced it, no earlier than the replacement's first. An empty file
