@@ -39,13 +39,13 @@ pub fn view(state: State, id: Str, capture: Capture) -> CaptureView {
     address_as_given: capture.address_as_given,
     fetched_at: Timestamp.of(capture.sighting.at),
     file: views.file_view(state, capture.sighting.content),
-    volunteer: capture.sighting.volunteer,
+    volunteer: state.name_of(capture.sighting.volunteer),
     uploaded_at: Timestamp.of(capture.uploaded_at),
     discounted: capture.is_discounted(),
     rulings: capture.rulings.map(ruling => RulingView {
       discounted: ruling.discounts,
       reason: ruling.reason,
-      moderator: ruling.moderator,
+      moderator: state.name_of(ruling.moderator),
       at: Timestamp.of(ruling.at),
     }),
   }

@@ -2,7 +2,8 @@
 import ./sighting { Content, Sighting }
 import ./timeline { Period }
 
-// One of a period's contents, with the sightings that support it and the volunteers who made them.
+// One of a period's contents, with the sightings that support it and the handles of the
+// volunteers who made them.
 pub data Version { content: Content, sightings: List<Sighting>, witnesses: List<Text> }
 
 // Returns a version for each content that was seen during the period, with the best witnessed

@@ -42,7 +42,8 @@ fn add_ruling(
     }
 
     member = tx.members.get(tx.user_id) else panic("a signed-in caller is a member")
-    capture.rulings.push(Ruling { discounts, reason, moderator: member.name, at: tx.now })
+    handle = state.sign(tx.user_id, member.name)
+    capture.rulings.push(Ruling { discounts, reason, moderator: handle, at: tx.now })
     state.captures.put(id, capture)
     http.json_of(200, captures.view(state, id, capture))
   })

@@ -18,7 +18,8 @@ pub fn Content.digest(self) -> Str? {
   if @digest_or_empty.is_empty() { none } else { @digest_or_empty }
 }
 
-// `at` is when it was fetched, and `volunteer` is the name of the member who fetched it. Nothing
-// here says when it was uploaded, so nothing that's worked out from sightings can depend on that.
+// `at` is when it was fetched, and `volunteer` is the handle of the member who fetched it (see
+// `Byline` in state.stet). Nothing here says when it was uploaded, or what that member is called
+// now, so nothing that's worked out from sightings can depend on those.
 pub data Sighting { at: Moment, content: Content, volunteer: Text }
 Sighting is Ordered

@@ -1,4 +1,4 @@
-// The stored data, and the rules that it follows. All of it is public.
+// The stored data, and the rules that it follows. All of it is public, except for handles.
 import codec
 import json
 import sha256
@@ -14,7 +14,18 @@ const max_captures_per_volunteer = 100_000
 pub type Reason = Text
   where 1 <= it.size <= 2_000 and not it.is_blank(), "must have 1 to 2,000 bytes"
 
-// A moderator's decision to discount a capture or to restore it.
+// Captures and rulings are saved under their member's *handle*, which never changes. A byline says
+// whose a handle is, and what name to show for it. A handle is usually the name that its member
+// first had, so a reply has to show `State.name_of` it, and never the handle itself.
+pub data Byline { member_id: Text, name: Text }
+
+pub data BylineIndexes { member: store.Index<Text> }
+
+pub BylineIndexes is store.Indexes<Text, Byline> {
+  fn add_keys(edit self, _handle: Text, byline: Byline) { @member.add_unique(byline.member_id) }
+}
+
+// A moderator's decision to discount a capture or to restore it. `moderator` is their handle.
 pub data Ruling { discounts: Bool, reason: Reason, moderator: Text, at: Moment }
 
 // `rulings` are in the order that they were made, and the last one stands.
@@ -56,6 +67,8 @@ pub type State {
   pub captures: store.Table<Text, Capture, store.InMemory, CaptureIndexes> = store.Table(),
   // Each file is kept once, under its SHA-256, however many captures have it.
   pub files: store.Table<Text, attachments.File> = store.Table(),
+  // These are kept under their handles.
+  pub bylines: store.Table<Text, Byline, store.InMemory, BylineIndexes> = store.Table(),
 }
 
 pub State is store.Tables
@@ -65,6 +78,27 @@ pub const database = saved_state.Database<State>.new()
 // `digest` has to come from a capture.
 pub fn State.file(self, digest: Str) -> attachments.File {
   @files.get(digest) else panic("a capture's file is on the shelf")
+}
+
+// Earlier builds saved no bylines, so a handle that has none is still its member's name.
+pub fn State.name_of(self, handle: Str) -> Text { @bylines.get(handle)?.name else handle }
+
+pub spec fn State.is_handle_of(self, handle: Str, member_id: Str) -> Bool {
+  @bylines.row(handle) is some(byline) and byline.member_id == member_id
+}
+
+// Returns the member's handle, and sees that it's shown as `name`.
+pub fn State.sign(edit self, member_id: Str, name: Str) -> Text {
+  byline = Byline { member_id, name }
+  if @bylines.find(it => it.member, member_id) is some((handle, earlier)) {
+    if earlier.name != name { @bylines.put(handle, byline) }
+    return handle
+  }
+
+  // The name may be the handle of someone who had it before. No name has a slash without an @.
+  handle: Text = if @bylines.has(name) { "/{member_id}" } else { name }
+  @bylines.insert(handle, byline)
+  handle
 }
 
 // Whether a capture that isn't discounted says that this was seen at the address.
@@ -162,13 +196,17 @@ fn only_adds_rulings(was: Capture, now: Capture) -> Bool {
     and now.rulings.first_items(was.rulings.size) == was.rulings
 }
 
+fn is_of(byline: Byline?, member_id: Str, name: Str?) -> Bool {
+  byline is some(found) and found.member_id == member_id and name == found.name
+}
+
 pub State is saved_state.Stored {
   keeps_members = true
   keeps_files = true
 
   // This runs after every change, whichever route made it. If a rule is broken, nothing is saved.
   fn rules(before: State, after: State, edit tx: Tx) {
-    State { captures, files } = after  // A new table won't compile until it's listed here.
+    State { captures, files, bylines } = after  // A new table won't compile until it's listed here.
 
     is_unaltered = captures.all_changes(before.captures, (_, was, now) => match (was, now) {
       (none, _) => true
@@ -185,12 +223,32 @@ pub State is saved_state.Stored {
     kept_own = tx.keeps_rule("a capture belongs to the member who uploaded it", is_own)
     proved require kept_own
 
-    // Witnesses are told apart by name. package.stet keeps a name from changing hands.
+    // Witnesses are told apart by handle, and the index lets a member have only one.
     own_name = tx.members.get(tx.user_id)?.name
+    handles_stay = bylines.all_changes(before.bylines, (_, was, now) => {
+      was is none or now?.member_id == was?.member_id
+    })
+
+    kept_handles = tx.keeps_rule("a handle stays with its member for good", handles_stay)
+    proved require kept_handles
+
+    named_by_self =
+      bylines.all_changes(before.bylines, (_, _, now) => is_of(now, tx.user_id, own_name))
+    kept_named = tx.keeps_rule("only its member sets a byline, to their own name", named_by_self)
+    proved require kept_named
+
+    // That member may have captures from before there were bylines. This rests on the library's
+    // keeping names apart, so it isn't one to prove.
+    takes_no_name = bylines.all_changes(before.bylines, (handle, was, _) => {
+      was is not none or (tx.members.any_by_name(handle)?.id else tx.user_id) == tx.user_id
+    })
+
+    tx.guard_rule("a new handle isn't another member's name", takes_no_name)
+
     in_own_name = captures.all_new_values(
       before.captures,
       row => row.sighting.volunteer,
-      name => own_name == name,
+      handle => is_of(bylines.get(handle), tx.user_id, own_name),
     )
     kept_own_name = tx.keeps_rule("a capture bears its uploader's name", in_own_name)
     proved require kept_own_name
@@ -224,7 +282,9 @@ pub State is saved_state.Stored {
     is_signed = captures.all_changes(before.captures, (_, was, now) => {
       capture = now else return true
       earlier = min(was?.rulings.size else 0, capture.rulings.size)
-      capture.rulings[earlier..].all(ruling => own_name == ruling.moderator)
+      capture.rulings[earlier..].all(
+        ruling => is_of(bylines.get(ruling.moderator), tx.user_id, own_name)
+      )
     })
 
     kept_signed = tx.keeps_rule("a ruling bears its moderator's name", is_signed)

@@ -28,25 +28,28 @@ fn discounted(take capture: Capture, moderator: Str = "mei") -> Capture {
   capture
 }
 
-data People { ann: Member, bo: Member, mei: Member }
+data People { ann: Member, bo: Member, cy: Member, mei: Member }
 
 fn add_member(edit tx: Tx, name: Str) -> Member {
   members.add_account(edit tx, name, members.no_password(), database).to_member()
 }
 
 // Returns whether the rules let the member called `name` make this edit, starting from a State in
-// which Ann has the captures "first" and "discounted", and the file "a" is stored.
+// which Ann has the captures "first" and "discounted", and the file "a" is stored. Each member's
+// handle is their name, but Cy has no byline yet.
 fn is_allowed(name: Str, make_edit: fn(edit State, People), role: Int = roles.volunteer) -> Bool {
   var tx = saved_state.fake_tx("", Moment.epoch(), role)
   people = People {
     ann: add_member(edit tx, "ann"),
     bo: add_member(edit tx, "bo"),
+    cy: add_member(edit tx, "cy"),
     mei: add_member(edit tx, "mei"),
   }
 
   saved_state.act_as(edit tx, tx.members.by_name(name)?.id else "")
 
   var before = State {}
+  for member in [people.ann, people.bo, people.mei] { _ = before.sign(member.id, member.name) }
   before.captures.insert("first", absence_by(people.ann))
   before.captures.insert("discounted", discounted(absence_by(people.ann)))
   before.files.insert(digest_of("a"), attachments.fake_file("a"))
@@ -88,6 +91,34 @@ test "a capture bears its uploader's name" {
 
   // A job or a public route has no member, so it has no name to upload in.
   expect not may_add("nobody", people => absence_by(Member { ..people.bo, id: "", name: "" }))
+}
+
+fn byline_of(member: Member) -> Byline { Byline { member_id: member.id, name: member.name } }
+
+test "a handle stays with its member for good" {
+  expect not is_allowed("ann", (state, _) => state.bylines.remove("ann"))
+  expect not is_allowed("cy", (state, people) => state.bylines.put("ann", byline_of(people.cy)))
+}
+
+test "only its member sets a byline, to their own name" {
+  expect is_allowed("cy", (state, people) => _ = state.sign(people.cy.id, "cy"))
+  expect not is_allowed("ann", (state, people) => _ = state.sign(people.ann.id, "bo"))
+  expect not is_allowed("bo", (state, people) => _ = state.sign(people.cy.id, "cy"), roles.admin)
+  expect not is_allowed("bo", (state, people) => _ = state.sign(people.ann.id, "bo"), roles.admin)
+}
+
+test "a new handle isn't another member's name" {
+  expect is_allowed("cy", (state, people) => state.bylines.insert("di", byline_of(people.cy)))
+  expect not is_allowed("cy", (state, people) => state.bylines.insert("BO", byline_of(people.cy)))
+}
+
+test "a member keeps their handle, and the next holder of their name gets another" {
+  var state = State {}
+  expect state.name_of("ann") == "ann"
+  expect state.sign("first", "ann") == "ann" and state.sign("first", "mei") == "ann"
+  handle = state.sign("second", "ann")
+  expect handle != "ann" and state.sign("second", "ann") == handle
+  expect state.name_of("ann") == "mei" and state.name_of(handle) == "ann"
 }
 
 test "a report is only ever saved under one id" {

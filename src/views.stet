@@ -146,16 +146,39 @@ fn version_view(
   VersionView {
     file: file_view(state, version.content),
     witness_count: version.witnesses.size,
-    witnesses: copy version.witnesses.first_items(max_listed),
+    witnesses: first_by_name(state, version.witnesses),
     sighting_count: version.sightings.size,
-    sightings: nearest(version.sightings, near).map(s => SightingView {
-      capture: capture_id(history.address, s),
-      fetched_at: Timestamp.of(s.at),
-      volunteer: s.volunteer,
-    }),
+    sightings: sighting_views(state, history.address, version.sightings, near),
     moved_to_count: destinations.fingerprints.size,
     moved_to: destinations.earliest.map(move_view),
   }
+}
+
+// Returns the names to list, for the witnesses who have those handles.
+fn first_by_name(state: State, handles: [Text]) -> List<Text> {
+  var names = handles.map(handle => state.name_of(handle))
+  names.sort()
+  names.truncate(max_listed)
+  names
+}
+
+// The sightings of one second are listed by name, but come sorted by handle. That only matters in
+// the seconds that make the list, so the rest needn't be looked up.
+fn sighting_views(
+  state: State,
+  address: Address,
+  sightings: [Sighting],
+  near: Moment,
+) -> List<SightingView> {
+  by_handle = nearest(sightings, near)
+  (first, last) = (by_handle[0].at, by_handle[by_handle.size - 1].at)
+  by_name =
+    sightings.filter(s => first <= s.at <= last).sorted_by(s => (s.at, state.name_of(s.volunteer)))
+  nearest(by_name, near).map(s => SightingView {
+    capture: capture_id(address, s),
+    fetched_at: Timestamp.of(s.at),
+    volunteer: state.name_of(s.volunteer),
+  })
 }
 
 // Returns the sightings to list: half on each side of `near`, or more on one if the other has few.

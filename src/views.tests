@@ -1,4 +1,5 @@
 // Takes each list inside a period up to its limit of 20, and past it.
+import random
 import server/scenarios
 import ./scenes {
   budget, column, dataset, digest_of, history, january, report_absence, sign_up, upload,
@@ -80,4 +81,31 @@ test "the first 20 addresses that a file moved to are listed, and all are counte
       expect reply.text_at("periods.0.versions.0.moved_to.0.seen_at") == january(3)
     }
   })
+}
+
+// Each second has up to 30 sightings, whose names are in the opposite order to their handles.
+test "the sightings that are listed are the nearest by time and then by name" (seed: u64) {
+  var rng = random.new(seed), state = State {}, sightings = List<Sighting>()
+  handles = numbered("h", 30)
+  for index, handle in handles {
+    _ = state.sign(handle, handle)
+    _ = state.sign(handle, "n{99 - index}")
+  }
+
+  for second in 0..1 + rng.below(5) {
+    for volunteer in handles.first_items(1 + rng.below(30)) {
+      sightings.push(Sighting {
+        at: Moment.from_seconds(second),
+        content: sighting.absent,
+        volunteer,
+      })
+    }
+  }
+
+  near = Moment.from_seconds(rng.below(7) - 1)
+  all = sightings.map(s => (s.at, state.name_of(s.volunteer))).sorted()
+  skipped = (all.count(((at, _)) => at < near) - 10).clamp(0, max(all.size - 20, 0))
+  listed = sighting_views(state, address.parse(budget) else panic("it's valid"), sightings, near)
+  expect listed.map(s => (s.fetched_at.moment(), copy s.volunteer))
+    == all[skipped..].first_items(20)
 }
