@@ -6,8 +6,9 @@ limits src/main.stet
   may read $BACKUP_SENT
   // `including` lets an operator link a subfolder to another disk, which they name in MORE_DATA.
   may edit ($DATA or data) including $MORE_DATA
-  // A name stays on its captures, so it must never change or be freed for someone else.
-  nobody may use members.set_name, members.change_name
+  // A name may only change along with its byline, and only by its member's own request.
+  only src/accounts may use members.change_name
+  nobody may use members.set_name
   nobody may use members.remove_account, members.delete_account
   // Either would get a change past the rules in src/state.stet, or past their proofs.
   nobody may use saved_state.Tx.act_for, saved_state.Tx.skip_proof

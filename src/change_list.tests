@@ -1,8 +1,8 @@
 import tasks
 import server/scenarios { anonymous, Reply, TestClient }
 import ./scenes {
-  column, digest_of, history, log_in, report_absence, rule_on, sign_up, upload, with_saved_shelf,
-  with_server,
+  column, digest_of, history, log_in, march, report_absence, rule_on, sign_up, upload,
+  with_saved_shelf, with_server,
 }
 
 with scenarios
@@ -11,8 +11,6 @@ const a = "https://data.gov.tw/a.csv"
 const b = "https://data.gov.tw/b.csv"
 const c = "https://data.gov.tw/c.csv"
 const m = "https://moi.gov.tw/m.csv"
-
-fn march(day: Int, time: Str = "10:00:00") -> Text { "2026-03-{day.zero_pad(2)}T{time}+08:00" }
 
 fn fill_shelf(ann: TestClient, bo: TestClient) {
   for (address, day, file) in [(a, 1, "A"), (a, 9, "B"), (a, 20, "A"), (b, 4, "C"), (m, 9, "D")] {

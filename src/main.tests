@@ -4,7 +4,7 @@ import server/access_test { Customer }
 import server/request_search
 import server/scenarios { anonymous, kill, start }
 import ./scenes {
-  budget, digest_of, history, january, log_in, report_absence, rule_on, sign_up, upload,
+  budget, digest_of, history, january, log_in, rename, report_absence, rule_on, sign_up, upload,
   with_server,
 }
 
@@ -17,11 +17,14 @@ fn set_up_people(name: Str) -> Customer {
   _ = report_absence(volunteer, budget, january(1))
   capture = upload(volunteer, budget, january(2), "roads,120")
   for action in ["discount", "restore"] { _ = rule_on(moderator, capture, action) }
+  _ = rename(volunteer, name)
   Customer {
     people: [moderator, volunteer],
     staff: [admin],
     staff_only: ["/moderators/*"],
-    refused: [(volunteer, "POST PUT DELETE /* except /captures /absences /join /login /logout")],
+    refused: [
+      (volunteer, "POST PUT DELETE /* except /captures /absences /join /login /logout /rename"),
+    ],
   }
 }
 

@@ -31,6 +31,13 @@ pub fn log_in(name: Str) -> TestClient {
     .with_login(anonymous().post("/login", "name={name}&password={name}+long+phrase", :form))
 }
 
+// `member` has to come from `sign_up` or `log_in`, which say what their password is.
+pub fn rename(member: TestClient, name: Str) -> Reply {
+  member.post("/rename", "name={name.percent_encode()}&password={member.name}+long+phrase", :form)
+}
+
+pub fn march(day: Int, time: Str = "10:00:00") -> Text { "2026-03-{day.zero_pad(2)}T{time}+08:00" }
+
 // 10:00 in Taiwan, on a day of January 2027.
 pub fn january(day: Int) -> Text { "2027-01-{day.zero_pad(2)}T02:00:00Z" }
 

@@ -101,6 +101,12 @@ pub fn State.sign(edit self, member_id: Str, name: Str) -> Text {
   handle
 }
 
+pub fn State.rename(edit self, member_id: Str, old_name: Str, name: Str) {
+  // A member with no byline yet may still have captures and rulings under the old name.
+  _ = @sign(member_id, old_name)
+  _ = @sign(member_id, name)
+}
+
 // Whether a capture that isn't discounted says that this was seen at the address.
 pub spec fn State.counts(self, address: Address, seen: Sighting) -> Bool {
   any id: Text {

@@ -1,0 +1,2 @@
+
+1002669967 10286 16 2 3891
