@@ -67,6 +67,17 @@ test "a volunteer's files may fill their quota, and no more" with scenarios {
   })
 }
 
+test "a change of name leaves what's used of a quota as it was" with scenarios {
+  with_quota_of_10_bytes(() => {
+    ann = sign_up("ann")
+    _ = upload(ann, budget, january(1), "123456")
+    expect rename(ann, "mei").status() == 200
+    expect upload(ann, budget, january(2), "12345").status() == 403
+    expect upload(ann, budget, january(2), "1234").status() == 201
+    expect upload(sign_up("ann"), budget, january(3), "0123456789").status() == 201
+  })
+}
+
 test "a file counts only against whoever uploaded it first" with scenarios {
   with_quota_of_10_bytes(() => {
     (ann, bo) = (sign_up("ann"), sign_up("bo"))

@@ -1,6 +1,7 @@
 // Members change their names, on a shelf where ann got A on the 1st, bo got A on the 2nd and B on
 // the 9th, and cy is a moderator.
 import json
+import tasks
 import server/scenarios { anonymous, kill, Reply, start, TestClient }
 import ./scenes {
   column, dataset, history, log_in, march, rename, rule_on, sign_up, upload, with_saved_shelf,
@@ -166,5 +167,124 @@ test "the 20 witnesses and sightings that are listed go by the new name" {
 
     _ = rename(others[20], "al")
     expect column(history(a), "{second}.sightings", "volunteer") == "zed al {names[..18].join(" ")}"
+  })
+}
+
+test "under a new name, a member is the same witness and a report is the same capture" {
+  with_each_shelf(People { ann, cy, .. } => {
+    capture = capture_in(first)
+    _ = rename(ann, "mei")
+
+    // Two volunteers would clash here.
+    _ = upload(ann, a, march(1, "09:59:00"), "C")
+    _ = upload(ann, a, march(3), "A")
+    expect column(history(a), "periods", "event") == "first_captured changed changed"
+    expect history(a).json_at("{second}.witnesses") == `["bo","mei"]`
+
+    _ = rule_on(cy, capture, "discount")
+    again = upload(ann, a, march(1), "A")
+    expect again.status() == 200 and again.body == shown_again(capture).body
+    expect again.json_at("discounted") == "true"
+  })
+}
+
+test "whoever takes a name that was given up gets nothing of its earlier holder's" {
+  with_each_shelf(People { ann, cy, .. } => {
+    capture = capture_in(first)
+    _ = rule_on(cy, capture_in(second), "discount")
+    _ = rename(ann, "mei")
+    _ = rename(cy, "di")
+    (new_ann, new_cy) = (sign_up("ann"), sign_up("cy"))
+    expect captures_by("ann").int_at("captures.size") == 0
+    expect rule_on(new_cy, capture, "discount").status() == 403
+    expect rename(ann, "ann").status() == 409
+
+    same_report = upload(new_ann, a, march(1), "A")
+    expect same_report.status() == 201 and same_report.text_at("volunteer") == "ann"
+    expect upload(new_ann, a, march(1), "A").status() == 200
+    expect history(a).json_at("{first}.witnesses") == `["ann","bo","mei"]`
+    expect column(history(a), "{first}.sightings", "volunteer") == "ann mei bo"
+    expect capture_in(first).body == same_report.body
+
+    _ = rename(new_ann, "zoe")
+    _ = rename(new_cy, "ed")
+    expect history(a).json_at("{first}.witnesses") == `["bo","mei","zoe"]`
+    expect shown_again(capture).text_at("volunteer") == "mei"
+    expect captures_by("bo").text_at("captures.0.rulings.0.moderator") == "di"
+  })
+}
+
+test "two members can swap names, and each keeps their own captures" {
+  with_each_shelf(People { ann, bo, .. } => {
+    for (member, name) in [(ann, "mei"), (bo, "ann"), (ann, "bo")] {
+      expect rename(member, name).status() == 200
+    }
+
+    expect column(history(a), "{first}.sightings", "volunteer") == "bo ann"
+    expect column(captures_by("ann"), "captures", "volunteer") == "ann ann"
+    expect upload(ann, a, march(1), "A").status() == 200
+    expect upload(ann, a, march(2), "A").status() == 201
+  })
+}
+
+test "nobody can take the handle of a name's later holder as their name" {
+  with_new_shelf(People { ann, .. } => {
+    id = log_in_as("bo", "bo+long+phrase").text_at("id")
+    expect not id.contains("@") and rename(ann, "/{id}").text_at("error") == "bad_name"
+  })
+}
+
+test "the admin can change their name, and a restart makes no second admin" {
+  with_each_shelf(People { admin, .. } => {
+    expect rename(admin, "root").status() == 200
+    kill()
+    start([])
+    expect log_in_as("admin", "admin+long+phrase").status() == 401
+    expect admin.put("/moderators/bo", "").status() == 204
+  })
+}
+
+test "when two members and a newcomer ask for a name at once, one of them gets it" {
+  with_new_shelf(People { ann, bo, .. } => {
+    replies = simulate(only: [], () => tasks.map([some(ann), some(bo), none], asker => {
+      member = asker else return anonymous().post("/join", "name=MEI&password=a+long+phrase", :form)
+      rename(member, "mei")
+    }))
+
+    expect replies.map(reply => reply.status()).sorted() == [200, 409, 409]
+    expect column(history(a), "{first}.sightings", "volunteer")
+      == if replies[0].status() == 200 {
+        "mei bo"
+      } else if replies[1].status() == 200 {
+        "ann mei"
+      } else {
+        "ann bo"
+      }
+  })
+}
+
+test "uploads that race with two changes of name all end up under the one that stands" {
+  with_old_shelf(People { ann, .. } => {
+    statuses = simulate(only: [], () => tasks.map([1, 3, 4, 5], turn => match turn {
+      4 => rename(ann, "mei").status()
+      5 => rename(ann, "zoe").status()
+      else => upload(ann, a, march(turn), "A").status()
+    }))
+
+    expect statuses == [200, 201, 200, 200]
+    name = if captures_by("mei").status() == 200 { "mei" } else { "zoe" }
+    expect column(captures_by(name), "captures", "volunteer") == "{name} {name}"
+    expect history(a).json_at("{first}.witnesses") == "[\"bo\",\"{name}\"]"
+  })
+}
+
+test "whatever fails, an account and its captures have the same name" {
+  with_old_shelf(People { ann, .. } => {
+    reply = simulate(() => rename(ann, "mei"))
+    scenarios.power_loss()
+    start([])
+    name = capture_in(first).text_at("volunteer")
+    expect name == "mei" or (name == "ann" and reply.end is not :status(200))
+    expect column(captures_by(name), "captures", "volunteer") == name
   })
 }
