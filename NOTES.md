@@ -74,7 +74,8 @@
   already under way may still be answered with the old name.
 - A write that's repeated under its `idempotency-key` shows today's names. If it's an upload whose
   capture names someone who has changed theirs, it gets 200 and the capture as it is now, in place
-  of the first reply.
+  of the first reply. A `/rename` that's repeated under a key of 16 bytes or more gets 409
+  `already_done` while that name stands, and is otherwise done again.
 - A file has moved if its address was next captured without it, and another address was captured
   with it before it came back. That sighting has to be later than the file's last one at the old
   address, or, if another file replaced it, no earlier than the replacement's first. An empty file

@@ -4,8 +4,8 @@ import json
 import tasks
 import server/scenarios { anonymous, kill, Reply, start, TestClient }
 import ./scenes {
-  column, dataset, history, log_in, march, rename, rule_on, sign_up, upload, with_saved_shelf,
-  with_server,
+  column, dataset, history, log_in, march, rename, report_absence, rule_on, sign_up, upload,
+  with_saved_shelf, with_server,
 }
 
 with scenarios
@@ -286,5 +286,99 @@ test "whatever fails, an account and its captures have the same name" {
     name = capture_in(first).text_at("volunteer")
     expect name == "mei" or (name == "ann" and reply.end is not :status(200))
     expect column(captures_by(name), "captures", "volunteer") == name
+  })
+}
+
+fn with_key(member: TestClient, key: Str) -> TestClient {
+  member.with_header("idempotency-key", key)
+}
+
+// Sends a file or an absence for the 5th.
+fn report(member: TestClient, file: Str?) -> Reply {
+  if file is some(bytes) {
+    upload(member, a, march(5), bytes)
+  } else {
+    report_absence(member, a, march(5))
+  }
+}
+
+test "an upload that's repeated under its key shows its volunteer's new name" {
+  file = each(some("A"), none)
+  with_new_shelf(People { ann, bo, .. } => {
+    (anns, bos) = (report(with_key(ann, "k"), file), report(with_key(bo, "k"), file))
+    _ = rename(ann, "mei")
+    again = report(with_key(ann, "k"), file)
+    expect again.status() == 200 and again.body == anns.body.replace(`"ann"`, `"mei"`)
+
+    // Nothing has changed for bo.
+    repeat = report(with_key(bo, "k"), file)
+    expect repeat.status() == 201 and repeat.body == bos.body
+  })
+}
+
+test "a repeat doesn't show a name that was held only for a while" {
+  with_new_shelf(People { ann, .. } => {
+    _ = rename(ann, "mei")
+    _ = report(with_key(ann, "k"), "A")
+    _ = rename(ann, "ann")
+    expect report(with_key(ann, "k"), "A").text_at("volunteer") == "ann"
+  })
+}
+
+test "nor does a repeat of an upload that an earlier build answered" {
+  with_old_shelf(People { ann, .. } => {
+    expect upload(with_key(ann, "first"), a, march(1), "A").status() == 201
+    _ = rename(ann, "mei")
+    expect upload(with_key(ann, "first"), a, march(1), "A").text_at("volunteer") == "mei"
+  })
+}
+
+test "an upload that's repeated under its key shows a moderator's new name" {
+  file = each(some("A"), none)
+  with_new_shelf(People { ann, cy, .. } => {
+    _ = rule_on(cy, report(ann, file), "discount")
+    expect report(with_key(ann, "k"), file).text_at("rulings.0.moderator") == "cy"
+    _ = rename(cy, "di")
+    expect report(with_key(ann, "k"), file).text_at("rulings.0.moderator") == "di"
+  })
+}
+
+test "a ruling that's repeated under its key isn't made again, and shows today's names" {
+  with_new_shelf(People { admin, ann, cy, .. } => {
+    capture = capture_in(first)
+    discounted = rule_on(with_key(cy, "k"), capture, "discount")
+    restored = rule_on(with_key(admin, "k"), capture, "restore")
+    expect rule_on(with_key(cy, "k"), capture, "discount").body == discounted.body
+
+    _ = rename(ann, "mei")
+    _ = rename(cy, "di")
+    for (member, action, earlier) in [(admin, "restore", restored), (cy, "discount", discounted)] {
+      again = rule_on(with_key(member, "k"), capture, action)
+      expect again.status() == 200
+      expect again.body == earlier.body.replace(`"ann"`, `"mei"`).replace(`"cy"`, `"di"`)
+    }
+
+    expect column(shown_again(capture), "rulings", "discounted") == "true false"
+  })
+}
+
+test "no reply to a sign-up, a login or a change of name is sent again under its key" {
+  with_server(() => {
+    // A route that takes a password ignores a key of under 16 bytes.
+    (joiner, visitor) =
+      (with_key(anonymous(), "1".repeat(16)), with_key(anonymous(), "2".repeat(16)))
+    form = "name=ann&password=ann+long+phrase"
+    joined = joiner.post("/join", form, :form)
+    ann = scenarios.as_user("ann").with_login(visitor.post("/login", form, :form))
+    keyed = with_key(ann, "3".repeat(16))
+    _ = rename(keyed, "mei")
+    expect rename(keyed, "mei").text_at("error") == "already_done"
+
+    // Once the name has changed, each of these is a new request.
+    expect visitor.post("/login", form, :form).status() == 401
+    expect joiner.post("/join", form, :form).text_at("id") != joined.text_at("id")
+    _ = rename(ann, "zoe")
+    expect rename(keyed, "mei").text_at("name") == "mei"
+    expect captures_by("mei").status() == 200 and captures_by("zoe").status() == 404
   })
 }

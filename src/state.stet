@@ -17,7 +17,7 @@ pub type Reason = Text
 // Captures and rulings are saved under their member's *handle*, which never changes. A byline says
 // whose a handle is, and what name to show for it. A handle is usually the name that its member
 // first had, so a reply has to show `State.name_of` it, and never the handle itself.
-pub data Byline { member_id: Text, name: Text }
+pub data Byline { member_id: Text, name: Text, was_renamed: Bool = false }
 
 pub data BylineIndexes { member: store.Index<Text> }
 
@@ -83,6 +83,15 @@ pub fn State.file(self, digest: Str) -> attachments.File {
 // Earlier builds saved no bylines, so a handle that has none is still its member's name.
 pub fn State.name_of(self, handle: Str) -> Text { @bylines.get(handle)?.name else handle }
 
+// Returns whether the capture's uploader, or anyone who has ruled on it, has ever changed their
+// name.
+pub fn State.has_renamed_member(self, capture: Capture) -> Bool {
+  @was_renamed(capture.sighting.volunteer)
+    or capture.rulings.any(ruling => @was_renamed(ruling.moderator))
+}
+
+fn State.was_renamed(self, handle: Str) -> Bool { @bylines.get(handle)?.was_renamed else false }
+
 pub spec fn State.is_handle_of(self, handle: Str, member_id: Str) -> Bool {
   @bylines.row(handle) is some(byline) and byline.member_id == member_id
 }
@@ -91,7 +100,7 @@ pub spec fn State.is_handle_of(self, handle: Str, member_id: Str) -> Bool {
 pub fn State.sign(edit self, member_id: Str, name: Str) -> Text {
   byline = Byline { member_id, name }
   if @bylines.find(it => it.member, member_id) is some((handle, earlier)) {
-    if earlier.name != name { @bylines.put(handle, byline) }
+    if earlier.name != name { @bylines.put(handle, Byline { ..byline, was_renamed: true }) }
     return handle
   }
 

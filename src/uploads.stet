@@ -49,6 +49,24 @@ fn read_fetch(request: Request, query: FetchQuery) -> Fetch {
   Fetch { address, address_as_given: query.address, at }
 }
 
+// A repeat under an idempotency key gets the first reply, and `attachments.receive` gives no chance
+// to mend a name in that. But an upload is safe to run again, so if a name may have changed, it is.
+fn uploader(caller: SignedIn<Text>, request: Request, fetch: Fetch) -> rules.Actor<Text> {
+  by = rules.caller(caller)
+  if request.header("idempotency-key") is none { return by }
+
+  may_be_stale = database.read(request, state => {
+    for row in state.captures.all_by(it => it.address).under((fetch.address.url, fetch.at)) {
+      capture = row.value()
+      if capture.uploader_id == caller.id and state.has_renamed_member(capture) { return true }
+    }
+
+    false
+  })
+
+  if may_be_stale { by.ignore_idempotency_key() } else { by }
+}
+
 fn save_absence(
   caller: SignedIn<Text>,
   request: Request,
@@ -63,14 +81,15 @@ fn save_absence(
     fail error.bad_request("An absence has no body. Send a file to /captures.", code: "has_body")
   }
 
-  database.write(request, caller, (state, tx) => shelve(edit state, tx, fetch, sighting.absent))
+  by = uploader(caller, request, fetch)
+  database.write(request, by, (state, tx) => shelve(edit state, tx, fetch, sighting.absent))
 }
 
 fn save_file(caller: SignedIn<Text>, edit out: http.Stream, request: Request, query: FetchQuery) {
   fetch = read_fetch(request, query)
   attachments.receive(
     request,
-    rules.caller(caller),
+    uploader(caller, request, fetch),
     database.upload_folder(),
     max_file_bytes,
     edit out,
