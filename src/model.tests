@@ -1,5 +1,6 @@
-// Runs generated uploads, rulings and restarts on the real server, and compares its replies with a
-// plain model that's written from SPEC.md and NOTES.md and calls none of the server's code.
+// Runs generated uploads, rulings, changes of name and restarts on the real server, and compares
+// its replies with a plain model that's written from SPEC.md and NOTES.md and calls none of the
+// server's code.
 import json { Json }
 import random
 import time { Timestamp }
@@ -7,7 +8,7 @@ import server/scenarios { anonymous, power_loss, start, TestClient }
 import ./rounds { Look, Round, rounds_of }
 import ./samples { Found, Volunteer }
 import ./scenes {
-  dataset, digest_of, history, log_in, report_absence, sign_up, upload, with_server,
+  dataset, digest_of, history, log_in, rename, report_absence, sign_up, upload, with_server,
 }
 
 type Place = here | there | elsewhere
@@ -33,7 +34,7 @@ fn time_of(second: Int) -> Text {
 }
 
 // `rule` discounts one of the captures so far, or restores it if it's discounted.
-type Step = report(Report) | rule(u8) | restart
+type Step = report(Report) | rule(u8) | rename(Volunteer, u8) | restart
 type Steps = List<Step> where it.size <= 24
 
 fn Place.url(self) -> Text { "https://{@name}.gov.tw/" }
@@ -67,17 +68,28 @@ data ShownDataset is Json { status: Text, file: ShownFile?, periods: List<ShownP
 
 fn Found.shown(self) -> ShownFile? { ShownFile { sha256: try @sha256() } }
 
-// The reports that count, as they bear on one address. `runs` are its periods.
-data Model { reports: List<Report>, place: Place, runs: List<Round> }
+// What each volunteer who has joined is called now.
+type Names = Map<Volunteer, Text>
 
-fn Model.new(reports: [Report], place: Place) -> Model {
+const name_choices: List<Text> = ["mei", "al", "zed", "Mei", "小明"]
+
+fn is_taken(names: Names, name: Str, asker: Volunteer) -> Bool {
+  names.any((who, theirs) => who != asker and theirs.lower_ascii() == name.lower_ascii())
+}
+
+fn Model.name_of(self, who: Volunteer) -> Text { @names.get(who) else panic("they've joined") }
+
+// The reports that count, as they bear on one address. `runs` are its periods.
+data Model { reports: List<Report>, names: Names, place: Place, runs: List<Round> }
+
+fn Model.new(reports: [Report], names: Names, place: Place) -> Model {
   looks = reports
     .filter(r => r.place == place)
     .map(r => Look { second: r.second(), found: r.found, volunteer: r.volunteer })
   runs = rounds_of(looks)
     .chunks_by(round => copy round.found)
     .map(run => Round { ..run[0], last: run[run.size - 1].last })
-  Model { reports, place, runs }
+  Model { reports, names, place, runs }
 }
 
 // Lists the sightings around the second `near`, or else the earliest.
@@ -108,15 +120,18 @@ fn Model.version(self, index: Int, found: Found, near: Int) -> ShownVersion {
   run = @runs[index]
   reports = @reports
     .filter(r => r.place == @place and r.found == found and run.first <= r.second() <= run.last)
-    .sorted_by(r => (r.second(), r.volunteer.name))
+    .sorted_by(r => (r.second(), @name_of(r.volunteer)))
   skipped = (reports.count(r => r.second() < near) - 10).clamp(0, max(reports.size - 20, 0))
   ShownVersion {
     file: found.shown(),
     witnesses: Volunteer.all
       .filter(who => reports.any(r => r.volunteer == who))
-      .map(who => Text(who.name)),
-    sightings: reports[skipped..].first_items(20)
-      .map(r => ShownSighting { fetched_at: time_of(r.second()), volunteer: r.volunteer.name }),
+      .map(who => @name_of(who))
+      .sorted(),
+    sightings: reports[skipped..].first_items(20).map(r => ShownSighting {
+      fetched_at: time_of(r.second()),
+      volunteer: @name_of(r.volunteer),
+    }),
     moved_to: @moves(index, found),
   }
 }
@@ -281,9 +296,9 @@ fn Model.changes(self, question: Question) -> List<(Int, ShownChange)> {
   })
 }
 
-fn check_changes(reports: [Report], question: Question) {
+fn check_changes(reports: [Report], names: Names, question: Question) {
   expected = Place.all
-    .flat_map(place => Model(reports, place).changes(question))
+    .flat_map(place => Model(reports, names, place).changes(question))
     .sorted_by(((second, change)) => (-second, copy change.address))
     .map(((_, change)) => change)
 
@@ -308,16 +323,30 @@ fn send(volunteer: TestClient, report: Report) -> scenarios.Reply {
   }
 }
 
+data People { clients: Map<Volunteer, TestClient> = Map(), names: Names = Map() }
+
+// A volunteer joins when they're first needed, so they often get a name that another has given up.
+fn People.client(edit self, who: Volunteer) -> TestClient {
+  if @clients.get(who) is some(client) { return client }
+  name =
+    name_choices.first_where(choice => not is_taken(@names, choice, who)) else panic("one is free")
+  client = sign_up(name)
+  @names[who] = name
+  @clients[who] = client
+  client
+}
+
 fn check_against_model(steps: [Step], seed: u64) {
   with_server(() => {
-    (admin, people) = (log_in("admin"), Volunteer.all.map(who => sign_up(who.name)))
-    var shelf = List<Shelved>()
+    admin = log_in("admin")
+    var shelf = List<Shelved>(), people = People {}
     for step in steps {
       match step {
         :report(report) => {
-          reply = send(people[Int(report.volunteer)], report)
+          reply = send(people.client(report.volunteer), report)
           is_new = not shelf.any(entry => entry.report == report)
           expect reply.status() == if is_new { 201 } else { 200 }
+          expect people.names.get(report.volunteer) == reply.text_at("volunteer")
           if is_new { shelf.push(Shelved { report, id: reply.text_at("id") }) }
         }
         :rule(choice) => if not shelf.is_empty() {
@@ -325,6 +354,12 @@ fn check_against_model(steps: [Step], seed: u64) {
           action = if entry.counts { "discount" } else { "restore" }
           expect admin.post("/captures/{entry.id}/{action}", `{"reason":"why"}`).status() == 200
           entry.counts = not entry.counts
+        }
+        :rename(who, choice) => {
+          name = name_choices[Int(choice) % name_choices.size]
+          status = rename(people.client(who), name).status()
+          expect status == if is_taken(people.names, name, who) { 409 } else { 200 }
+          if status == 200 { people.names[who] = name }
         }
         :restart => {
           power_loss()
@@ -335,10 +370,12 @@ fn check_against_model(steps: [Step], seed: u64) {
 
     reports = shelf.filter(entry => entry.counts).map(entry => entry.report)
     var rng = random.new(seed)
-    for _ in 0..8 { check_changes(reports, Question.draw(edit rng)) }
+    for _ in 0..8 {
+      check_changes(reports, people.names, Question.draw(edit rng))
+    }
 
     for place in Place.all {
-      model = Model(reports, place)
+      model = Model(reports, people.names, place)
       expect json.decode<ShownHistory>(history(place.url()).body).periods
         == List.filled_by(model.runs.size, index => model.period(index))
       for day in 1..=7 {
@@ -365,7 +402,7 @@ test "they match on a crowded shelf too" (seed: u64) with scenarios {
   set_time_limit(120s)
   var rng = random.new(seed)
   (days, times) = (2 + rng.below(5), 1 + rng.below(TimeOfDay.all.size))
-  steps: List<Step> = List.filled_by(30, turn => if turn % 6 == 5 {
+  var steps: List<Step> = List.filled_by(30, turn => if turn % 6 == 5 {
     :rule(u8(rng.below(256)))
   } else {
     :report(Report {
@@ -376,6 +413,10 @@ test "they match on a crowded shelf too" (seed: u64) with scenarios {
       volunteer: Volunteer.all[rng.below(3)],
     })
   })
+
+  for _ in 0..6 {
+    steps.insert(rng.below(steps.size), :rename(Volunteer.all[rng.below(3)], u8(rng.below(256))))
+  }
 
   check_against_model(steps, seed)
 }

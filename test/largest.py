@@ -109,6 +109,25 @@ def check_many_conflicts(volunteer):
     assert read("/dataset", address=ADDRESS, as_of="2010-01-01T00:05:00Z")["status"] == "conflicting"
 
 
+def check_rename(volunteer):
+    """The volunteer with the longest history takes the longest name, and their quota stays full."""
+    name = "z" * 64
+    before = read("/history", address=ADDRESS, limit=100)
+    login = json.dumps({"name": name, "password": "a long password"})
+    started = time.monotonic()
+    reply = call(connect(), 200, "POST", "/rename", login, {**volunteer, "content-type": "application/json"})
+    print(f"POST /rename: {time.monotonic() - started:.3f} s")
+    assert reply == {"name": name}
+
+    after = read("/history", address=ADDRESS, limit=100)
+    assert json.dumps(after) == json.dumps(before).replace('"bo"', f'"{name}"')
+    captures = read(f"/volunteers/{name}/captures", limit=100)["captures"]
+    assert [capture["volunteer"] for capture in captures] == [name] * 100
+    call(connect(), 404, "GET", "/volunteers/bo/captures")
+    call(connect(), 409, "POST", "/absences?" + fetch_query(ADDRESS, -1), None, volunteer)
+    call(connect(), 200, "POST", "/absences?" + fetch_query(ADDRESS, 1), None, volunteer)
+
+
 def check_longest_address_with_key(volunteer):
     address = "https://data.gov.tw/?" + "a=1&" * 504 + "api_key=KEY"
     assert len(address) == len(LONGEST_ADDRESS)
@@ -172,8 +191,10 @@ server = subprocess.Popen([os.environ["PROGRAM"]], stdout=subprocess.PIPE, stder
 try:
     assert server.stdout.readline(), "the server didn't start"
     check_largest_file(join("ann"))
-    check_longest_history(join("bo"))
+    bo = join("bo")
+    check_longest_history(bo)
     check_many_conflicts(join("cy"))
+    check_rename(bo)
     check_longest_address_with_key(join("di"))
     check_crowd_of_readers()
     check_changes(join("ed"))
