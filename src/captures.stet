@@ -33,6 +33,11 @@ pub CaptureView is Json { writes_null = true }
 data RulingView is Json { discounted: Bool, reason: Text, moderator: Text, at: Timestamp }
 
 pub fn view(state: State, id: Str, capture: Capture) -> CaptureView {
+  claim result.volunteer == state.name_of(capture.sighting.volunteer)
+  claim result.rulings.size == capture.rulings.size and every i in 0..capture.rulings.size {
+    result.rulings[i].moderator == state.name_of(capture.rulings[i].moderator)
+  }
+
   CaptureView {
     id,
     address: capture.address.url,

@@ -135,7 +135,7 @@ pub proof fn history_ignores_order_and_discounted(
   from: Timestamp?,
   limit: Size,
 ) {
-  require a.agrees_with(b)
+  require a.agrees_with(b), a.has_same_names(b)
   require history_reply(a, address, from, limit) returns _
   require history_reply(b, address, from, limit) returns _
 
@@ -154,7 +154,7 @@ pub proof fn dataset_ignores_order_and_discounted(
   from: Timestamp?,
   limit: Size,
 ) {
-  require a.agrees_with(b)
+  require a.agrees_with(b), a.has_same_names(b)
   require dataset_reply(a, address, span, from, limit) returns _
   require dataset_reply(b, address, span, from, limit) returns _
 

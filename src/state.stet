@@ -98,6 +98,14 @@ pub spec fn State.is_handle_of(self, handle: Str, member_id: Str) -> Bool {
 
 // Returns the member's handle, and sees that it's shown as `name`.
 pub fn State.sign(edit self, member_id: Str, name: Str) -> Text {
+  claim @is_handle_of(result, member_id), @name_of(result) == name
+  claim every handle: Text {
+    if (old self).is_handle_of(handle, member_id) { handle == result }
+  }
+
+  claim (old self).is_handle_of(result, member_id) or (old @bylines).row(result) is none
+  claim @bylines.differs_only_at(old @bylines, result)
+
   byline = Byline { member_id, name }
   if @bylines.find(it => it.member, member_id) is some((handle, earlier)) {
     if earlier.name != name { @bylines.put(handle, Byline { ..byline, was_renamed: true }) }
@@ -111,6 +119,22 @@ pub fn State.sign(edit self, member_id: Str, name: Str) -> Text {
 }
 
 pub fn State.rename(edit self, member_id: Str, old_name: Str, name: Str) {
+  claim every handle: Text {
+    if (old self).is_handle_of(handle, member_id) { @name_of(handle) == name }
+  }
+
+  // The harm: the old name stays on what an earlier build saved, or someone else's name changes.
+  claim if (old @bylines).row(old_name) is none
+      and every handle: Text { not (old self).is_handle_of(handle, member_id) } {
+    @name_of(old_name) == name
+  }
+
+  claim every handle: Text {
+    @is_handle_of(handle, member_id) or @name_of(handle) == (old self).name_of(handle)
+  }
+
+  claim identical(@captures, old @captures), identical(@files, old @files)
+
   // A member with no byline yet may still have captures and rulings under the old name.
   _ = @sign(member_id, old_name)
   _ = @sign(member_id, name)
@@ -137,6 +161,10 @@ pub spec fn State.agrees_with(self, other: State) -> Bool {
         ours.blob.size == theirs.blob.size
       }
     }
+}
+
+pub spec fn State.has_same_names(self, other: State) -> Bool {
+  every handle: Text { @name_of(handle) == other.name_of(handle) }
 }
 
 // Every answer about an address starts from these, which leave out the discounted captures.

@@ -156,37 +156,65 @@ fn version_view(
 
 // Returns the names to list, for the witnesses who have those handles.
 fn first_by_name(state: State, handles: [Text]) -> List<Text> {
+  claim result.size == min(handles.size, 20), result.is_sorted()
+  claim every name in result {
+    any handle in handles { state.name_of(handle) == name }
+  }
+
+  claim every handle in handles {
+    result.has(state.name_of(handle)) or every name in result { name < state.name_of(handle) }
+  }
+
   var names = handles.map(handle => state.name_of(handle))
   names.sort()
   names.truncate(max_listed)
   names
 }
 
-// The sightings of one second are listed by name, but come sorted by handle. That only matters in
-// the seconds that make the list, so the rest needn't be looked up.
+// A sighting, and what its volunteer is called now.
+data Named { sighting: Sighting, name: Text }
+
 fn sighting_views(
   state: State,
   address: Address,
   sightings: [Sighting],
   near: Moment,
 ) -> List<SightingView> {
-  by_handle = nearest(sightings, near)
+  claim every listed in result {
+    any s in sightings {
+      listed.capture == capture_id(address, s) and listed.volunteer == state.name_of(s.volunteer)
+    }
+  }
+
+  named = in_listed_seconds(sightings, near)
+    .map(s => Named { sighting: s, name: state.name_of(s.volunteer) })
+  nearest_by_name(address, named, near)
+}
+
+// The sightings of one second are listed by name, but come sorted by handle. That only matters in
+// the seconds that make the list, so the other names needn't be looked up.
+fn in_listed_seconds(sightings: [Sighting], near: Moment) -> List<Sighting> {
+  by_handle = nearest(sightings, s => s.at < near)
   (first, last) = (by_handle[0].at, by_handle[by_handle.size - 1].at)
-  by_name =
-    sightings.filter(s => first <= s.at <= last).sorted_by(s => (s.at, state.name_of(s.volunteer)))
-  nearest(by_name, near).map(s => SightingView {
-    capture: capture_id(address, s),
-    fetched_at: Timestamp.of(s.at),
-    volunteer: state.name_of(s.volunteer),
+  sightings.filter(s => first <= s.at <= last)
+}
+
+fn nearest_by_name(address: Address, named: [Named], near: Moment) -> List<SightingView> {
+  by_name = named.sorted_by(it => (it.sighting.at, it.name[..]))
+  nearest(by_name, it => it.sighting.at < near).map(it => SightingView {
+    capture: capture_id(address, it.sighting),
+    fetched_at: Timestamp.of(it.sighting.at),
+    volunteer: it.name,
   })
 }
 
-// Returns the sightings to list: half on each side of `near`, or more on one if the other has few.
-fn nearest(sightings: [Sighting], near: Moment) -> [Sighting] {
+// Returns the sightings to list: half on each side of where the early ones end, or more on one side
+// if the other has few.
+fn nearest<T: Equal>(sightings: [T], is_early: fn(T) -> Bool) -> [T] {
   claim result.size == min(sightings.size, 20)
   claim every s in result { sightings.has(s) }
 
-  split = sightings.partition_point(s => s.at < near)
+  split = sightings.partition_point(is_early)
   start = max(min(split - max_listed / 2, sightings.size - max_listed), 0)
   sightings[start..].first_items(max_listed)
 }
@@ -214,7 +242,7 @@ pub proof fn pages_agree(
   limit: Size,
   near: Moment?,
 ) {
-  require a.agrees_with(b)
+  require a.agrees_with(b), a.has_same_names(b)
   require page_of(a, history, start, end, from, limit, near) returns _
   require page_of(b, history, start, end, from, limit, near) returns _
 
@@ -228,7 +256,7 @@ pub proof fn pages_agree(
 }
 
 proof fn periods_agree(a: State, b: State, history: History, index: Size, near: Moment?) {
-  require a.agrees_with(b), index < history.periods.size
+  require a.agrees_with(b), a.has_same_names(b), index < history.periods.size
   require period_view(a, history, index, near) returns _
   require period_view(b, history, index, near) returns _
 
@@ -251,7 +279,7 @@ proof fn versions_agree(
   version: Version,
   near: Moment,
 ) {
-  require a.agrees_with(b)
+  require a.agrees_with(b), a.has_same_names(b)
   require version_view(a, history, index, version, near) returns _
   require version_view(b, history, index, version, near) returns _
 
@@ -259,4 +287,32 @@ proof fn versions_agree(
     == version_view(b, history, index, version, near)
 
   moves.moves_agree(a, b, history.periods, index, version.content, max_listed)
+  witnesses_agree(a, b, version.witnesses)
+  sightings_agree(a, b, history.address, version.sightings, near)
+}
+
+proof fn witnesses_agree(a: State, b: State, handles: [Text]) {
+  require a.has_same_names(b)
+
+  claim first_by_name(a, handles) == first_by_name(b, handles)
+
+  prove handles.map(handle => a.name_of(handle)) == handles.map(handle => b.name_of(handle))
+}
+
+proof fn sightings_agree(
+  a: State,
+  b: State,
+  address: Address,
+  sightings: [Sighting],
+  near: Moment,
+) {
+  require a.has_same_names(b)
+  require sighting_views(a, address, sightings, near) returns _
+  require sighting_views(b, address, sightings, near) returns _
+
+  claim sighting_views(a, address, sightings, near) == sighting_views(b, address, sightings, near)
+
+  spec candidates = in_listed_seconds(sightings, near)
+  prove candidates.map(s => Named { sighting: s, name: a.name_of(s.volunteer) })
+    == candidates.map(s => Named { sighting: s, name: b.name_of(s.volunteer) })
 }
