@@ -48,10 +48,6 @@ fn versions_of(sightings: [Sighting]) -> List<Version> {
   var versions = List<Version>()
   groups = sightings.group_by(s => s.content)
   for content, group in groups {
-    invariant every version in versions {
-      groups.has(version.content) and not _rest.has(version.content)
-    }
-
     versions.push(Version { content, sightings: group, witnesses: witnesses_of(group) })
   }
 

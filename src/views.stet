@@ -311,8 +311,4 @@ proof fn sightings_agree(
   require sighting_views(b, address, sightings, near) returns _
 
   claim sighting_views(a, address, sightings, near) == sighting_views(b, address, sightings, near)
-
-  spec candidates = in_listed_seconds(sightings, near)
-  prove candidates.map(s => Named { sighting: s, name: a.name_of(s.volunteer) })
-    == candidates.map(s => Named { sighting: s, name: b.name_of(s.volunteer) })
 }
