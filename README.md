@@ -32,6 +32,7 @@ HOSTS lists the names that it answers to. In another terminal, with curl 7.87 or
 | Route | Who | What it does |
 |-|-|-|
 | `POST /join`, `/login` | anyone | Takes `name` and `password`, and returns a bearer `token`. `POST /logout` ends it |
+| `POST /rename` | member | Takes a new `name` and their `password`, as `/join` does, and returns the `name` |
 | `POST /captures?address&fetched_at` | member | Saves the body as what was fetched. 201, or 200 if they've already reported just that |
 | `POST /absences?address&fetched_at` | member | The same with no body, to report that nothing was there |
 | `GET /dataset?address&as_of` | anyone | What the address held on a day in Taiwan, or at a time with an offset |
@@ -78,6 +79,18 @@ chain. Neighboring conflicts over just the same contents are one period.
 replaces a file in the five minutes between them, that's shown as a conflict, and later dates are
 `conflicting` until someone captures the address again after it.
 
+## Changing your name
+
+    curl $shelf/rename -H "$ann" -d 'name=mei&password=a+long+password'
+
+The new name then stands wherever the old one did, even on earlier captures and rulings, and you log
+in with it. Your tokens, role, quota and captures' ids stay as they were. A wrong password gets 403
+`bad_password`, and the name may get 400 `bad_name` or 409 `taken`.
+
+**Copies that readers already made keep the old name.** It also stays in the server's data, and
+someone who guesses it can check their guess against a capture's id. Anyone may take a name that
+you've given up, but gets nothing of yours with it.
+
 ## What changed
 A *change* is the beginning of a period. `/changes` lists them with the latest `first_seen` first,
 and then by address. Each has its `address`, its `period` and the `previous` one or null, which are
@@ -109,13 +122,16 @@ of the last week misses a change that was captured a month ago and uploaded yest
 a restore can alter the past too. Look further back now and then.
 
 ## What's proved
-A capture *counts* if it isn't discounted.
+A capture *counts* if it isn't discounted. Captures and rulings are saved under a member's *handle*,
+which is usually the name that they first had. Replies show the name that's recorded for the handle.
 
 What's saved, by any route:
 - No capture, ruling or file's record is altered or removed, and a capture's file is on the shelf.
-- A capture is saved under the account that sent it, in that member's name, and under the one id
-  that its address, time, content and name give it.
-- Only a moderator adds a ruling, and it bears their name.
+- A capture is saved under the account that sent it, in that member's handle and name, and under
+  the one id that its address, time, content and handle give it.
+- Only a moderator adds a ruling, and it bears their handle and name.
+- A handle that's recorded stays with its member. Only a change of theirs sets its name, and only to
+  their account's.
 - No capture is added if the check for keys finds one in its address as given. That the check finds
   every spelling is only tested.
 
@@ -123,10 +139,17 @@ What an upload does, once its address, time and bytes have been read:
 - It's saved with just those, and counts, unless its id is taken. That capture is then left as it
   was, and so is every other.
 
+What a change of name does, once the library has accepted it:
+- The member's handle gets the new name, even if an earlier build saved their captures and rulings.
+  No other handle's name changes, and nor does any capture or file.
+
 What a reader gets:
+- Each `volunteer`, `moderator` and listed witness is the name that's now recorded for that handle.
+  The witnesses that are listed are the first 20 by those names.
 - A history is built from all of the address's captures that count, and no others.
-- Two shelves on which the same captures count give the same reply to `/history` and `/dataset`, in
-  every field and list. So neither upload order nor a discounted capture changes one.
+- Two shelves on which the same captures count, and each handle has the same name, give the same
+  reply to `/history` and `/dataset`, in every field and list. So neither upload order nor a
+  discounted capture changes one.
 - Periods don't overlap, neighbors differ, and each capture is in a period that has its content.
   Outside conflicts, content that changes and returns forms separate periods.
 - Conflicts begin and end just as described above, and none is split between periods. A period has
@@ -144,7 +167,7 @@ What a reader gets:
   offered period's only content. That was captured there by the end of the date, and every capture
   of that date that counts agrees with it.
 - A period has one version for each of its contents, with the best witnessed first, and then by
-  digest. A version has all of the period's sightings of that content and no others, and each name
+  digest. A version has all of the period's sightings of that content and no others, and each handle
   among them is a witness exactly once.
 - A version's moves are the addresses with a capture of its file that counts, during the time that
   it was away, each once and earliest first. One is left off the list only if that's full of earlier
@@ -158,31 +181,37 @@ What a reader gets:
 
 ### Where the proofs stop
 - They cover the calls that return, and trust the library's store, sign-in and hashing of files.
-- They follow `status` and `file` into `/dataset`'s reply. For periods, versions, witnesses and moves
-  they end at the lists that are worked out, and copying those into the reply is only tested.
+- They follow `status` and `file` into `/dataset`'s reply. For periods, versions, witnesses, names
+  and moves they end at the lists that are worked out, and copying those into the reply is only
+  tested.
 - For `/changes` they begin once the filters and `from` have been read, and end at the page's choice
   of periods, its counts and the rule for `certain`. It finds moves in a quicker way of its own
   (src/trails.stet), and that those are the history's is only tested.
-- A member's name is their own because the library refuses one that's in use, which is tested, and
-  because package.stet lets no code rename or remove an account. One person with two accounts is
-  two witnesses.
+- A member's name is their own because the library refuses one that's in use, and asks for their
+  password to change it, which are tested. package.stet lets only src/accounts.stet rename an
+  account, and no code remove one. One person with two accounts is two witnesses.
 - Different reports are taken to have different ids, which are 128 bits of a SHA-256. Moves are
   counted by their addresses' SHA-256s, which are taken to differ too.
 
 ## What's checked at run time
-Every change is checked against the four points under "What's saved", and against the limit on a
-volunteer's captures. That limit isn't proved.
+Every change is checked against the points under "What's saved", and against three that aren't
+proved: the limit on a volunteer's captures, that a member has only one handle, and that a new
+handle isn't another member's name.
 
 ## What's only tested
 - Normalizing addresses, reading dates and times, and naming events.
 - Finding a key in an address, and keeping its value out of the reply, the log and the disk.
 - That an absence is refused just if its body has bytes, however they're framed.
 - That a shelf from an earlier build opens, and that its captures with keys can still be read.
+- That `/rename` records the name along with the account's, even under races and faults, and that a
+  name's next holder gets nothing of the last one's.
+- That one second's sightings are listed by name, and that a write that's repeated under an
+  `idempotency-key` shows no old name.
 - That the search for clashes stays quick when very many captures fall within five minutes.
 - That the last ruling on a capture stands, and the exact start and end of a file's time away.
 - That the routes pass on what was sent, and turn the answers into JSON, pages and lists of 20.
   src/model.tests compares the server's replies with a plain model's, after generated uploads,
-  rulings and power failures.
+  rulings, changes of name and power failures.
 - That a page's `next` is read back as the same place, and that readers who turn pages during
   uploads and discounts get each change that keeps its place once.
 - The limits on a file's size and a volunteer's captures, and who may appoint moderators.
@@ -200,6 +229,8 @@ A history is worked out on each request. That takes about 0.2 s for an address w
 captures, and 0.7 s with 300,000. A page of 100 conflicts with 20 versions each takes up to ten
 times as long. Costly reads take turns, so under a crowd one may wait, or get 503 and have to be
 sent again.
+
+A change of name rewrites no capture, so it takes about as long as a login.
 
 Each page of `/changes` works out the history of every address that has its `prefix`. With 300,000
 captures that takes 0.4 to 1 s, and the time grows with the shelf.

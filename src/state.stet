@@ -280,8 +280,8 @@ pub State is saved_state.Stored {
     kept_named = tx.keeps_rule("only its member sets a byline, to their own name", named_by_self)
     proved require kept_named
 
-    // That member may have captures from before there were bylines. This rests on the library's
-    // keeping names apart, so it isn't one to prove.
+    // A member with no byline may have captures under their name, from an earlier build. This rule
+    // rests on the library's keeping names apart, so it isn't one to prove.
     takes_no_name = bylines.all_changes(before.bylines, (handle, was, _) => {
       was is not none or (tx.members.any_by_name(handle)?.id else tx.user_id) == tx.user_id
     })
