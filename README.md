@@ -123,59 +123,67 @@ a restore can alter the past too. Look further back now and then.
 
 ## What's proved
 A capture *counts* if it isn't discounted. Captures and rulings are saved under a member's *handle*,
-which is usually the name that they first had. Replies show the name that's recorded for the handle.
+which stays the same when their name changes. The shelf records what name to show for each handle.
 
 What's saved, by any route:
-- No capture, ruling or file's record is altered or removed, and a capture's file is on the shelf.
-- A capture is saved under the account that sent it, in that member's handle and name, and under
-  the one id that its address, time, content and handle give it.
+- No capture, ruling or file's record is altered or removed, and a capture's file has a record. The
+  file's bytes on the disk are outside this proof.
+- A capture is saved under the account that sent it, and bears that member's handle and name. Its id
+  is the one that's worked out for that report.
 - Only a moderator adds a ruling, and it bears their handle and name.
-- A handle that's recorded stays with its member. Only a change of theirs sets its name, and only to
-  their account's.
+- Once recorded, a handle stays with its member. Only their own request sets the name that's shown
+  for it, and only to their account's name.
 - No capture is added if the check for keys finds one in its address as given. That the check finds
   every spelling is only tested.
 
 What an upload does, once its address, time and bytes have been read:
-- It's saved with just those, and counts, unless its id is taken. That capture is then left as it
-  was, and so is every other.
+- Its capture has just that address, time and content, and counts. If a capture has that id already,
+  that one is left as it was. No other capture changes.
 
-What a change of name does, once the library has accepted it:
+What recording a new name does (that `/rename` records it is only tested):
 - The member's handle gets the new name, even if an earlier build saved their captures and rulings.
   No other handle's name changes, and nor does any capture or file.
 
-What a reader gets:
-- Each `volunteer`, `moderator` and listed witness is the name that's now recorded for that handle.
-  The witnesses that are listed are the first 20 by those names.
+Histories:
 - A history is built from all of the address's captures that count, and no others.
-- Two shelves on which the same captures count, and each handle has the same name, give the same
-  reply to `/history` and `/dataset`, in every field and list. So neither upload order nor a
-  discounted capture changes one.
+- Neither upload order nor a discounted capture changes any part of a reply from `/history` or
+  `/dataset`.
 - Periods don't overlap, neighbors differ, and each capture is in a period that has its content.
   Outside conflicts, content that changes and returns forms separate periods.
 - Conflicts begin and end just as described above, and none is split between periods. A period has
-  several contents just if its captures are in conflicts, and each of those had all of them.
+  several contents just if it's made of conflicts, and then every conflict in it has all of them.
 - A capture that clashes with one of the same second or later is shown in a conflict. Every conflict
   has two captures that clash.
-- A date in the gap between two differing captures is uncertain, and both are offered. Whatever was
-  captured on the date itself is offered. A date inside a period with one content is confirmed, and
-  no capture on a confirmed date or in its period says otherwise.
-- A date is `last_seen` just if it's after every capture and the last is in no conflict. It's
-  `conflicting` if that one is, or if it has captures and they all lie in one period of conflict.
-  That status always offers two captures that clash, and is never said of a date in a gap between
-  captures. Such a date inside a period of conflict is uncertain, and that period is offered.
+- A period has one version for each of its contents, with the best witnessed first, and then by
+  digest. A version has all of the period's sightings of that content and no others, and each handle
+  among them counts as one witness.
+- Each `volunteer`, `moderator` and listed witness is shown by the name that's now recorded for them.
+  Witnesses are listed by name, and any who are left out come after those shown. That the list
+  repeats no name, and so has all of the first 20, is only tested.
+- A version's moves are the other addresses where its file has a capture that counts, during its time
+  away. They're listed once each, earliest first, up to 20. The time away starts after the period
+  ends, and stops by the next period that has the file. Its exact start and end are only tested, so
+  it isn't proved that every move is found.
+
+Dates:
+- A date in the gap between two differing captures is `uncertain`, and both are offered. Whatever was
+  captured on the date itself is offered.
+- A date inside a period with one content is `confirmed`. No capture on a confirmed date, or in its
+  period, says otherwise.
+- A date is `last_seen` just if it's after every capture, and the last of them is in no conflict.
+- A date is `conflicting` if it's after a final conflict, or if it has captures and they all lie in
+  one period of conflict. Two captures that clash are then always offered.
+- A date in a gap between captures is never `conflicting`. If the gap is inside a period of conflict,
+  the date is `uncertain`, and that period is offered.
 - `/dataset`'s `file` is null unless the status is `confirmed` or `last_seen`, and then it's the
   offered period's only content. That was captured there by the end of the date, and every capture
   of that date that counts agrees with it.
-- A period has one version for each of its contents, with the best witnessed first, and then by
-  digest. A version has all of the period's sightings of that content and no others, and each handle
-  among them is a witness exactly once.
-- A version's moves are the addresses with a capture of its file that counts, during the time that
-  it was away, each once and earliest first. One is left off the list only if that's full of earlier
-  ones. None is the address itself, or from before the period's end.
-- A page of changes has only beginnings of periods in the histories, which pass the filters and come
-  after `from`. They're in order, and none is there twice. Every other such change comes after
-  `next`, which is null just if there are none. With `latest`, that's said of each address's latest
-  change that passes. `change_count` is the number that pass, on any page.
+
+The list of changes:
+- A page has only changes that are in the histories, pass the filters and come after `from`. They're
+  in order, and none is there twice. With `latest`, it has only each address's latest that passes.
+- No such change is skipped: it's on the page or comes after `next`, which is null just if there are
+  no more. `change_count` is how many of the address's changes pass, on any page.
 - A change that may have happened in the window passes `since` and `until`, and one that's `certain`
   can't have happened outside it. A first period is taken to have begun at its first capture.
 
@@ -190,13 +198,16 @@ What a reader gets:
 - A member's name is their own because the library refuses one that's in use, and asks for their
   password to change it, which are tested. package.stet lets only src/accounts.stet rename an
   account, and no code remove one. One person with two accounts is two witnesses.
-- Different reports are taken to have different ids, which are 128 bits of a SHA-256. Moves are
-  counted by their addresses' SHA-256s, which are taken to differ too.
+- It isn't proved that different reports get different ids. An id is 128 bits of a SHA-256 of the
+  address, time, content and handle. Moves are counted by their addresses' SHA-256s, which are taken
+  to differ too.
 
 ## What's checked at run time
-Every change is checked against the points under "What's saved", and against three that aren't
-proved: the limit on a volunteer's captures, that a member has only one handle, and that a new
-handle isn't another member's name.
+Every write is checked against the points under "What's saved", and against three that aren't
+proved:
+- A volunteer's captures are within the limit.
+- A member has only one handle, so they're one witness under all of their names.
+- A new handle isn't another member's name, so nobody takes over what an earlier build saved for them.
 
 ## What's only tested
 - Normalizing addresses, reading dates and times, and naming events.
