@@ -63,3 +63,50 @@ or NOTES.md.
 - 100,000 captures at one address: a rename took 15 ms, and no read took over 0.3 s.
 
 I didn't fill the quota of 20 GiB, or try crowds of readers.
+
+## 2027-01-07, again, at 5d01978
+No new bug in the server. This review looked where the one above didn't. The code hasn't changed, so
+both of its bugs are still open. On the second, note that the ticket on conflicts (62c5f2e) said
+"moves follow from the periods as today", which sides with the server against NOTES.md.
+
+### A fault in the tests' data
+Serve a copy of src/old_shelf/, and bo's file `B` gets 503, where `A` gets 200. The server is right:
+as committed, blobs/7a5d9197… holds a hex dump of the other blob. No test downloads that file.
+
+### For the owner to decide
+I saw each of these on the built server. None is counted as a bug, since an owner could want it.
+- A stranger can push my file out of the answer. ann got a file at 10:00:00, and one other account
+  sent 20 with lower digests for that second. `/dataset` has a `version_count` of 21, but nothing of
+  hers, and no `next`. That's NOTES.md's cut to 20, though its rules 3 and 7 name no exception.
+- Datasets that differ only after `#` are one address. With A at `https://t.tw/#/d?id=1` on the 1st
+  and B at `…#/d?id=2` on the 9th, the first is `confirmed` to have held B on the 9th.
+- Spellings that clients often swap are two addresses: `?$top=30` and `?%24top=30`, `a(1).csv` and
+  `a%281%29.csv`, or `?q=a+b` and `?q=a%20b`. With A under one and a later B under the other, the
+  first still gets A as `last_seen`.
+- A `prefix` that reaches into the query can miss the address that it was cut from. For a change at
+  `…/api?year=115&format=csv`, the prefix `…/api?year=115` gives empty `/changes` and `/addresses`.
+- Anyone can say where a file moved. One capture of a replaced file at `https://evil.example/a.csv`
+  put that address in `moved_to`, which shows no witnesses.
+- A secret is published if it's in `;jsessionid=X`, `?api_key%3DX`, or `? api_key=X` with a space.
+- A moderator can restore their own capture after the admin has discounted it.
+- A token that's idle during 20 more logins gets 401, and the log says that each ends after 30 days.
+  README.md gives neither limit, and an unattended uploader would meet them.
+- `/healthz` says `ok` while uploads get 507 or 503, and when data/blobs/ has gone missing. In that
+  last case the server starts with no warning, and every earlier file gets 503.
+- `/captures?since=` leaves out a capture that was sent with that very time, if it has a fraction
+  such as `10:00:00.700`. So does `/history?from=`. `/changes?since=` takes the whole second.
+
+### Tried, with nothing else found
+- The quota of 20 GiB: four uploads racing for its last 2 GiB, and then duplicates, absences, a
+  rename and a kill. All of the files then downloaded at once, with the right hashes.
+- On 250,000 captures at 50,000 addresses: crowds of 600 on `/changes` and `/history`, 1,800 readers
+  who hung up, and 900 stalled downloads and uploads. The crowds got only 200 or 503 `busy`. Beside
+  them or the stalled ones, an upload and a short read took 25 ms at most.
+- A million captures at one address, in 100,000 conflicts: no read took over 6 s by itself.
+- A journal that was cut short, altered or removed. The server refuses to start, or logs what it
+  dropped or that it has no data, and deletes no file. Writes that failed lost nothing acknowledged.
+- Data behind links, and replaced while in use. Writes then get 503, except that one absence sent
+  just after data/ was swapped for a copy got 201, and wasn't in the copy.
+- Ranges, HEAD, two stored files swapped, and damage deep in a large one. No wrong file came whole.
+- 53 odd addresses, one list's `next` used on another, pages of captures during uploads, six
+  moderators racing on one capture, the three saved shelves, and README.md's commands.
