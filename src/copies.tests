@@ -1,26 +1,30 @@
 import json
-import server/scenarios { anonymous, kill, Reply, start }
+import random
+import server/scenarios { anonymous, count_files_containing, kill, power_loss, Reply, start, wait }
 import ./scenes { budget, digest_of, history, march, sign_up, upload, with_server }
 
 with scenarios
 
 fn download(bytes: Str) -> Reply { anonymous().get("/files/{digest_of(bytes)}") }
 
-// Returns where the shelf keeps its copy of the file, if it has one.
-fn path_of(bytes: Str) -> Text? {
-  row = try scenarios.stored_rows("files").first_where(it => it.key == digest_of(bytes))
+// Returns where the shelf keeps its copy of the file.
+fn path_of(bytes: Str) -> Text {
+  row = scenarios.stored_rows("files").first_where(it => it.key == digest_of(bytes))
+    else panic("it was uploaded")
   "data/blobs/{json.parse(row.value).at("blob").at("blob$").text()}"
 }
 
-// `cut` has the size that's left, and `altered` the place of the byte.
-type Damage = cut(Size) | altered(Size) | removed
+// `cut` has the size that's left, `altered` the place of the byte, and `overwritten` the path of
+// another file's copy.
+type Damage = cut(Size) | altered(Size) | overwritten(Text) | removed
 
 fn damage(bytes: Str, how: Damage) {
-  path = path_of(bytes) else panic("it was uploaded")
+  path = path_of(bytes)
   var stored = scenarios.read_file_bytes(path) else panic("the copy is sound so far")
   match how {
     :cut(size) => stored.truncate(size)
     :altered(at) => stored[at] ^= 1
+    :overwritten(other) => stored = scenarios.read_file_bytes(other) else panic("it's there")
     :removed => return scenarios.remove_file(path)
   }
 
@@ -55,5 +59,46 @@ test "an upload mends a copy that was cut short, altered or removed" {
     for count in ["witness_count", "sighting_count"] {
       expect history(budget).int_at("periods.0.versions.0.{count}") == if is_resent { 1 } else { 2 }
     }
+  })
+}
+
+// A file is sound from each upload of it until it's next damaged. No download meets the damage, so
+// the server has to find it by itself.
+test "an accepted upload downloads whole, and leaves a sound copy as it was" (seed: u64) {
+  set_time_limit(120s)
+  files: List<Text> = ["roads,120", "roads,121", "pm2.5,12\n".repeat(8_000)]
+  with_server(() => {
+    people = [sign_up("ann"), sign_up("bo")]
+    var rng = random.new(seed), sound_paths = Map<Text, Text>()
+    for turn in 0..12 {
+      file = files[rng.below(files.size)]
+      match rng.below(6) {
+        0 => {
+          power_loss()
+          start([])
+        }
+        1 | 2 => if sound_paths.swap_remove(file) is not none {
+          place = rng.below(file.size)
+          var kinds: List<Damage> = [:cut(place), :altered(place), :removed]
+          for _, other in sound_paths { kinds.push(:overwritten(other)) }
+          damage(file, kinds[rng.below(kinds.size)])
+        }
+        else => {
+          var sender = people[rng.below(2)]
+          if rng.below(2) == 0 { sender = sender.with_header("idempotency-key", "key{turn}") }
+          expect upload(sender, budget, march(1 + rng.below(2)), file).status() is 200 | 201
+          _ = sound_paths.get_or_insert(file, path_of(file))
+        }
+      }
+
+      for sound, path in sound_paths {
+        expect download(sound).body == sound and path_of(sound) == path
+      }
+    }
+
+    // Neither a duplicate nor a damaged copy takes lasting space.
+    for file in files { _ = upload(people[0], budget, march(3), file) }
+    wait(10s)
+    for file in files { expect count_files_containing(file[..9]) == 1 }
   })
 }
