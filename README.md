@@ -53,6 +53,10 @@ its `next` is the `from` of the following page. An error is `{"error": code, "me
 address has a parameter named `api_key`, `api-key`, `apikey`, `access_token` or `authorization`. A
 key under any other name, such as `key` or `token`, or in the path, is accepted and published.
 
+**If a download gets 503 because the shelf's copy is damaged, upload the file again.** Before an
+upload gets 200 or 201, the stored copy is read, and is replaced if it's cut short, altered or
+missing. A repeat under an `idempotency-key` mends nothing, so send a new key or none.
+
 `/dataset` offers the `periods` that apply, with a `status`:
 
 | Status | Meaning | `file` |
@@ -126,8 +130,9 @@ A capture *counts* if it isn't discounted. Captures and rulings are saved under 
 which stays the same when their name changes. The shelf records what name to show for each handle.
 
 What's saved, by any route:
-- No capture, ruling or file's record is altered or removed, and a capture's file has a record. The
-  file's bytes on the disk are outside this proof.
+- No capture or ruling is altered or removed, and a capture's file has a record. That record is never
+  removed, and is only replaced by that of a copy with the same SHA-256. The file's bytes on the disk
+  are outside this proof.
 - A capture is saved under the account that sent it, and bears that member's handle and name. Its id
   is the one that's worked out for that report.
 - Only a moderator adds a ruling, and it bears their handle and name.
@@ -229,6 +234,8 @@ proved:
 - The quota of bytes, at 10 bytes. `slow/quota.py tmp/main` fills the real one, and is run by hand,
   since it writes 20 GiB.
 - That an acknowledged upload outlasts a crash, a power failure or a failing disk.
+- That an accepted upload has mended a damaged copy, even under races and faults, and that a
+  duplicate leaves a sound copy as it was, and takes no quota or lasting space.
 - The memory that a read takes, on a few thousand captures, and that a crowd on a long history
   doesn't hold up a short one. `slow/crowds.py tmp/main` tries 400,000 captures, 100,000 moves and
   700 readers, and is run by hand.

@@ -1,5 +1,6 @@
 import json
 import random
+import tasks
 import server/scenarios { anonymous, count_files_containing, kill, power_loss, Reply, start, wait }
 import ./scenes { budget, digest_of, history, march, sign_up, upload, with_server }
 
@@ -100,5 +101,54 @@ test "an accepted upload downloads whole, and leaves a sound copy as it was" (se
     for file in files { _ = upload(people[0], budget, march(3), file) }
     wait(10s)
     for file in files { expect count_files_containing(file[..9]) == 1 }
+  })
+}
+
+test "uploads that race to mend a copy all succeed, and one of theirs is kept" {
+  with_server(() => {
+    people = [sign_up("ann"), sign_up("bo"), sign_up("cy")]
+    _ = upload(people[0], budget, march(1), "roads,120")
+    damage("roads,120", :cut(5))
+    simulate(only: [], () => tasks.each_index(people.size, i => {
+      expect upload(people[i], budget, march(2), "roads,120").status() == 201
+      expect download("roads,120").body == "roads,120"
+    }))
+
+    wait(10s)
+    expect count_files_containing("roads") == 1
+  })
+}
+
+// This runs many times, each with a crash, a power loss or a disk fault at a different point.
+test "whatever fails, an accepted upload has mended its file, and none spoils a sound one" {
+  set_time_limit(120s)
+  was_sound = each(true, false)
+  with_server(() => {
+    ann = sign_up("ann")
+    _ = upload(ann, budget, march(1), "roads,120")
+    if not was_sound { damage("roads,120", :cut(5)) }
+    reply = simulate(() => upload(ann, budget, march(2), "roads,120"))
+    if was_sound or reply.end is :status(200 | 201) {
+      expect download("roads,120").body == "roads,120"
+    }
+
+    // An upload that got no answer may still have saved its capture, and its spare.
+    wait(2m)
+    expect scenarios.stored_rows("spares").is_empty()
+    if was_sound or scenarios.stored_rows("captures").size == 2 {
+      expect download("roads,120").body == "roads,120"
+    }
+  })
+}
+
+test "an upload isn't accepted if the disk fails before its file is mended" {
+  syncs = each(0..8)
+  with_server(() => {
+    ann = sign_up("ann")
+    _ = upload(ann, budget, march(1), "roads,120")
+    damage("roads,120", :removed)
+    scenarios.set_disk_fault(:error_after(syncs), optional: true)
+    is_accepted = upload(ann, budget, march(2), "roads,120").end is :status(201)
+    expect is_accepted == (download("roads,120").body == "roads,120")
   })
 }

@@ -4,7 +4,6 @@
 import cores
 import settings
 import system
-import server/attachments
 import server/auth
 import server/config
 import server/http
@@ -15,6 +14,7 @@ import ./accounts
 import ./captures
 import ./catalog
 import ./change_list
+import ./copies
 import ./datasets
 import ./files
 import ./moderation
@@ -31,6 +31,7 @@ fn add_routes(edit router: http.Router<Text>) {
   datasets.add_routes(edit router)
   files.add_routes(edit router)
   moderation.add_routes(edit router)
+  router.background(copies.settle_leftovers)
   router.health("/healthz", () => true)
 }
 
@@ -53,8 +54,10 @@ fn serve(max_bytes_per_volunteer: Size) {
 
   // Check the settings first, since opening the data may upgrade it, and that can't be undone.
   http_config.validate(host)
-  quotas = attachments.Options { max_bytes_per_owner: max_bytes_per_volunteer }
-  with saved_state.Store = database.open(saved_state.Options { files: quotas }),
+  quota = copies.Quota { max_bytes: max_bytes_per_volunteer }
+  options = saved_state.Options { files: quota.with_room_for_spares() }
+  with saved_state.Store = database.open(options),
+      settings.Given = settings.give(quota),
       slots.Slots = slots.SlotTable.new() {
     members.add_admin_from_env("ADMIN_NAME", "ADMIN_PASSWORD", database, role: roles.admin)
 

@@ -103,3 +103,15 @@ test "two uploads at once can't share the last of a quota" with scenarios {
     expect statuses.sorted() == [201, 403]
   })
 }
+
+test "a duplicate that's still being checked takes none of a quota" with scenarios {
+  with_quota_of_10_bytes(() => {
+    ann = sign_up("ann")
+    _ = upload(ann, budget, january(1), "123456")
+    statuses = simulate(
+      only: [],
+      () => tasks.map(["123456", "abcd"], body => upload(ann, budget, january(2), body).status()),
+    )
+    expect statuses == [201, 201]
+  })
+}

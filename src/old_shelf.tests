@@ -1,9 +1,12 @@
 // old_shelf/ is the data folder of an earlier build, less its padding. That build took addresses
 // with keys, and only saw conflicts within one second. These captures are from 1 March 2026:
 // - ann got "A" from `keyed` at 10:00:00.
-// - ann got "A" from the budget at 10:00:00, and bo got "B" at 10:00:20.
+// - ann got "A" from the budget at 10:00:00, and bo got "B" at 10:00:20. Its copy is damaged.
 import server/scenarios { anonymous }
-import ./scenes { budget, column, dataset, history, log_in, rule_on, with_saved_shelf }
+import ./scenes {
+  budget, column, dataset, digest_of, history, log_in, march, rule_on, sign_up, upload,
+  with_saved_shelf,
+}
 
 with scenarios
 
@@ -28,5 +31,13 @@ test "captures that were saved as a change are shown as a conflict" {
   with_saved_shelf(saved, () => {
     expect column(history(budget), "periods", "event") == "conflicted"
     expect dataset(budget, "2026-03-20").text_at("status") == "conflicting"
+  })
+}
+
+test "a damaged copy that an earlier build stored is mended" {
+  with_saved_shelf(saved, () => {
+    expect anonymous().get("/files/{digest_of("B")}").status() == 503
+    expect upload(sign_up("cy"), budget, march(2), "B").status() == 201
+    expect anonymous().get("/files/{digest_of("B")}").body == "B"
   })
 }

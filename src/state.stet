@@ -9,7 +9,7 @@ import ./address { Address }
 import ./roles
 import ./sighting { Sighting }
 
-const max_captures_per_volunteer = 100_000
+pub const max_captures_per_volunteer = 100_000
 
 pub type Reason = Text
   where 1 <= it.size <= 2_000 and not it.is_blank(), "must have 1 to 2,000 bytes"
@@ -63,12 +63,17 @@ pub CaptureIndexes is store.Indexes<Text, Capture> {
   }
 }
 
+// An upload's copy of a file that was on the shelf already. It's only kept until the shelf's own
+// copy has been checked (see copies.stet).
+pub data Spare { file: attachments.File, uploader_id: Text }
+
 pub type State {
   pub captures: store.Table<Text, Capture, store.InMemory, CaptureIndexes> = store.Table(),
   // Each file is kept once, under its SHA-256, however many captures have it.
   pub files: store.Table<Text, attachments.File> = store.Table(),
   // These are kept under their handles.
   pub bylines: store.Table<Text, Byline, store.InMemory, BylineIndexes> = store.Table(),
+  pub spares: store.Table<Text, Spare> = store.Table(),
 }
 
 pub State is store.Tables
@@ -249,7 +254,8 @@ pub State is saved_state.Stored {
 
   // This runs after every change, whichever route made it. If a rule is broken, nothing is saved.
   fn rules(before: State, after: State, edit tx: Tx) {
-    State { captures, files, bylines } = after  // A new table won't compile until it's listed here.
+    // A new table won't compile until it's listed here.
+    State { captures, files, bylines, spares: _ } = after
 
     is_unaltered = captures.all_changes(before.captures, (_, was, now) => match (was, now) {
       (none, _) => true
@@ -333,8 +339,8 @@ pub State is saved_state.Stored {
     kept_signed = tx.keeps_rule("a ruling bears its moderator's name", is_signed)
     proved require kept_signed
 
-    files_stay =
-      files.all_changes(before.files, (digest, was, now) => was is none and now?.sha256 == digest)
+    // Its copy may be replaced, since that's how a damaged one is mended.
+    files_stay = files.all_changes(before.files, (digest, _, now) => now?.sha256 == digest)
     kept_files = tx.keeps_rule("a file stays under its own digest for good", files_stay)
     proved require kept_files
 

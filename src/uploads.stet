@@ -8,6 +8,7 @@ import server/saved_state { Tx }
 import server/verbs { Verbs }
 import ./address as addresses { Address }
 import ./captures
+import ./copies
 import ./inputs
 import ./sighting { Content, Digest, Sighting }
 import ./state { Capture, capture_id, database, State }
@@ -87,6 +88,7 @@ fn save_absence(
 
 fn save_file(caller: SignedIn<Text>, edit out: http.Stream, request: Request, query: FetchQuery) {
   fetch = read_fetch(request, query)
+  spare_id = request.audit_id()
   attachments.receive(
     request,
     uploader(caller, request, fetch),
@@ -96,12 +98,17 @@ fn save_file(caller: SignedIn<Text>, edit out: http.Stream, request: Request, qu
     database,
     (_, tx) => tx.user_id,
     (state, tx, file) => {
-      // If these bytes are already on the shelf, no row holds the new copy, so it's deleted.
-      if not state.files.has(file.sha256) { state.files.insert(file.sha256, file) }
+      copies.keep(edit state, tx, spare_id, file)
       digest = Digest.of(file.sha256) else panic("a stored file's hash is in hex")
       shelve(edit state, tx, fetch, Content.file(digest))
     },
   )
+
+  // The reply is sent once this handler ends, and a failure alone wouldn't hold it back.
+  copies.settle(spare_id) catch e {
+    out.abort()
+    fail e.as_partly_done()
+  }
 }
 
 // Saves a capture, and answers 201. One that's already on the shelf is left alone, and gets 200.

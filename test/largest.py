@@ -1,5 +1,6 @@
 #!/usr/bin/env python3
 """Runs the largest inputs that the limits allow through the built server, and prints the times."""
+import glob
 import hashlib
 import http.client
 import json
@@ -57,6 +58,14 @@ def check_largest_file(volunteer):
     size = MAX_FILE_MIB << 20
     capture = call(connect(), 201, "POST", path, chunks, {**volunteer, "content-length": size})
     call(connect(), 413, "POST", path, None, {**volunteer, "content-length": size + 1})
+
+    # A duplicate leaves a sound copy alone, and mends one whose damage is at its very end.
+    [stored] = glob.glob("data/blobs/[0-9a-f]*")
+    call(connect(), 200, "POST", path, chunks, {**volunteer, "content-length": size})
+    with open(stored, "r+b") as copy:
+        copy.seek(-100, os.SEEK_END)
+        copy.write(bytes(16))
+    call(connect(), 200, "POST", path, chunks, {**volunteer, "content-length": size})
 
     file = read("/dataset", address=LONGEST_ADDRESS, as_of="2010-01-01")["file"]
     assert file == capture["file"] and file["size"] == size
@@ -182,9 +191,9 @@ def check_crowd_of_readers():
     assert waiting > READERS
 
 
-if shutil.disk_usage(".").free < 2 << 30:
+if shutil.disk_usage(".").free < 4 << 30:
     with open(os.environ["SKIP_FILE"], "w") as skip:
-        skip.write("it needs 2 GiB of free disk")
+        skip.write("it needs 4 GiB of free disk")
     sys.exit(0)
 
 server = subprocess.Popen([os.environ["PROGRAM"]], stdout=subprocess.PIPE, stderr=subprocess.DEVNULL)
