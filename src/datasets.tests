@@ -338,3 +338,23 @@ test "a conflict across midnight is one on both days" {
     expect gap.text_at("status") == "uncertain" and outline(gap) == outline(shown)
   })
 }
+
+test "datasets that differ only in a fragment's route have histories of their own" {
+  (first, second) = ("https://t.tw/#/d?id=1", "https://t.tw/#/d?id=2")
+  with_server(() => {
+    ann = sign_up("ann")
+    _ = upload(ann, first, scenes.march(1), "A")
+    _ = upload(ann, second, scenes.march(9), "B")
+    for (url, status, file) in [(first, "last_seen", "A"), (second, "confirmed", "B")] {
+      reply = dataset(url, "2026-03-09")
+      expect reply.text_at("status") == status and reply.text_at("file.sha256") == digest_of(file)
+    }
+
+    expect column(anonymous().get("/addresses"), "addresses", "address") == "{first} {second}"
+    expect upload(ann, "https://t.tw/#!/%7ed", scenes.march(1), "A").text_at("address")
+      == "https://t.tw/#!/~d"
+    expect upload(ann, "{budget}#top", scenes.march(1), "A").text_at("address") == budget
+    refused = upload(ann, "https://t.tw/#/d?api_key=X", scenes.march(1), "A")
+    expect refused.status() == 400 and refused.text_at("error") == "has_key"
+  })
+}
