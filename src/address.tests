@@ -65,16 +65,56 @@ test "an address has at most 2,048 bytes" {
 
   // Each takes 9 bytes once it's escaped.
   expect normal("https://a.tw/" + "北".repeat(227)) is none
+  expect normal("https://a.tw/#/" + "北".repeat(226)) is none
 }
 
 const pieces: List<Text> = [
   "/", ".", "..", "%2e", "%", "%2", "%65", "%2f", "%5f", "?", "&", "=", "#", "a", "b", "utm", "北",
-  " ", "[", "+", "\\", "|",
+  " ", "[", "+", "\\", "|", "#/", "#!",
 ]
 
 test "a normalized address normalizes to itself" (choices: List<u8>) {
   given = "https://a.tw/" + choices.map(choice => pieces[choice % pieces.size]).join("")
   if normal(given) is some(once) { expect normal(once) == once }
+}
+
+// Each piece of a fragment, as it's given and as it's filed. A path or a query would lose or
+// reorder many of these.
+const fragment_pieces: List<(Text, Text)> = [
+  ("/", "/"),
+  ("!", "!"),
+  ("/../", "/../"),
+  ("/%2e/", "/./"),
+  ("?z=1", "?z=1"),
+  ("&y", "&y"),
+  ("&", "&"),
+  ("&utm_id=1", "&utm_id=1"),
+  ("X", "X"),
+  ("%58", "X"),
+  ("%7e", "~"),
+  ("%2f", "%2F"),
+  ("%21", "%21"),
+  ("%z", "%25z"),
+  ("北", "%E5%8C%97"),
+  ("%b9w", "%B9w"),
+  ("[]", "%5B%5D"),
+  (" x", "%20x"),
+  ("+", "+"),
+  ("#", "%23"),
+]
+
+test "a fragment that begins with / or ! is kept whole, and any other is dropped" (
+  choices: List<u8>,
+) {
+  parts = choices.first_items(100).map(choice => fragment_pieces[choice % fragment_pieces.size])
+  (given, filed) = (parts.map(part => part.0).join(""), parts.map(part => part.1).join(""))
+  for page in ["https://a.tw/", "https://a.tw/p?x=1"] {
+    for start in ["/", "!"] {
+      expect normal("{page}#{start}{given}") == "{page}#{start}{filed}"
+    }
+
+    for start in ["x", "?", "#", "%2F", "%21"] { expect normal("{page}#{start}{given}") == page }
+  }
 }
 
 test "a key's parameter is found in any case, however it's escaped, with or without a value" {
