@@ -34,10 +34,11 @@
     Only a repeat under an idempotency key may be answered without mending a damaged copy.
 
 ## Other rules
-- An address is normalized by lowering its scheme and host, dropping a default port, a fragment,
-  `.` and `..` segments and the parameters `utm_*`, `fbclid` and `gclid`, spelling its escapes one
-  way, and sorting its parameters by name. http and https, `www.`, a trailing slash and the path's
-  case still make different addresses.
+- An address is normalized by lowering its scheme and host, dropping a default port, a fragment that
+  doesn't begin with `/` or `!`, `.` and `..` segments and the parameters `utm_*`, `fbclid` and
+  `gclid`, spelling its escapes one way, and sorting its parameters by name. In a fragment that's
+  kept, only the escapes change. http and https, `www.`, a trailing slash and the path's case still
+  make different addresses.
 - An address is refused if it has a login, is over 2,048 bytes as given or once normalized, or has
   a host that isn't ASCII. Such a host can be sent in its `xn--` form.
 - A capture or an absence gets 400 `has_key` if its address has a query parameter with one of rule

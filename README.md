@@ -53,6 +53,12 @@ its `next` is the `from` of the following page. An error is `{"error": code, "me
 address has a parameter named `api_key`, `api-key`, `apikey`, `access_token` or `authorization`. A
 key under any other name, such as `key` or `token`, or in the path, is accepted and published.
 
+A fragment that begins with `/` or `!`, as in `https://t.tw/#/d?id=1`, is part of the address, and
+counts toward its 2,048 bytes. Its escapes are spelled one way, and nothing else in it changes.
+**Any other fragment is dropped,** so datasets at `#id=1` and `#id=2` still share one history. A
+capture that an earlier build saved without its fragment stays at that shorter address. Sending it
+again adds a capture at the full one.
+
 **If a download gets 503 because the shelf's copy is damaged, upload the file again.** Before an
 upload gets 200 or 201, the stored copy is read, and is replaced if it's cut short, altered or
 missing. A repeat under an `idempotency-key` mends nothing, so send a new key or none.

@@ -33,6 +33,12 @@ pub fn parse(given: Str) -> Address? {
   query = normalize_query(parts.query else "")
   if not query.is_empty() { text.add("?{query}") }
 
+  // A site that's a single page names its datasets this way. Other fragments mark a place in a
+  // page.
+  if parts.fragment is some(fragment) and fragment.bytes is ['/' | '!', ..] {
+    text.add("#{normalize_escapes(fragment)}")
+  }
+
   if text.size > max_bytes { none } else { Address { url: text } }
 }
 

@@ -57,9 +57,12 @@ fn uploader(caller: SignedIn<Text>, request: Request, fetch: Fetch) -> rules.Act
   if request.header("idempotency-key") is none { return by }
 
   may_be_stale = database.read(request, state => {
-    for row in state.captures.all_by(it => it.address).under((fetch.address.url, fetch.at)) {
-      capture = row.value()
-      if capture.uploader_id == caller.id and state.has_renamed_member(capture) { return true }
+    // An earlier build may have saved the capture, and those dropped every fragment.
+    for url in [fetch.address.url[..], fetch.address.url.cut('#').0] {
+      for row in state.captures.all_by(it => it.address).under((url, fetch.at)) {
+        capture = row.value()
+        if capture.uploader_id == caller.id and state.has_renamed_member(capture) { return true }
+      }
     }
 
     false

@@ -1,0 +1,47 @@
+// lax_shelf/ is the data folder of an earlier build, less its padding. That build dropped every
+// fragment, and took times back to the year 0. There, ann got:
+// - "A" from `routed` on 1 March 2026, under the idempotency key "first".
+// - "B" from https://data.gov.tw/a.csv at 0115-03-09T10:00:00+08:00.
+// - "c" from the budget at 1970-01-01T00:00:00Z, "b" at 1969-12-31T23:59:59.999Z, and "a" at
+//   0000-01-01T00:00:00Z.
+import server/scenarios { anonymous }
+import ./scenes { digest_of, history, log_in, march, rename, upload, with_saved_shelf }
+
+with scenarios
+
+const saved = embed "lax_shelf/"
+const routed = "https://t.tw/#/d?id=1"
+
+// Compares one of ann's captures with what that build answered, which had these parts.
+fn check_as_before(id: Str, url: Str, given: Str, fetched_at: Str, file: Str, uploaded_at: Str) {
+  digest = digest_of(file)
+  expect anonymous().get("/captures/{id}").body
+    == [
+      "\{\"id\":\"{id}\",\"address\":\"{url}\",\"address_as_given\":\"{given}\"",
+      "\"fetched_at\":\"{fetched_at}\"",
+      "\"file\":\{\"sha256\":\"{digest}\",\"size\":1,\"download\":\"/files/{digest}\"\}",
+      "\"volunteer\":\"ann\",\"uploaded_at\":\"{uploaded_at}\",\"discounted\":false,\"rulings\":[]\}",
+    ].join(",")
+}
+
+test "a capture that was saved without its fragment keeps the address that it has" {
+  (id, site) = ("3b62593ff206b54aec014f581e7a79c9", "https://t.tw/")
+  with_saved_shelf(saved, () => {
+    expect history(routed).int_at("period_count") == 0
+    again = upload(log_in("ann"), routed, march(1), "A")
+    expect again.status() == 201 and again.text_at("address") == routed
+
+    check_as_before(id, site, routed, "2026-03-01T02:00:00Z", "A", "2027-03-01T09:00:00.102Z")
+    expect history(site).text_at("periods.0.versions.0.sightings.0.capture") == id
+  })
+}
+
+test "a repeat of that upload under its key shows no old name" {
+  with_saved_shelf(saved, () => {
+    ann = log_in("ann")
+    with_key = ann.with_header("idempotency-key", "first")
+    expect upload(with_key, routed, march(1), "A").text_at("address") == "https://t.tw/"
+    _ = rename(ann, "mei")
+    expect upload(with_key, routed, march(1), "A").text_at("volunteer") == "mei"
+  })
+}
