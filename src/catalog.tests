@@ -1,3 +1,4 @@
+import random
 import server/scenarios { anonymous }
 import ./scenes { column, january, march, report_absence, sign_up, upload, with_server }
 
@@ -55,4 +56,61 @@ fn found_in(list: Str, prefix: Str, limit: Int = 50) -> List<Text> {
     expect size == limit
     from = "&from={page.text_at("next").percent_encode()}"
   }
+}
+
+// An address or a prefix, in parts that need no normalizing, except for the parameters' order.
+data Parts { page: Text, parameters: List<Text>, fragment: Text }
+
+const pages: List<Text> = ["https://p.tw/ap", "https://p.tw/api", "https://p.tw/api/a&b=1"]
+const parameters: List<Text> = ["a", "a=1", "a=12", "ab=1", "b=1", "ba=1", "b=a=1", "c=?b"]
+const fragments: List<Text> = ["", "", "#/", "#/d", "#!d", "#/d?a=1&b=1"]
+
+fn Parts.draw(edit rng: random.Rng) -> Parts {
+  Parts {
+    page: pages[[0, 1, 1, 1, 2][rng.below(5)]],
+    parameters: List.filled_by(rng.below(4), _ => parameters[rng.below(parameters.size)]),
+    fragment: fragments[rng.below(fragments.size)],
+  }
+}
+
+// Returns a prefix that's made by reordering, dropping and cutting short some of the parts.
+fn Parts.shortened(self, edit rng: random.Rng) -> Parts {
+  var kept = @parameters.map(whole => Text(whole[..1 + rng.below(whole.size)]))
+  rng.shuffle(edit kept)
+  kept.truncate(rng.below(4))
+  Parts { page: @page, parameters: kept, fragment: @fragment.first_bytes(2 * rng.below(4)) }
+}
+
+fn Parts.url(self) -> Text {
+  "{@page}{if @parameters.is_empty() { "" } else { "?" }}{@parameters.join("&")}{@fragment}"
+}
+
+// This is written from README.md. `filed` is the address that the server made of `address`.
+fn Parts.should_keep(self, address: Parts, filed: Str) -> Bool {
+  if @parameters.is_empty() { return filed.starts_with(@url()) }
+  @page == address.page
+    and @parameters.all(ours => address.parameters.any(theirs => theirs.starts_with(ours)))
+    and address.fragment.starts_with(@fragment)
+}
+
+test "both lists have just the addresses that a prefix keeps, in order and in pages" (seed: u64) {
+  set_time_limit(120s)
+  with_server(() => {
+    ann = sign_up("ann")
+    var rng = random.new(seed), shelf = Map<Text, Parts>(), prefixes = List<Parts>()
+    for _ in 0..8 {
+      address = Parts.draw(edit rng)
+      _ = upload(ann, address.url(), march(1), address.url())
+      shelf[report_absence(ann, address.url(), march(2)).text_at("address")] = address
+      prefixes.extend([address.shortened(edit rng), Parts.draw(edit rng)])
+    }
+
+    for prefix in prefixes {
+      expected =
+        shelf.filter((filed, address) => prefix.should_keep(address, filed)).keys().sorted()
+      for list in ["addresses", "changes"] {
+        expect found_in(list, prefix.url(), 1 + rng.below(3)) == expected
+      }
+    }
+  })
 }
