@@ -97,5 +97,7 @@
   have that many anywhere. Two of those run at once, and the others wait. One gets 503 `busy` if it
   has waited 20 s, or if 100 are already under way.
 - Every read of `/changes` waits in a line of its own, with the same limits, and one runs at a time.
+  A read of `/addresses` joins that line if its prefix has a query, and the addresses that are the
+  same up to the query have over 500 captures.
 - A read of a history may use 2 GiB, which is enough for an address with a million captures. Past
   that it may get 507. A read of `/changes` has the same limit.

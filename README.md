@@ -59,6 +59,11 @@ counts toward its 2,048 bytes. Its escapes are spelled one way, and nothing else
 capture that an earlier build saved without its fragment stays at that shorter address. Sending it
 again adds a capture at the full one.
 
+A `prefix` is normalized as an address is, and keeps the addresses that begin with it. But one that
+then has a query keeps an address if the two are the same up to the query, and each of its parameters
+is the beginning of one of the address's, in any order. So `https://p.tw/api?year=11` finds
+`https://p.tw/api?format=csv&year=115`. If it also has a fragment, the address's must begin with that.
+
 **If a download gets 503 because the shelf's copy is damaged, upload the file again.** Before an
 upload gets 200 or 201, the stored copy is read, and is replaced if it's cut short, altered or
 missing. A repeat under an `idempotency-key` mends nothing, so send a new key or none.
@@ -111,7 +116,7 @@ address's changes pass the filters, on any page. The filters are optional, and n
 |-|-|
 | `since`, `until` | Changes that *may* have happened in that window. Each is a date or a time, as for `as_of`. A change is `certain` if it can't have happened outside the window. An address's first period counts as happening at its `first_seen` |
 | `event` | Those events, separated by commas. The default is all but `first_captured` and `not_found` |
-| `prefix` | Addresses that begin so, as in `/addresses`. Moves to other addresses are still shown |
+| `prefix` | The same addresses as in `/addresses`. Moves to other addresses are still shown |
 | `min_witnesses` | New periods with at least that many different volunteers, over all of their versions |
 | `latest=true` | Only each address's latest change that passes the rest, so live feeds don't bury the others |
 
@@ -222,6 +227,7 @@ proved:
 
 ## What's only tested
 - Normalizing addresses, reading dates and times, and naming events.
+- Which addresses a `prefix` keeps. The proofs of `/changes` take that as given.
 - Finding a key in an address, and keeping its value out of the reply, the log and the disk.
 - That an absence is refused just if its body has bytes, however they're framed.
 - That a shelf from an earlier build opens, and that its captures with keys can still be read.

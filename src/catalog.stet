@@ -2,10 +2,13 @@
 import json { Json }
 import server/http { Anyone, Request }
 import server/verbs { Verbs }
+import ./datasets
 import ./inputs { PageSize }
-import ./state { database }
+import ./turns
 
-pub fn add_routes(edit router: http.Router<Text>) { router.read("GET /addresses", list) }
+pub fn add_routes(edit router: http.Router<Text>) {
+  router.with(datasets.long_reads, group => group.read("GET /addresses", list))
+}
 
 // `from` is the previous page's `next`, which is its last address.
 data CatalogQuery is http.Query { prefix: Text?, from: Text = "", limit: PageSize = 50 }
@@ -18,10 +21,10 @@ CatalogPage is Json { writes_null = true }
 
 fn list(_: Anyone, request: Request, query: CatalogQuery) -> CatalogPage {
   inputs.refuse_other_parameters(request, ["prefix", "from", "limit"])
-  prefix = if query.prefix is some(given) { inputs.address_in(given, "prefix").url } else { "" }
-  database.read(request, state => {
+  prefix = inputs.prefix_in(query.prefix)
+  turns.read_addresses(request, prefix, state => {
     var addresses = List<Entry>(), last = query.from
-    while state.address_after(prefix, last) is some(found) {
+    while state.next_kept(prefix, last) is some(found) {
       if addresses.size == query.limit { return CatalogPage { addresses, next: last } }
       address = found.url
       capture_count = state.captures.all_by(it => it.address).under(address).count()

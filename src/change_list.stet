@@ -47,7 +47,7 @@ fn filter_in(query: ChangesQuery) -> Filter {
   }
 
   Filter {
-    prefix: query.prefix.map(given => inputs.address_in(given, "prefix").url) else "",
+    prefix: inputs.prefix_in(query.prefix),
     window,
     events: query.event.map(given => events_in(given)) else changes.usual_events,
     min_witnesses: query.min_witnesses,

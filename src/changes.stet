@@ -1,6 +1,7 @@
 // Chooses among an address's changes. A change is the beginning of one of its periods.
 import ./events { Event }
 import ./evidence
+import ./prefixes { Prefix }
 import ./sighting { Sighting }
 import ./timeline { Period }
 
@@ -71,10 +72,9 @@ pub fn Window.must_hold(self, periods: [Period], index: Size) -> Bool {
 
 pub type Quorum = Int where 1 <= it, "must be a whole number, 1 or more"
 
-// `prefix` is normalized as an address is, or is empty. `latest` keeps only each address's latest
-// change among those that pass the rest.
+// `latest` keeps only each address's latest change among those that pass the rest.
 pub data Filter {
-  prefix: Text = "",
+  prefix: Prefix = prefixes.everything,
   window: Window = Window {},
   events: List<Event> = usual_events,
   min_witnesses: Quorum = 1,

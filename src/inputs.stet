@@ -4,6 +4,7 @@ import url
 import server/http { Request }
 import ./address { Address }
 import ./as_of { Span }
+import ./prefixes { Prefix }
 
 pub type PageSize = Int where 1 <= it <= 100
 
@@ -13,6 +14,10 @@ pub fn address_in(given: Str, field: Str = "address") -> Address {
     address.parse(given),
     "must be an http or https URL of up to 2,048 bytes, with an ASCII host and no login",
   )
+}
+
+pub fn prefix_in(given: Str?) -> Prefix {
+  Prefix(address_in(given else return prefixes.everything, "prefix"))
 }
 
 pub fn span_in(given: Str, field: Str) -> Span {

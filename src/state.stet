@@ -6,6 +6,7 @@ import server/attachments
 import server/saved_state { Tx }
 import server/store
 import ./address { Address }
+import ./prefixes { Prefix }
 import ./roles
 import ./sighting { Sighting }
 
@@ -196,9 +197,23 @@ pub fn State.sightings_at(self, address: Address) -> List<Sighting> {
   found
 }
 
-// Returns the first address after `last` that has the prefix and any captures. This skips all of
-// the captures of `last` in one step, however many there are.
-pub fn State.address_after(self, prefix: Str, last: Str?) -> Address? {
+// Returns the first address after `last` that the prefix keeps, and that has any captures.
+pub fn State.next_kept(self, prefix: Prefix, last: Str?) -> Address? {
+  claim if result is some(next) { prefix.keeps(next) and not is_passed(next, last) }
+  claim every id: Text {
+    if @captures.row(id) is some(c) and prefix.keeps(c.address) and not is_passed(c.address, last) {
+      result is some(next) and next.url <= c.address.url
+    }
+  }
+
+  var found = try @address_after(prefix.start, last)
+  while not prefix.keeps(found) { found = try @address_after(prefix.start, found.url) }
+  found
+}
+
+// Returns the first address after `last` that begins with `prefix` and has any captures. This skips
+// all of the captures of `last` in one step, however many there are.
+fn State.address_after(self, prefix: Str, last: Str?) -> Address? {
   claim if result is some(next) { next.url.starts_with(prefix) and not is_passed(next, last) }
   claim every id: Text {
     if @captures.row(id) is some(c)

@@ -87,7 +87,7 @@ spec fn is_in_order(listed: [Change]) -> Bool {
 
 // The reader asked for the change that begins the period at `index`, and no earlier page had it.
 spec fn is_due(history: History, index: Size, filter: Filter, from: Position?) -> Bool {
-  history.address.url.starts_with(filter.prefix)
+  filter.prefix.keeps(history.address)
     and changes.passes(filter, history.periods, history.sightings, index)
     and (not filter.latest or every later: Size {
       later <= index or not changes.passes(filter, history.periods, history.sightings, later)
@@ -140,7 +140,7 @@ fn first_changes(state: State, filter: Filter, from: Position?, limit: Size) -> 
   }
 
   var listed = List<Change>(), last: Text? = none
-  while state.address_after(filter.prefix, last) is some(address) {
+  while state.next_kept(filter.prefix, last) is some(address) {
     invariant every change in listed {
       change.source.history == views.history_of(state, change.source.history.address)
         and belongs(change, filter, from)
@@ -169,7 +169,7 @@ fn add_changes(
 ) {
   proved require history.sightings.is_sorted(),
     history.periods == timeline.periods_of(history.sightings)
-  proved require history.address.url.starts_with(filter.prefix)
+  proved require filter.prefix.keeps(history.address)
   proved require listed.size <= limit, is_in_order(listed)
   proved require every change in listed { change.source.history.address != history.address }
   claim listed.size <= limit, is_in_order(listed)

@@ -3,10 +3,14 @@ import error
 import server/http { Request }
 import server/slots
 import ./address { Address }
+import ./prefixes { Prefix }
 import ./state { database, State }
 
 // It takes a few milliseconds to go through this many captures.
 const max_cheap_captures = 5_000
+
+// An address with hundreds of parameters takes far longer to compare with a prefix.
+const max_cheap_to_search = 500
 
 const max_wait = 20s
 
@@ -32,6 +36,24 @@ pub fn read<T: Copy + Owned>(request: Request, address: Address, answer: pure fn
 // The same for a list of changes, which may go through every capture on the shelf.
 pub fn read_changes<T: Copy + Owned>(request: Request, answer: pure fn(State) -> T) -> T {
   read_in_turn(request, :changes, answer)
+}
+
+// The same for a page of addresses. A prefix with a query may pass over very many to fill it, as a
+// list of changes does, and then it waits with those.
+pub fn read_addresses<T: Copy + Owned>(
+  request: Request,
+  prefix: Prefix,
+  answer: pure fn(State) -> T,
+) -> T {
+  if prefix.has_query() and database.read(request, state => has_many_under(state, prefix.start)) {
+    return read_in_turn(request, :changes, answer)
+  }
+
+  database.read(request, answer)
+}
+
+fn has_many_under(state: State, start: Str) -> Bool {
+  state.captures.all_by(it => it.address).with_prefix(start).count() > max_cheap_to_search
 }
 
 fn read_in_turn<T: Copy + Owned>(request: Request, line: Line, answer: pure fn(State) -> T) -> T {

@@ -18,6 +18,7 @@ MAX_FILE_MIB = 1024
 WRITERS = 16
 READERS = 64
 CHANGE_READERS = 16
+SEARCHED = 10_000
 ADDRESS = "https://data.gov.tw/air/quality.csv"
 LONGEST_ADDRESS = "https://data.gov.tw/" + "/" * 2028
 
@@ -156,6 +157,24 @@ def check_changes(volunteer):
     assert page["changes"][0]["period"]["event"] == "first_captured" and page["next"] is None
 
 
+def check_longest_search(volunteer):
+    """A prefix with 500 parameters passes over long addresses that have all but its last."""
+    common = "https://p.tw/api?" + "".join(f"{number:03}&" for number in range(500))
+
+    def write(first):
+        connection = connect()
+        for number in range(first, SEARCHED, WRITERS):
+            call(connection, 201, "POST", "/absences?" + fetch_query(f"{common}id={number}", 0), None, volunteer)
+
+    with ThreadPoolExecutor(WRITERS) as pool:
+        list(pool.map(write, range(WRITERS)))
+
+    last = f"{common}id={SEARCHED - 1}"
+    assert [entry["address"] for entry in read("/addresses", prefix=last)["addresses"]] == [last]
+    changes = read("/changes", prefix=last, event="not_found")["changes"]
+    assert [change["address"] for change in changes] == [last]
+
+
 def check_crowd_for_changes(volunteer):
     """An upload, a short history and even a long one don't wait in line with a crowd for changes."""
     with ThreadPoolExecutor(CHANGE_READERS) as pool:
@@ -208,6 +227,7 @@ try:
     check_crowd_of_readers()
     check_changes(join("ed"))
     check_crowd_for_changes(join("fay"))
+    check_longest_search(join("gus"))
 finally:
     server.terminate()
     server.wait()
