@@ -201,3 +201,25 @@ test "an address may have a parameter with any other name" {
   address = "https://data.gov.tw/aqi?{each("key=5", "q=api_key")}"
   with_server(() => expect upload(sign_up("ann"), address, january(1), "pm2.5,12").status() == 201)
 }
+
+test "a time before 1990, such as one with a Minguo year, is refused" {
+  with_server(() => {
+    ann = sign_up("ann")
+    for at in [
+      "0115-03-09T10:00:00+08:00", "1970-01-01T00:00:00Z", "1990-01-01T07:59:59+08:00",
+      "1989-12-31T23:59:59.999999999Z",
+    ] {
+      for refused in [upload(ann, budget, at, "A"), report_absence(ann, budget, at)] {
+        expect refused.status() == 400 and refused.text_at("error") == "bad_request"
+        expect refused.text_at("field") == "fetched_at"
+        message = refused.text_at("message")
+        expect message.contains("1990-01-01T00:00:00Z") and message.contains("Western year")
+      }
+    }
+
+    expect scenarios.stored_rows("captures").is_empty()
+      and scenarios.stored_rows("files").is_empty()
+    expect upload(ann, budget, "1990-01-01T08:00:00+08:00", "A").status() == 201
+    expect scenes.dataset(budget, "0115-03-09").text_at("status") == "no_record"
+  })
+}
