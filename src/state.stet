@@ -12,6 +12,10 @@ import ./sighting { Sighting }
 
 pub const max_captures_per_volunteer = 100_000
 
+// This is 1990-01-01T00:00:00Z. An earlier time is a mistake, such as a Minguo year or a clock that
+// was never set, and would put its capture at the wrong end of a history.
+pub const earliest_fetch = Moment.from_seconds(631_152_000)
+
 pub type Reason = Text
   where 1 <= it.size <= 2_000 and not it.is_blank(), "must have 1 to 2,000 bytes"
 
@@ -334,6 +338,12 @@ pub State is saved_state.Stored {
     )
     kept_keyless = tx.keeps_rule("a new capture's address has no key", is_keyless)
     proved require kept_keyless
+
+    // An older capture may be from before then, and still counts.
+    is_recent =
+      captures.all_new_values(before.captures, row => row.sighting.at, at => at >= earliest_fetch)
+    kept_recent = tx.keeps_rule("a new capture is from 1990 or later", is_recent)
+    proved require kept_recent
 
     by_moderator = captures.all_new_values(
       before.captures,

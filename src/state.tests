@@ -11,7 +11,7 @@ fn absence_by(volunteer: Member) -> Capture {
   Capture {
     address: address_of("https://data.gov.tw/"),
     address_as_given: "https://data.gov.tw",
-    sighting: Sighting { at: Moment.epoch(), content: sighting.absent, volunteer: volunteer.name },
+    sighting: Sighting { at: earliest_fetch, content: sighting.absent, volunteer: volunteer.name },
     uploader_id: volunteer.id,
     uploaded_at: Moment.epoch(),
   }
@@ -131,6 +131,14 @@ test "a report is only ever saved under one id" {
 test "a new capture's address has no key" {
   address_as_given = "https://data.gov.tw/#api_key=K"
   expect not may_add("bo", people => Capture { ..absence_by(people.bo), address_as_given })
+}
+
+test "a new capture is from 1990 or later" {
+  expect not may_add("bo", people => {
+    var capture = absence_by(people.bo)
+    capture.sighting.at = earliest_fetch - 1s
+    capture
+  })
 }
 
 // The proofs don't look inside the hash. If it left out a part, an upload would be dropped as a
