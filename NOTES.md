@@ -46,6 +46,8 @@
   such a name and a value after any `#`, `;`, `?` or `&`. The message names the parameter, and never
   its value. Captures that were saved with a key stay readable.
 - A time needs an offset, is kept to the second, and may be up to 5 minutes ahead of the server's.
+  A `fetched_at` before 1990-01-01T00:00:00Z gets 400 `bad_request`. Earlier ones that are already
+  saved still count, and readers may ask about any date.
 - A date is Taiwan's (UTC+8) whole day. If its captures agree and are in no conflict, it's confirmed,
   even when the next day's differ and the change may have come that evening.
 - Two captures that count *clash* if their contents differ, and they're of the same second, or by

@@ -48,6 +48,7 @@ HOSTS lists the names that it answers to. In another terminal, with curl 7.87 or
 
 Percent-encode every value in a query. A list comes in pages of `limit` (50, and at most 100), and
 its `next` is the `from` of the following page. An error is `{"error": code, "message": text}`.
+A `fetched_at` needs the Western year, and is refused if it's before 1990-01-01T00:00:00Z.
 
 **Addresses are public for good, so take your keys out of them.** An upload gets 400 `has_key` if its
 address has a parameter named `api_key`, `api-key`, `apikey`, `access_token` or `authorization`. A
@@ -151,6 +152,7 @@ What's saved, by any route:
   for it, and only to their account's name.
 - No capture is added if the check for keys finds one in its address as given. That the check finds
   every spelling is only tested.
+- No capture is added with a time before 1990.
 
 What an upload does, once its address, time and bytes have been read:
 - Its capture has just that address, time and content, and counts. If a capture has that id already,

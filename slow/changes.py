@@ -13,7 +13,7 @@ import tempfile
 import time
 from collections import Counter
 from concurrent.futures import ThreadPoolExecutor, wait
-from datetime import datetime, timezone
+from datetime import datetime, timedelta, timezone
 from urllib.parse import urlencode
 
 ADDRESSES = 5_000
@@ -22,7 +22,7 @@ WRITERS = 16
 DAY = 86_400
 
 
-# Each shape returns its captures, as an address's number, seconds since 1970 and the file.
+# Each shape returns its captures, as an address's number, seconds since 1990 and the file.
 def feeds():
     """Every capture is a change."""
     return [(n, day * DAY + n, (7 * n + day) % 997) for day in range(60) for n in range(ADDRESSES)]
@@ -80,7 +80,7 @@ def address(number):
 
 
 def upload(connection, volunteer, number, second, file):
-    at = datetime.fromtimestamp(second, timezone.utc).isoformat()
+    at = (datetime(1990, 1, 1, tzinfo=timezone.utc) + timedelta(seconds=second)).isoformat()
     query = urlencode({"address": address(number), "fetched_at": at})
     status, reply = call(connection, "POST", f"/captures?{query}", str(file), volunteer)
     assert status == 201, (status, reply)
@@ -112,7 +112,7 @@ def check_agrees_with_history(change):
 def check_pages():
     """Returns the longest time that a page took."""
     slowest = 0
-    early = ["1970-01-01T08:00:00Z", "1970-01-02"]
+    early = ["1990-01-01T08:00:00Z", "1990-01-02"]
     for query in [{}, {"latest": "true"}, {"min_witnesses": 2}] + [{"until": end} for end in early]:
         for _ in range(2):
             started = time.monotonic()

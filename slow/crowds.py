@@ -13,7 +13,7 @@ import tempfile
 import time
 from collections import Counter
 from concurrent.futures import ThreadPoolExecutor
-from datetime import datetime, timezone
+from datetime import datetime, timedelta, timezone
 from urllib.parse import urlencode
 
 WRITERS = 16
@@ -43,7 +43,7 @@ def join_and_upload(name, captures):
     def write(first):
         connection = connect()
         for address, second, body in captures[first::WRITERS]:
-            at = datetime.fromtimestamp(second, timezone.utc).isoformat()
+            at = (datetime(1990, 1, 1, tzinfo=timezone.utc) + timedelta(seconds=second)).isoformat()
             query = urlencode({"address": address, "fetched_at": at})
             status, reply = call(connection, "POST", f"/captures?{query}", body, headers)
             assert status == 201, (status, reply)

@@ -178,23 +178,6 @@ test "of many sightings, those on both sides of the date are listed" {
   })
 }
 
-test "times before 1970, and back to the year 0, keep their order and their days" {
-  with_server(() => {
-    ann = sign_up("ann")
-    _ = upload(ann, budget, "1970-01-01T00:00:00Z", "c")
-    _ = upload(ann, budget, "1969-12-31T23:59:59.999Z", "b")
-    _ = upload(ann, budget, "0000-01-01T00:00:00Z", "a")
-    expect upload(ann, budget, "0000-01-01T00:00:00+08:00", "d").status() == 400
-
-    expect column(history(budget), "periods", "first_seen")
-      == "0000-01-01T00:00:00Z 1969-12-31T23:59:59Z 1970-01-01T00:00:00Z"
-    expect dataset(budget, "0000-01-01").text_at("file.sha256") == digest_of("a")
-    expect dataset(budget, "1969-12-31T23:59:59.5Z").text_at("file.sha256") == digest_of("b")
-    expect dataset(budget, "1970-01-01").text_at("status") == "uncertain"
-    expect dataset(budget, "9999-12-31").text_at("file.sha256") == digest_of("c")
-  })
-}
-
 test "an uncertain answer comes in pages that stay within the date" {
   with_server(() => {
     ann = sign_up("ann")

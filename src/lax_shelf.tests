@@ -5,7 +5,9 @@
 // - "c" from the budget at 1970-01-01T00:00:00Z, "b" at 1969-12-31T23:59:59.999Z, and "a" at
 //   0000-01-01T00:00:00Z.
 import server/scenarios { anonymous }
-import ./scenes { digest_of, history, log_in, march, rename, upload, with_saved_shelf }
+import ./scenes {
+  budget, column, dataset, digest_of, history, log_in, march, rename, upload, with_saved_shelf,
+}
 
 with scenarios
 
@@ -43,5 +45,30 @@ test "a repeat of that upload under its key shows no old name" {
     expect upload(with_key, routed, march(1), "A").text_at("address") == "https://t.tw/"
     _ = rename(ann, "mei")
     expect upload(with_key, routed, march(1), "A").text_at("volunteer") == "mei"
+  })
+}
+
+test "a capture that was saved with a Minguo year still counts, and can be discounted" {
+  (id, url) = ("70b55e506ad3ae63dfa21ee4de375a77", "https://data.gov.tw/a.csv")
+  with_saved_shelf(saved, () => {
+    check_as_before(id, url, url, "0115-03-09T02:00:00Z", "B", "2027-03-01T09:00:00.118Z")
+    reply = dataset(url, "0115-03-09")
+    expect reply.text_at("status") == "confirmed" and reply.text_at("file.sha256") == digest_of("B")
+
+    expect log_in("admin").post("/captures/{id}/discount", `{"reason":"the year"}`).status() == 200
+    expect history(url).int_at("period_count") == 0
+  })
+}
+
+test "times before 1970, and back to the year 0, keep their order and their days" {
+  with_saved_shelf(saved, () => {
+    expect upload(log_in("ann"), budget, "0000-01-01T00:00:00+08:00", "d").status() == 400
+
+    expect column(history(budget), "periods", "first_seen")
+      == "0000-01-01T00:00:00Z 1969-12-31T23:59:59Z 1970-01-01T00:00:00Z"
+    expect dataset(budget, "0000-01-01").text_at("file.sha256") == digest_of("a")
+    expect dataset(budget, "1969-12-31T23:59:59.5Z").text_at("file.sha256") == digest_of("b")
+    expect dataset(budget, "1970-01-01").text_at("status") == "uncertain"
+    expect dataset(budget, "9999-12-31").text_at("file.sha256") == digest_of("c")
   })
 }

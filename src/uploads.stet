@@ -11,7 +11,7 @@ import ./captures
 import ./copies
 import ./inputs
 import ./sighting { Content, Digest, Sighting }
-import ./state { Capture, capture_id, database, State }
+import ./state { Capture, capture_id, database, earliest_fetch, State }
 
 const max_file_bytes = 1 << 30
 pub const max_bytes_per_volunteer = 20 << 30
@@ -30,7 +30,7 @@ data FetchQuery is http.Query { address: Text, fetched_at: Timestamp }
 
 // Where and when a volunteer looked.
 type Fetch { address: Address, address_as_given: Text, at: Moment }
-  claim addresses.key_name_in(@address_as_given) is none
+  claim addresses.key_name_in(@address_as_given) is none, @at >= earliest_fetch
 
 fn read_fetch(request: Request, query: FetchQuery) -> Fetch {
   inputs.refuse_other_parameters(request, ["address", "fetched_at"])
@@ -45,6 +45,15 @@ fn read_fetch(request: Request, query: FetchQuery) -> Fetch {
   at = query.fetched_at.moment().round_down(1s)
   if at > Clock.now() + max_clock_lead {
     fail error.with_field(error.bad_request("fetched_at is in the future"), "fetched_at")
+  }
+
+  if at < earliest_fetch {
+    fail error.with_field(
+      error.bad_request(
+        "must be 1990-01-01T00:00:00Z or later. Use the Western year, such as 2026 for Minguo 115."
+      ),
+      "fetched_at",
+    )
   }
 
   Fetch { address, address_as_given: query.address, at }
