@@ -1,7 +1,7 @@
 import server/scenarios { TestClient, anonymous }
 import ./scenes {
-  budget, column, dataset, digest_of, history, january, log_in, report_absence, rule_on, sign_up,
-  upload, with_server,
+  budget, column, dataset, digest_of, history, january, log_in, march, report_absence, rule_on,
+  sign_up, upload, with_server,
 }
 
 with scenarios
@@ -123,5 +123,62 @@ test "a file's time away starts and ends to the second" {
 
     _ = upload(ann, archive, "{minute}:{second}Z", "a")
     expect first_moves(budget, "address") == if is_move { archive } else { "" }
+  })
+}
+
+// Returns when "A" was seen at the archive, if it moved there from the budget's first period, which
+// is on 1 March. All three routes have to show the same.
+fn move_of_a() -> Text {
+  reply = history(budget)
+  place = if reply.json_at("periods.0.versions.0.file").contains(digest_of("A")) { 0 } else { 1 }
+  path = "versions.{place}.moved_to"
+  shown = reply.json_at("periods.0.{path}")
+  expect dataset(budget, "2026-03-01").json_at("periods.0.{path}") == shown
+  changes =
+    anonymous().get("/changes?prefix={budget}&event=first_captured,conflicted&until=2026-03-01")
+  expect changes.json_at("changes.0.period.{path}") == shown
+  expect shown == "[]" or column(reply, "periods.0.{path}", "address") == archive
+  column(reply, "periods.0.{path}", "seen_at")
+}
+
+test "a file's time away may start inside a conflict" {
+  (at_archive, is_replaced, is_gone_next_day, expected) = each(
+    ("10:03:00", false, true, "2026-03-01T02:03:00Z"),
+    ("10:00:00", false, true, ""),
+    ("10:03:00", false, false, ""),
+    ("10:03:00", true, true, ""),
+    ("10:04:00", true, true, "2026-03-01T02:04:00Z"),
+  )
+
+  with_server(() => {
+    (ann, bo) = (sign_up("ann"), sign_up("bo"))
+    _ = upload(ann, budget, march(1), "A")
+    _ = upload(bo, archive, march(1, at_archive), "A")
+    _ = if is_replaced {
+      upload(bo, budget, march(1, "10:04:00"), "B")
+    } else {
+      report_absence(bo, budget, march(1, "10:04:00"))
+    }
+
+    if is_gone_next_day {
+      _ = report_absence(ann, budget, march(2))
+      expect column(history(budget), "periods", "event") == "conflicted vanished"
+    }
+
+    expect move_of_a() == expected
+  })
+}
+
+test "a file's time away may end inside a conflict" {
+  (at_archive, expected) = each(("10:02:00", "2026-03-03T02:02:00Z"), ("10:04:00", ""))
+  with_server(() => {
+    (ann, bo) = (sign_up("ann"), sign_up("bo"))
+    _ = upload(ann, budget, march(1), "A")
+    _ = report_absence(ann, budget, march(2))
+    _ = report_absence(bo, budget, march(3))
+    _ = upload(bo, archive, march(3, at_archive), "A")
+    _ = upload(ann, budget, march(3, "10:04:00"), "A")
+    expect column(history(budget), "periods", "event") == "first_captured vanished conflicted"
+    expect move_of_a() == expected
   })
 }
