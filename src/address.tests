@@ -130,7 +130,8 @@ test "a key's parameter is found in any case, however it's escaped, with or with
 }
 
 test "a key is found outside the query's own parameters too, if it has a value" {
-  before = each("#", "#/view?", "?a=1#b=2&", "?a=1;", "?a=1&amp;", "?a=1?", "data&", "data;")
+  before =
+    each("#", "#/view?", "??#/..&", "?a=1#b=2&", "?a=1;", "?a=1&amp;", "?a=1?", "data&", "data;")
   expect key_name_in("https://a.tw/{before}Access%5Ftoken=K") == "access_token"
   expect key_name_in("https://a.tw/{before}access_token") is none
 }
@@ -155,7 +156,11 @@ const key_pieces: List<Text> = [
 test "normalizing never brings out a key that wasn't found" (choices: List<u8>) {
   given = "https://a.tw/?" + choices.map(choice => key_pieces[choice % key_pieces.size]).join("")
   if key_name_in(given) is none and normal(given) is some(filed) {
-    names = url.parse_query(filed.cut('?').1 else "").map(pair => pair.name.lower_ascii())
+    (page, fragment) = filed.cut('#')
+    names = url.parse_query(page.cut('?').1 else "").map(pair => pair.name.lower_ascii())
     expect not names.any(name => name is "apikey" | "api_key" | "api-key")
+
+    // A second `#` ends a value, though it's filed as an escape.
+    if fragment is some(kept) { expect key_name_in("#" + kept.replace("%23", "#")) is none }
   }
 }

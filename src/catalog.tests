@@ -100,7 +100,7 @@ test "both lists have just the addresses that a prefix keeps, in order and in pa
     var rng = random.new(seed), shelf = Map<Text, Parts>(), prefixes = List<Parts>()
     for _ in 0..8 {
       address = Parts.draw(edit rng)
-      _ = upload(ann, address.url(), march(1), address.url())
+      _ = upload(ann, address.url(), march(1), "A")
       shelf[report_absence(ann, address.url(), march(2)).text_at("address")] = address
       prefixes.extend([address.shortened(edit rng), Parts.draw(edit rng)])
     }
