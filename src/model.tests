@@ -141,11 +141,18 @@ fn Model.moves(self, index: Int, found: Found) -> List<ShownMove> {
   next = @runs.get(index + 1) else return []
   if found is :nothing or next.found.has(found) { return [] }
 
+  here = @reports.filter(r => r.place == @place)
+  own_seconds = here.filter(r => r.found == found).map(r => r.second())
+  last = own_seconds.filter(second => second <= @runs[index].last).max() else panic("it was seen")
+  missed = here.map(r => r.second()).filter(second => second > last).min()
+    else panic("there's a next period")
+  is_replaced = here.any(r => r.second() == missed and r.found is not :nothing)
+
   var moves = List<ShownMove>()
   for r in @reports.sorted_by(r => (r.second(), r.place.url())) {
-    if r.found != found or r.second() <= @runs[index].last { continue }
-    if r.second() < next.first and next.found != [:nothing] { continue }
-    if @runs[index + 1..].any(run => run.found.has(found) and run.first <= r.second()) { break }
+    if r.found != found or r.second() <= last { continue }
+    if is_replaced and r.second() < missed { continue }
+    if own_seconds.any(second => last < second <= r.second()) { break }
     if not moves.any(move => move.address == r.place.url()) {
       moves.push(ShownMove { address: r.place.url(), seen_at: time_of(r.second()) })
     }

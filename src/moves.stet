@@ -56,6 +56,33 @@ pub fn lost_at(periods: [Period], index: Size, content: Content) -> Moment? {
   if next.contents == [sighting.absent] { periods[index].last_seen + 1s } else { next.first_seen }
 }
 
+// A file's time away goes by its own captures, even inside a conflict. `last` is its last in the
+// period, and `next` is of the next later second at which the address was captured.
+pub proof fn time_away_is_exact(
+  sorted: [Sighting],
+  index: Size,
+  last: Sighting,
+  next: Sighting,
+  at: Moment,
+) {
+  spec periods = timeline.periods_of(sorted)
+
+  require sorted.is_sorted(), sorted.has(last), sorted.has(next)
+  require index < periods.size, timeline.shows(periods[index], last), last.at < next.at
+  require every s in sorted {
+    if last.at < s.at {
+      next.at <= s.at and (s.content != last.content or periods[index].last_seen < s.at)
+    }
+  }
+
+  spec is_replaced = any s in sorted { s.at == next.at and s.content != sighting.absent }
+  spec has_left = if is_replaced { next.at <= at } else { last.at + 1s <= at }
+  spec is_back = any s in sorted { s.content == last.content and last.at < s.at <= at }
+  claim if time_away(periods, index, last.content) is some(window) {
+    window.has(at) == (has_left and not is_back)
+  }
+}
+
 // Returns false for an absence, and for an empty file. Any two of those are the same, which says
 // nothing about where either came from.
 pub fn is_movable(state: State, content: Content) -> Bool {
