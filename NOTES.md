@@ -32,6 +32,7 @@
 12. Once I've changed my name, no reply calls me by the old one.
 13. When the shelf accepts my upload, it has my bytes whole, and no upload ever spoils a sound file.
     Only a repeat under an idempotency key may be answered without mending a damaged copy.
+14. `/history`, `/dataset` and `/changes` show the same moves, whatever the order of uploads.
 
 ## Other rules
 - An address is normalized by lowering its scheme and host, dropping a default port, a fragment that
@@ -81,10 +82,13 @@
   capture names someone who has changed theirs, it gets 200 and the capture as it is now, in place
   of the first reply. A `/rename` that's repeated under a key of 16 bytes or more gets 409
   `already_done` while that name stands, and is otherwise done again.
-- A file has moved if its address was next captured without it, and another address was captured
-  with it before it came back. That sighting has to be later than the file's last one at the old
-  address, or, if another file replaced it, no earlier than the replacement's first. An empty file
-  never moves. Its new addresses are listed by when it was first seen at each, and then by address.
+- A version has moves only if there's a next period, and that lacks its file. They're the other
+  addresses that were captured with the file during its *time away*, which goes by its own captures,
+  even inside a conflict. Take its last capture in the period, and the next later second at which
+  that address was captured. If that second has only absences, the time away starts just after the
+  file's last capture, and otherwise at that second. It ends just before the file's next capture
+  there, if any. An empty file never moves. Its new addresses are listed by when it was first seen
+  at each, and then by address.
 - Where a list inside a period is cut to 20, it keeps the best witnessed versions (and then goes by
   digest), the first witnesses by name, and the 10 sightings on each side of the date's start, or
   more on one side if the other has fewer.

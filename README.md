@@ -179,9 +179,8 @@ Histories:
   Witnesses are listed by name, and any who are left out come after those shown. That the list
   repeats no name, and so has all of the first 20, is only tested.
 - A version's moves are the other addresses where its file has a capture that counts, during its time
-  away. They're listed once each, earliest first, up to 20. The time away starts after the period
-  ends, and stops by the next period that has the file. Its exact start and end are only tested, so
-  it isn't proved that every move is found.
+  away. They're listed once each, earliest first, up to 20. The time away starts and ends just as
+  NOTES.md says, by the file's own captures, even inside a conflict.
 
 Dates:
 - A date in the gap between two differing captures is `uncertain`, and both are offered. Whatever was
@@ -238,7 +237,7 @@ proved:
 - That one second's sightings are listed by name, and that a write that's repeated under an
   `idempotency-key` shows no old name.
 - That the search for clashes stays quick when very many captures fall within five minutes.
-- That the last ruling on a capture stands, and the exact start and end of a file's time away.
+- That the last ruling on a capture stands.
 - That the routes pass on what was sent, and turn the answers into JSON, pages and lists of 20.
   src/model.tests compares the server's replies with a plain model's, after generated uploads,
   rulings, changes of name and power failures.

@@ -4,7 +4,7 @@ import server/store
 import ./address { Address }
 import ./sighting { Content, Sighting }
 import ./state { Capture, State }
-import ./timeline { Period }
+import ./timeline { Period, was_seen }
 
 // An address that a file moved to, and when it was first seen there since.
 pub data Move { seen_at: Moment, address: Address }
@@ -30,31 +30,100 @@ fn Window.shows(self, capture: Capture, content: Content) -> Bool {
   not capture.is_discounted() and capture.sighting.content == content and @has(capture.sighting.at)
 }
 
-// Returns none unless the address lost `content` when the period at `index` ended.
-fn time_away(periods: [Period], index: Size, content: Content) -> Window? {
+// Returns none unless the address lost `content` when the period at `index` ended. `sorted` has the
+// sightings that the periods come from.
+fn time_away(periods: [Period], sorted: [Sighting], index: Size, content: Content) -> Window? {
   claim (result is none) == (index + 1 == periods.size or periods[index + 1].contents.has(content))
-  claim if result is some(window) {
-    every i in index + 1..periods.size {
-      if periods[i].contents.has(content) and timeline.is_in_order(periods) {
-        window.until is some(until) and until <= periods[i].first_seen
+
+  from = try lost_at(periods, sorted, index, content)
+  Window { from, until: back_at(periods, sorted, index, content) }
+}
+
+// Returns when that time away began.
+pub fn lost_at(periods: [Period], sorted: [Sighting], index: Size, content: Content) -> Moment? {
+  next = try periods[index + 1..].first()
+  if next.contents.has(content) { return none }
+  gone_from(sorted, last_seen_by(sorted, content, periods[index].last_seen))
+}
+
+// Returns when it ended, if it has. Going by the periods skips the sightings in between.
+fn back_at(periods: [Period], sorted: [Sighting], index: Size, content: Content) -> Moment? {
+  claim if sorted.is_sorted()
+      and timeline.is_in_order(periods)
+      and timeline.covers_all(periods, sorted) {
+    (if result is some(at) {
+      periods[index].last_seen < at and was_seen(sorted, at, content)
+    } else {
+      true
+    })
+      and every s in sorted {
+        if s.content == content and periods[index].last_seen < s.at {
+          result is some(at) and at <= s.at
+        }
+      }
+  }
+
+  back = try periods[index + 1..].first_where(period => period.contents.has(content))
+  first_seen_from(sorted, content, back.first_seen)
+}
+
+fn last_seen_by(sorted: [Sighting], content: Content, end: Moment) -> Moment {
+  claim if sorted.is_sorted() {
+    result <= end and was_seen(sorted, result, content) and every s in sorted {
+      if s.content == content and s.at <= end { s.at <= result }
+    }
+  }
+
+  earlier = sorted[..count_up_to(sorted, end)]
+  earlier.last_where(s => s.content == content)?.at else panic("a period's content was seen in it")
+}
+
+fn first_seen_from(sorted: [Sighting], content: Content, start: Moment) -> Moment {
+  claim if sorted.is_sorted() {
+    start <= result and was_seen(sorted, result, content) and every s in sorted {
+      if s.content == content and start <= s.at { result <= s.at }
+    }
+  }
+
+  later = sorted[sorted.partition_point(s => s.at < start)..]
+  later.first_where(s => s.content == content)?.at else panic("a period's content was seen in it")
+}
+
+// Returns when a file that was last seen at `last` counts as gone, by the next second's sightings.
+fn gone_from(sorted: [Sighting], last: Moment) -> Moment {
+  claim if sorted.is_sorted() {
+    last < result and every next in sorted {
+      if is_next_after(sorted, last, next) {
+        result == if has_file_at(sorted, next.at) { next.at } else { last + 1s }
       }
     }
   }
 
-  from = try lost_at(periods, index, content)
-  back = periods[index + 1..].first_where(period => period.contents.has(content))
-  Window { from, until: back?.first_seen }
-}
-
-// Returns when that time away began.
-pub fn lost_at(periods: [Period], index: Size, content: Content) -> Moment? {
-  next = try periods[index + 1..].first()
-  if next.contents.has(content) { return none }
+  start = count_up_to(sorted, last)
+  missed_at = sorted[start].at
+  is_replaced = sorted[start..count_up_to(sorted, missed_at)].any(s => s.content != sighting.absent)
+  prove if sorted.is_sorted() { is_next_after(sorted, last, sorted[start]) }
+  prove if sorted.is_sorted() { is_replaced == has_file_at(sorted, missed_at) } by {
+    prove every i in 0..sorted.size {
+      (sorted[i].at == missed_at) == (start <= i < count_up_to(sorted, missed_at))
+    }
+  }
 
   // A file that was replaced has to outlast its replacement's arrival. Otherwise two addresses that
   // are updated together would seem to trade every version, if one is always fetched first.
-  if next.contents == [sighting.absent] { periods[index].last_seen + 1s } else { next.first_seen }
+  if is_replaced { missed_at } else { last + 1s }
 }
+
+spec fn is_next_after(sightings: [Sighting], at: Moment, next: Sighting) -> Bool {
+  at < next.at and every s in sightings { s.at <= at or next.at <= s.at }
+}
+
+spec fn has_file_at(sightings: [Sighting], at: Moment) -> Bool {
+  any s in sightings { s.at == at and s.content != sighting.absent }
+}
+
+// Counts the sightings of that second and earlier.
+fn count_up_to(sorted: [Sighting], at: Moment) -> Size { sorted.partition_point(s => s.at <= at) }
 
 // A file's time away goes by its own captures, even inside a conflict. `last` is its last in the
 // period, and `next` is of the next later second at which the address was captured.
@@ -68,17 +137,16 @@ pub proof fn time_away_is_exact(
   spec periods = timeline.periods_of(sorted)
 
   require sorted.is_sorted(), sorted.has(last), sorted.has(next)
-  require index < periods.size, timeline.shows(periods[index], last), last.at < next.at
+  require index < periods.size, timeline.shows(periods[index], last)
   require every s in sorted {
-    if last.at < s.at {
-      next.at <= s.at and (s.content != last.content or periods[index].last_seen < s.at)
-    }
+    if s.content == last.content and timeline.shows(periods[index], s) { s.at <= last.at }
   }
 
-  spec is_replaced = any s in sorted { s.at == next.at and s.content != sighting.absent }
-  spec has_left = if is_replaced { next.at <= at } else { last.at + 1s <= at }
+  require is_next_after(sorted, last.at, next)
+
+  spec has_left = if has_file_at(sorted, next.at) { next.at <= at } else { last.at + 1s <= at }
   spec is_back = any s in sorted { s.content == last.content and last.at < s.at <= at }
-  claim if time_away(periods, index, last.content) is some(window) {
+  claim if time_away(periods, sorted, index, last.content) is some(window) {
     window.has(at) == (has_left and not is_back)
   }
 }
@@ -89,16 +157,17 @@ pub fn is_movable(state: State, content: Content) -> Bool {
   content.digest() is some(digest) and state.file(digest).blob.size > 0
 }
 
-// Finds the other addresses that had `content` after the period at `index` and before it came back,
+// Finds the other addresses that had `content` during its time away from the period at `index`,
 // and lists up to `limit`. The earliest comes first, and those of one second go by their addresses.
 pub fn destinations(
   state: State,
   periods: [Period],
+  sorted: [Sighting],
   index: Size,
   content: Content,
   limit: Size,
 ) -> Moves {
-  claim if can_move(state, content) and time_away(periods, index, content) is some(window) {
+  claim if can_move(state, content) and time_away(periods, sorted, index, content) is some(window) {
     are_earliest(result.earliest, state, content, window, limit)
       and are_fingerprints(result.fingerprints, state, content, window)
   } else {
@@ -106,7 +175,7 @@ pub fn destinations(
   }
 
   if not is_movable(state, content) { return Moves {} }
-  window = time_away(periods, index, content) else return Moves {}
+  window = time_away(periods, sorted, index, content) else return Moves {}
   moves_during(state, content, window, limit)
 }
 
@@ -115,16 +184,17 @@ pub proof fn moves_agree(
   a: State,
   b: State,
   periods: [Period],
+  sorted: [Sighting],
   index: Size,
   content: Content,
   limit: Size,
 ) {
   require a.agrees_with(b)
-  require destinations(a, periods, index, content, limit) returns _
-  require destinations(b, periods, index, content, limit) returns _
+  require destinations(a, periods, sorted, index, content, limit) returns _
+  require destinations(b, periods, sorted, index, content, limit) returns _
 
-  spec in_a = destinations(a, periods, index, content, limit)
-  spec in_b = destinations(b, periods, index, content, limit)
+  spec in_a = destinations(a, periods, sorted, index, content, limit)
+  spec in_b = destinations(b, periods, sorted, index, content, limit)
   claim in_a.earliest == in_b.earliest, in_a.fingerprints.size == in_b.fingerprints.size
 
   prove every address: Address {
@@ -132,7 +202,7 @@ pub proof fn moves_agree(
   }
 
   prove in_a.fingerprints == in_b.fingerprints
-  if can_move(a, content) and time_away(periods, index, content) is some(window) {
+  if can_move(a, content) and time_away(periods, sorted, index, content) is some(window) {
     earliest_is_listed(in_a.earliest, in_b.earliest, a, content, window, limit)
     earliest_is_listed(in_b.earliest, in_a.earliest, a, content, window, limit)
   }
@@ -162,19 +232,21 @@ proof fn earliest_is_listed(
 pub proof fn a_move_leads_away(
   state: State,
   address: Address,
-  sightings: [Sighting],
+  sorted: [Sighting],
   index: Size,
   content: Content,
   limit: Size,
 ) {
-  spec periods = timeline.periods_of(sightings)
+  spec periods = timeline.periods_of(sorted)
 
-  require every s: Sighting { sightings.has(s) == state.counts(address, s) }
-  require index < periods.size
-  require destinations(state, periods, index, content, limit) returns _
+  require every s: Sighting { sorted.has(s) == state.counts(address, s) }
+  require sorted.is_sorted(), index < periods.size
+  require destinations(state, periods, sorted, index, content, limit) returns _
 
-  claim every move in destinations(state, periods, index, content, limit).earliest {
-    move.address != address and periods[index].last_seen < move.seen_at
+  claim every move in destinations(state, periods, sorted, index, content, limit).earliest {
+    move.address != address and every s in sorted {
+      if s.content == content and s.at <= periods[index].last_seen { s.at < move.seen_at }
+    }
   } by {
     prove every s: Sighting {
       if state.counts(address, s) and s.content == content { s.at != move.seen_at }

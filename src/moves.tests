@@ -88,7 +88,7 @@ test "addresses that had the file in the same second are in order, whoever uploa
   })
 }
 
-test "a file counts as replaced if any side of the next conflict has another" {
+test "a file counts as replaced if any capture of the next second has another" {
   // The day at the new address, and whether that shows a move.
   (day, is_move) = each((2, false), (3, true))
   with_server(() => {

@@ -40,9 +40,7 @@ pub fn summary_of(state: State, edit trails: Trails, source: Source, index: Size
     last_seen: Timestamp.of(period.last_seen),
     version_count: versions.size,
     versions: versions.first_items(max_listed).map(version => {
-      destinations = trails.destinations(
-        state, source.history.address, periods, index, version.content, max_listed,
-      )
+      destinations = trails.destinations(state, source.history, index, version.content, max_listed)
       VersionSummary {
         file: views.file_view(state, version.content),
         witness_count: version.witnesses.size,

@@ -5,7 +5,7 @@ import ./address { Address }
 import ./moves { Move, Window }
 import ./sighting { Content }
 import ./state { State }
-import ./timeline { Period }
+import ./views { History }
 
 // When one file was captured at each address that has had it, from first to last.
 type Trail { times: Map<Address, List<Moment>> }
@@ -18,20 +18,21 @@ pub fn Trails.new() -> Trails { Trails { by_content: Map() } }
 // The earliest of a file's moves, and how many addresses it moved to.
 pub data Destinations { earliest: List<Move> = [], count: Size = 0 }
 
-// `periods` are those of `address`, and the one at `index` has `content`.
+// The history's period at `index` has `content`.
 pub fn Trails.destinations(
   edit self,
   state: State,
-  address: Address,
-  periods: [Period],
+  history: History,
   index: Size,
   content: Content,
   limit: Size,
 ) -> Destinations {
   if not moves.is_movable(state, content) { return Destinations {} }
-  from = moves.lost_at(periods, index, content) else return Destinations {}
+  History { address, sightings, periods } = history
+  from = moves.lost_at(periods, sightings, index, content) else return Destinations {}
   edit trail = @by_content.get_or_insert_by(content, () => trail_of(state, content))
-  trail.moves_during(Window { from, until: trail.back_at(address, periods, index) }, limit)
+  until = trail.next_at(address, periods[index].last_seen)
+  trail.moves_during(Window { from, until }, limit)
 }
 
 fn trail_of(state: State, content: Content) -> Trail {
@@ -47,11 +48,10 @@ fn trail_of(state: State, content: Content) -> Trail {
   Trail { times }
 }
 
-// Returns when the next period with the file began, if there's one after the period at `index`.
-fn Trail.back_at(self, address: Address, periods: [Period], index: Size) -> Moment? {
+// Returns when the file was first captured at the address later than `after`, if it was.
+fn Trail.next_at(self, address: Address, after: Moment) -> Moment? {
   times = try @times.get(address)
-  seen_again = try times.get(times.partition_point(at => at <= periods[index].last_seen))
-  periods[periods.partition_point(period => period.last_seen < seen_again)].first_seen
+  times.get(times.partition_point(at => at <= after))
 }
 
 fn Trail.moves_during(self, window: Window, limit: Size) -> Destinations {

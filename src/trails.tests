@@ -20,12 +20,12 @@ test "a trail gives the moves that a history shows" (seed: u64) {
 
   for url in urls {
     address = addresses.parse(url) else panic("it's valid")
-    periods = views.history_of(shelf, address).periods
-    for index, period in periods {
+    history = views.history_of(shelf, address)
+    for index, period in history.periods {
       for content in period.contents {
         limit = rng.below(5)
-        shown = moves.destinations(shelf, periods, index, content, limit)
-        expect trails.destinations(shelf, address, periods, index, content, limit)
+        shown = moves.destinations(shelf, history.periods, history.sightings, index, content, limit)
+        expect trails.destinations(shelf, history, index, content, limit)
           == Destinations { earliest: shown.earliest, count: shown.fingerprints.size }
       }
     }

@@ -142,7 +142,9 @@ fn version_view(
   version: Version,
   near: Moment,
 ) -> VersionView {
-  destinations = moves.destinations(state, history.periods, index, version.content, max_listed)
+  destinations = moves.destinations(
+    state, history.periods, history.sightings, index, version.content, max_listed,
+  )
   VersionView {
     file: file_view(state, version.content),
     witness_count: version.witnesses.size,
@@ -286,7 +288,7 @@ proof fn versions_agree(
   claim version_view(a, history, index, version, near)
     == version_view(b, history, index, version, near)
 
-  moves.moves_agree(a, b, history.periods, index, version.content, max_listed)
+  moves.moves_agree(a, b, history.periods, history.sightings, index, version.content, max_listed)
   witnesses_agree(a, b, version.witnesses)
   sightings_agree(a, b, history.address, version.sightings, near)
 }
