@@ -1,12 +1,7 @@
 # Notes
 
 ## Open questions about the spec
-- Should a name that was given up be kept from other members? The ticket doesn't say, so it's free at
-  once. Whoever takes it gets none of the earlier holder's captures, rulings or role. But they could
-  be mistaken for them by a reader with an old copy, and the earlier holder can't change back
-  meanwhile.
-- Is it enough that an old name is never shown? A capture's id is a hash that takes in the name that
-  its uploader first had, and ids have to stay. So someone who guesses that name can confirm it.
+None.
 
 ## Rules that must always hold
 1. What I uploaded is never lost or altered, and nobody can upload in my name.
@@ -74,6 +69,8 @@
 - Anyone may join, at 600 accounts an hour from one IP address, and nobody can be banned.
   A change of name counts as one of those 600.
 - An account can't be deleted.
+- A name that's given up is free at once. Whoever takes it gets none of the earlier holder's
+  captures, rulings or role, and the earlier holder can't change back meanwhile.
 - A report that's sent again after a change of name is the same capture, and stays discounted if it
   was. The same report from the next holder of the name is another capture.
 - A change of name doesn't rewrite what people typed, such as a ruling's reason. A request that was

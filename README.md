@@ -103,9 +103,12 @@ The new name then stands wherever the old one did, even on earlier captures and 
 in with it. Your tokens, role, quota and captures' ids stay as they were. A wrong password gets 403
 `bad_password`, and the name may get 400 `bad_name` or 409 `taken`.
 
-**Copies that readers already made keep the old name.** It also stays in the server's data, and
-someone who guesses it can check their guess against a capture's id. Anyone may take a name that
-you've given up, but gets nothing of yours with it.
+**Copies that readers already made keep the old name,** and it stays in the server's data. Anyone may
+take a name as soon as you've given it up, but gets nothing of yours with it.
+
+**The name that you join with can be confirmed by a guess, even if you change it before your first
+upload.** It's never shown again, but the id of each of your captures is a hash that takes it in. So
+don't join with a name that you'd need to keep secret.
 
 ## What changed
 A *change* is the beginning of a period. `/changes` lists them with the latest `first_seen` first,
@@ -157,6 +160,8 @@ What's saved, by any route:
 What an upload does, once its address, time and bytes have been read:
 - Its capture has just that address, time and content, and counts. If a capture has that id already,
   that one is left as it was. No other capture changes.
+- If its file is taken, that's recorded as the shelf's copy or as a spare, and no earlier file's
+  record changes. Checking the stored copy afterward, and mending it from the spare, is only tested.
 
 What recording a new name does (that `/rename` records it is only tested):
 - The member's handle gets the new name, even if an earlier build saved their captures and rulings.
@@ -265,3 +270,6 @@ A change of name rewrites no capture, so it takes about as long as a login.
 
 Each page of `/changes` works out the history of every address that has its `prefix`. With 300,000
 captures that takes 0.4 to 1 s, and the time grows with the shelf.
+
+A `prefix` with a query goes through every address that's the same up to the query. For 100,000 of
+those that takes about 0.3 s, or 5 s if they and the prefix each have hundreds of parameters.
