@@ -103,11 +103,7 @@ fn gone_from(sorted: [Sighting], last: Moment) -> Moment {
   missed_at = sorted[start].at
   is_replaced = sorted[start..count_up_to(sorted, missed_at)].any(s => s.content != sighting.absent)
   prove if sorted.is_sorted() { is_next_after(sorted, last, sorted[start]) }
-  prove if sorted.is_sorted() { is_replaced == has_file_at(sorted, missed_at) } by {
-    prove every i in 0..sorted.size {
-      (sorted[i].at == missed_at) == (start <= i < count_up_to(sorted, missed_at))
-    }
-  }
+  prove if sorted.is_sorted() { is_replaced == has_file_at(sorted, missed_at) }
 
   // A file that was replaced has to outlast its replacement's arrival. Otherwise two addresses that
   // are updated together would seem to trade every version, if one is always fetched first.
