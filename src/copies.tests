@@ -1,19 +1,11 @@
-import json
 import random
 import tasks
 import server/scenarios { anonymous, count_files_containing, kill, power_loss, Reply, start, wait }
-import ./scenes { budget, digest_of, history, march, sign_up, upload, with_server }
+import ./scenes { budget, digest_of, history, march, path_of, sign_up, upload, with_server }
 
 with scenarios
 
 fn download(bytes: Str) -> Reply { anonymous().get("/files/{digest_of(bytes)}") }
-
-// Returns where the shelf keeps its copy of the file.
-fn path_of(bytes: Str) -> Text {
-  row = scenarios.stored_rows("files").first_where(it => it.key == digest_of(bytes))
-    else panic("it was uploaded")
-  "data/blobs/{json.parse(row.value).at("blob").at("blob$").text()}"
-}
 
 // `cut` has the size that's left, `altered` the place of the byte, and `overwritten` the path of
 // another file's copy.

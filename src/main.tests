@@ -115,3 +115,16 @@ test "a duplicate that's still being checked takes none of a quota" with scenari
     expect statuses == [201, 201]
   })
 }
+
+test "a mend counts against its sender, and may go past their quota" with scenarios {
+  with_quota_of_10_bytes(() => {
+    (ann, bo) = (sign_up("ann"), sign_up("bo"))
+    _ = upload(ann, budget, january(1), "0123456789")
+    _ = upload(bo, budget, january(2), "abcde")
+    scenarios.remove_file(scenes.path_of("0123456789"))
+    expect upload(bo, budget, january(1), "0123456789").status() == 201
+    expect anonymous().get("/files/{digest_of("0123456789")}").body == "0123456789"
+    expect upload(bo, budget, january(3), "f").status() == 403
+    expect upload(ann, budget, january(3), "f").status() == 201
+  })
+}

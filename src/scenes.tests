@@ -1,6 +1,7 @@
 // The steps that scenes share. A scene runs the real server on a simulated network, disk and clock,
 // which starts on 2027-03-01 just after 09:00 UTC.
 import codec
+import json
 import sha256
 import server/scenarios { Reply, TestClient, anonymous, as_user }
 import ./main as server
@@ -55,6 +56,13 @@ pub fn upload(volunteer: TestClient, address: Str, at: Str, bytes: [u8]) -> Repl
 
 pub fn digest_of(bytes: [u8]) -> Digest {
   Digest.of(codec.hex(sha256.sha256(bytes))) else panic("it's in hex")
+}
+
+// Returns where the shelf keeps its copy of the file.
+pub fn path_of(bytes: Str) -> Text {
+  row = scenarios.stored_rows("files").first_where(it => it.key == digest_of(bytes))
+    else panic("it was uploaded")
+  "data/blobs/{json.parse(row.value).at("blob").at("blob$").text()}"
 }
 
 // `more` is added to the query.

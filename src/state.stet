@@ -364,7 +364,7 @@ pub State is saved_state.Stored {
     kept_signed = tx.keeps_rule("a ruling bears its moderator's name", is_signed)
     proved require kept_signed
 
-    // Its copy may be replaced, since that's how a damaged one is mended.
+    // A file's copy may be replaced, since that's how a damaged one is mended.
     files_stay = files.all_changes(before.files, (digest, _, now) => now?.sha256 == digest)
     kept_files = tx.keeps_rule("a file stays under its own digest for good", files_stay)
     proved require kept_files
