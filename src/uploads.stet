@@ -21,7 +21,9 @@ const max_clock_lead = 5m
 
 pub fn add_routes(edit router: http.Router<Text>) {
   router.write("POST /absences", save_absence)
-  router.with(http.Options { max_body: max_file_bytes, stream_body: true }, group => {
+
+  // `cpu` has to cover reading the largest stored copy, which lets other requests run meanwhile.
+  router.with(http.Options { max_body: max_file_bytes, stream_body: true, cpu: 30s }, group => {
     group.write_stream("POST /captures", save_file)
   })
 }
