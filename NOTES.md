@@ -92,10 +92,9 @@ None.
 - Names that differ only in case are one name. A name may look like an email address, but it's public
   like any other, and nothing shows that the address is its member's.
 - A file may have 1 GiB. A volunteer may keep 100,000 captures and 20 GiB of files, and neither is
-  ever reset. A file counts only against whoever sent the copy that's kept: its first uploader, or
-  the last to mend it. A new file past the 20 GiB gets 403 `over_quota`, but a mend may go past it.
-- An upload of a file that's on the shelf may get no answer, if the server fails or stops while it
-  checks the stored copy. Its capture is saved even so, and the server finishes the check by itself.
+  ever reset. A file counts only against whoever uploaded it first, even if another mends it. An
+  upload past the 20 GiB gets 403 `over_quota`.
+- Each upload of a file changes its `etag`, so a download that's resumed after one starts again.
 - A read of `/history` or `/dataset` is costly if the address has over 5,000 captures, or its files
   have that many anywhere. Two of those run at once, and the others wait. One gets 503 `busy` if it
   has waited 20 s, or if 100 are already under way.

@@ -65,9 +65,9 @@ then has a query keeps an address if the two are the same up to the query, and e
 is the beginning of one of the address's, in any order. So `https://p.tw/api?year=11` finds
 `https://p.tw/api?format=csv&year=115`. If it also has a fragment, the address's must begin with that.
 
-**If a download gets 503 because the shelf's copy is damaged, upload the file again.** Before an
-upload gets 200 or 201, the stored copy is read, and is replaced if it's cut short, altered or
-missing. A repeat under an `idempotency-key` mends nothing, so send a new key or none.
+**If a download gets 503 because the shelf's copy is damaged, upload the file again.** An upload
+that gets 200 or 201 has replaced the stored copy, whatever state that was in. But a repeat under an
+`idempotency-key` may mend nothing, so send a new key or none.
 
 `/dataset` offers the `periods` that apply, with a `status`:
 
@@ -160,8 +160,8 @@ What's saved, by any route:
 What an upload does, once its address, time and bytes have been read:
 - Its capture has just that address, time and content, and counts. If a capture has that id already,
   that one is left as it was. No other capture changes.
-- If its file is taken, that's recorded as the shelf's copy or as a spare, and no earlier file's
-  record changes. Checking the stored copy afterward, and mending it from the spare, is only tested.
+- Its copy is recorded as the shelf's own, and no other file's record changes. If the shelf had that
+  file already, the upload takes none of anyone's quota of bytes, and isn't refused for it.
 
 What recording a new name does (that `/rename` records it is only tested):
 - The member's handle gets the new name, even if an earlier build saved their captures and rulings.
@@ -225,9 +225,10 @@ The list of changes:
   to differ too.
 
 ## What's checked at run time
-Every write is checked against the points under "What's saved", and against three that aren't
+Every write is checked against the points under "What's saved", and against four that aren't
 proved:
 - A volunteer's captures are within the limit.
+- A file counts against the same member for good.
 - A member has only one handle, so they're one witness under all of their names.
 - A new handle isn't another member's name, so nobody takes over what an earlier build saved for them.
 
@@ -253,7 +254,7 @@ proved:
   since it writes 20 GiB.
 - That an acknowledged upload outlasts a crash, a power failure or a failing disk.
 - That an accepted upload has mended a damaged copy, even under races and faults, and that a
-  duplicate leaves a sound copy as it was, and takes no quota or lasting space.
+  duplicate spoils no download and takes no lasting space.
 - The memory that a read takes, on a few thousand captures, and that a crowd on a long history
   doesn't hold up a short one. `slow/crowds.py tmp/main` tries 400,000 captures, 100,000 moves and
   700 readers, and is run by hand.

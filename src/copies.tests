@@ -25,7 +25,8 @@ fn damage(bytes: Str, how: Damage) {
 }
 
 test "an upload mends a copy that was cut short, altered or removed" {
-  how: Damage = each(:cut(100), :altered(5_000), :removed)
+  // The last two only harm what the library stores after the file's bytes.
+  how: Damage = each(:cut(100), :altered(5_000), :removed, :cut(10_001), :altered(10_001))
   (was_running, is_resent) = (each(true, false), each(true, false))
   roads = "roads,120\n".repeat(1_000)
   with_server(() => {
@@ -56,13 +57,13 @@ test "an upload mends a copy that was cut short, altered or removed" {
 }
 
 // A file is sound from each upload of it until it's next damaged. No download meets the damage, so
-// the server has to find it by itself.
-test "an accepted upload downloads whole, and leaves a sound copy as it was" (seed: u64) {
+// the server never hears of it.
+test "an accepted upload downloads whole, and spoils no sound file" (seed: u64) {
   set_time_limit(120s)
   files: List<Text> = ["roads,120", "roads,121", "pm2.5,12\n".repeat(8_000)]
   with_server(() => {
     people = [sign_up("ann"), sign_up("bo")]
-    var rng = random.new(seed), sound_paths = Map<Text, Text>()
+    var rng = random.new(seed), sound = Set<Text>()
     for turn in 0..12 {
       file = files[rng.below(files.size)]
       match rng.below(6) {
@@ -70,23 +71,21 @@ test "an accepted upload downloads whole, and leaves a sound copy as it was" (se
           power_loss()
           start([])
         }
-        1 | 2 => if sound_paths.swap_remove(file) is not none {
+        1 | 2 => if sound.swap_remove(file) {
           place = rng.below(file.size)
           var kinds: List<Damage> = [:cut(place), :altered(place), :removed]
-          for _, other in sound_paths { kinds.push(:overwritten(other)) }
+          for other in sound { kinds.push(:overwritten(path_of(other))) }
           damage(file, kinds[rng.below(kinds.size)])
         }
         else => {
           var sender = people[rng.below(2)]
           if rng.below(2) == 0 { sender = sender.with_header("idempotency-key", "key{turn}") }
           expect upload(sender, budget, march(1 + rng.below(2)), file).status() is 200 | 201
-          _ = sound_paths.get_or_insert(file, path_of(file))
+          sound.add(file)
         }
       }
 
-      for sound, path in sound_paths {
-        expect download(sound).body == sound and path_of(sound) == path
-      }
+      for whole in sound { expect download(whole).body == whole }
     }
 
     // Neither a duplicate nor a damaged copy takes lasting space.
@@ -120,14 +119,9 @@ test "whatever fails, an accepted upload has mended its file, and none spoils a 
     _ = upload(ann, budget, march(1), "roads,120")
     if not was_sound { damage("roads,120", :cut(5)) }
     reply = simulate(() => upload(ann, budget, march(2), "roads,120"))
-    if was_sound or reply.end is :status(200 | 201) {
-      expect download("roads,120").body == "roads,120"
-    }
 
-    // An upload that got no answer may still have saved its capture, and its spare.
-    wait(2m)
-    expect scenarios.stored_rows("spares").is_empty()
-    if was_sound or scenarios.stored_rows("captures").size == 2 {
+    // An upload that got no answer may still have saved its capture.
+    if was_sound or reply.end is :status(200 | 201) or scenarios.stored_rows("captures").size == 2 {
       expect download("roads,120").body == "roads,120"
     }
   })
@@ -142,5 +136,21 @@ test "an upload isn't accepted if the disk fails before its file is mended" {
     scenarios.set_disk_fault(:error_after(syncs), optional: true)
     is_accepted = upload(ann, budget, march(2), "roads,120").end is :status(201)
     expect is_accepted == (download("roads,120").body == "roads,120")
+  })
+}
+
+test "a sound file downloads whole while duplicates replace its copy" {
+  with_server(() => {
+    ann = sign_up("ann")
+    _ = upload(ann, budget, march(1), "roads,120")
+    simulate(only: [], () => tasks.each_index(2, task => {
+      if task == 0 {
+        for _ in 0..2 {
+          expect upload(ann, budget, march(1), "roads,120").status() == 200
+        }
+      } else {
+        for _ in 0..6 { expect download("roads,120").body == "roads,120" }
+      }
+    }))
   })
 }

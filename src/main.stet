@@ -4,6 +4,7 @@
 import cores
 import settings
 import system
+import server/attachments
 import server/auth
 import server/config
 import server/http
@@ -31,7 +32,6 @@ fn add_routes(edit router: http.Router<Text>) {
   datasets.add_routes(edit router)
   files.add_routes(edit router)
   moderation.add_routes(edit router)
-  router.background(copies.settle_leftovers)
   router.health("/healthz", () => true)
 }
 
@@ -54,12 +54,15 @@ fn serve(max_bytes_per_volunteer: Size) {
 
   // Check the settings first, since opening the data may upgrade it, and that can't be undone.
   http_config.validate(host)
+
+  // The library's quota would count a file against whoever sent its latest copy.
+  unlimited = attachments.Options { max_bytes_per_owner: system.no_limit }
   quota = copies.Quota { max_bytes: max_bytes_per_volunteer }
-  options = saved_state.Options { files: quota.with_room_for_spares() }
-  with saved_state.Store = database.open(options),
+  with saved_state.Store = database.open(saved_state.Options { files: unlimited }),
       settings.Given = settings.give(quota),
       slots.Slots = slots.SlotTable.new() {
     members.add_admin_from_env("ADMIN_NAME", "ADMIN_PASSWORD", database, role: roles.admin)
+    copies.charge_earlier_files()
 
     // Up to four cores serve requests. They share what's provided above, and each has its own
     // copy of anything that's created inside this call.

@@ -42,11 +42,16 @@ test "each write is refused to those who lack its role" with scenarios {
 }
 
 // slow/quota.py fills the real quota.
-fn with_quota_of_10_bytes(scene: fn()) {
-  scenarios.run(() => {
-    serve(10)
-    0
-  }, scene)
+fn with_quota_of_10_bytes(scene: fn(), saved: [(Str, [u8])] = []) {
+  paths = saved.map(((name, _)) => "data/{name}")
+  scenarios.run(
+    () => {
+      serve(10)
+      0
+    },
+    files: List.filled_by(saved.size, i => (paths[i][..], saved[i].1)),
+    scene,
+  )
 }
 
 test "a volunteer's files may fill their quota, and no more" with scenarios {
@@ -104,7 +109,7 @@ test "two uploads at once can't share the last of a quota" with scenarios {
   })
 }
 
-test "a duplicate that's still being checked takes none of a quota" with scenarios {
+test "a duplicate that's under way takes none of a quota" with scenarios {
   with_quota_of_10_bytes(() => {
     ann = sign_up("ann")
     _ = upload(ann, budget, january(1), "123456")
@@ -116,7 +121,7 @@ test "a duplicate that's still being checked takes none of a quota" with scenari
   })
 }
 
-test "a mend counts against its sender, and may go past their quota" with scenarios {
+test "a mend takes none of its sender's quota, and gives none back" with scenarios {
   with_quota_of_10_bytes(() => {
     (ann, bo) = (sign_up("ann"), sign_up("bo"))
     _ = upload(ann, budget, january(1), "0123456789")
@@ -124,7 +129,23 @@ test "a mend counts against its sender, and may go past their quota" with scenar
     scenarios.remove_file(scenes.path_of("0123456789"))
     expect upload(bo, budget, january(1), "0123456789").status() == 201
     expect anonymous().get("/files/{digest_of("0123456789")}").body == "0123456789"
-    expect upload(bo, budget, january(3), "f").status() == 403
-    expect upload(ann, budget, january(3), "f").status() == 201
+    expect upload(bo, budget, january(3), "fghij").status() == 201
+    expect upload(ann, budget, january(3), "k").status() == 403
   })
+}
+
+// There, ann uploaded "A", and then bo uploaded "A" and "B".
+const saved_shelf = embed "named_shelf/"
+
+test "a file that an earlier build saved still counts against its first uploader" with scenarios {
+  with_quota_of_10_bytes(() => {
+    (ann, bo) = (log_in("ann"), log_in("bo"))
+    expect upload(ann, budget, january(1), "B").status() == 201
+    kill()
+    start([])
+    for (volunteer, letter) in [(ann, "x"), (bo, "y")] {
+      expect upload(volunteer, budget, january(2), letter.repeat(10)).status() == 403
+      expect upload(volunteer, budget, january(2), letter.repeat(9)).status() == 201
+    }
+  }, saved_shelf)
 }

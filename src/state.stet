@@ -10,7 +10,7 @@ import ./prefixes { Prefix }
 import ./roles
 import ./sighting { Sighting }
 
-pub const max_captures_per_volunteer = 100_000
+const max_captures_per_volunteer = 100_000
 
 // This is 1990-01-01T00:00:00Z. An earlier time is a mistake, such as a Minguo year or a clock that
 // was never set, and would put its capture at the wrong end of a history.
@@ -68,9 +68,16 @@ pub CaptureIndexes is store.Indexes<Text, Capture> {
   }
 }
 
-// An upload's copy of a file that was on the shelf already. It's only kept until the shelf's own
-// copy has been checked (see copies.stet).
-pub data Spare { file: attachments.File, uploader_id: Text }
+// Whose quota a file counts against.
+pub data Charge { member_id: Text, bytes: Size }
+
+pub data ChargeIndexes { member: store.Index<Text> }
+
+pub ChargeIndexes is store.Indexes<Text, Charge> {
+  fn add_keys(edit self, _digest: Text, charge: Charge) {
+    @member.add_amount(charge.member_id, charge.bytes)
+  }
+}
 
 pub type State {
   pub captures: store.Table<Text, Capture, store.InMemory, CaptureIndexes> = store.Table(),
@@ -78,7 +85,8 @@ pub type State {
   pub files: store.Table<Text, attachments.File> = store.Table(),
   // These are kept under their handles.
   pub bylines: store.Table<Text, Byline, store.InMemory, BylineIndexes> = store.Table(),
-  pub spares: store.Table<Text, Spare> = store.Table(),
+  // Each file has one, under its SHA-256.
+  pub charges: store.Table<Text, Charge, store.InMemory, ChargeIndexes> = store.Table(),
 }
 
 pub State is store.Tables
@@ -274,7 +282,7 @@ pub State is saved_state.Stored {
   // This runs after every change, whichever route made it. If a rule is broken, nothing is saved.
   fn rules(before: State, after: State, edit tx: Tx) {
     // A new table won't compile until it's listed here.
-    State { captures, files, bylines, spares: _ } = after
+    State { captures, files, bylines, charges } = after
 
     is_unaltered = captures.all_changes(before.captures, (_, was, now) => match (was, now) {
       (none, _) => true
@@ -368,6 +376,9 @@ pub State is saved_state.Stored {
     files_stay = files.all_changes(before.files, (digest, _, now) => now?.sha256 == digest)
     kept_files = tx.keeps_rule("a file stays under its own digest for good", files_stay)
     proved require kept_files
+
+    charges_stay = charges.all_old_rows(before.charges, _ => false)
+    tx.guard_rule("a file counts against the same member for good", charges_stay)
 
     has_file = captures.all_new_values(
       before.captures,

@@ -53,6 +53,7 @@ fn is_allowed(name: Str, make_edit: fn(edit State, People), role: Int = roles.vo
   before.captures.insert("first", absence_by(people.ann))
   before.captures.insert("discounted", discounted(absence_by(people.ann)))
   before.files.insert(digest_of("a"), attachments.fake_file("a"))
+  before.charges.insert(digest_of("a"), Charge { member_id: people.ann.id, bytes: 1 })
   var after = copy before
   make_edit(edit after, people)
   saved_state.run_rules(before, after, edit tx)
@@ -166,6 +167,13 @@ test "a file stays under its own digest for good" {
   expect not is_allowed("bo", (state, _) => state.files.insert(digest_of("c"), file))
   expect not is_allowed("bo", (state, _) => state.files.put(digest_of("a"), file))
   expect not is_allowed("bo", (state, _) => state.files.remove(digest_of("a")))
+}
+
+test "a file counts against the same member for good" {
+  expect not is_allowed("ann", (state, _) => state.charges.remove(digest_of("a")))
+  expect not is_allowed("bo", (state, people) => {
+    state.charges.put(digest_of("a"), Charge { member_id: people.bo.id, bytes: 1 })
+  })
 }
 
 fn capture_of(bytes: Str, volunteer: Member) -> Capture {

@@ -21,9 +21,7 @@ const max_clock_lead = 5m
 
 pub fn add_routes(edit router: http.Router<Text>) {
   router.write("POST /absences", save_absence)
-
-  // `cpu` has to cover reading the largest stored copy, which lets other requests run meanwhile.
-  router.with(http.Options { max_body: max_file_bytes, stream_body: true, cpu: 30s }, group => {
+  router.with(http.Options { max_body: max_file_bytes, stream_body: true }, group => {
     group.write_stream("POST /captures", save_file)
   })
 }
@@ -102,7 +100,6 @@ fn save_absence(
 
 fn save_file(caller: SignedIn<Text>, edit out: http.Stream, request: Request, query: FetchQuery) {
   fetch = read_fetch(request, query)
-  spare_id = request.audit_id()
   attachments.receive(
     request,
     uploader(caller, request, fetch),
@@ -112,17 +109,11 @@ fn save_file(caller: SignedIn<Text>, edit out: http.Stream, request: Request, qu
     database,
     (_, tx) => tx.user_id,
     (state, tx, file) => {
-      copies.keep(edit state, tx, spare_id, file)
+      copies.keep(edit state, tx, file)
       digest = Digest.of(file.sha256) else panic("a stored file's hash is in hex")
       shelve(edit state, tx, fetch, Content.file(digest))
     },
   )
-
-  // The reply is sent once this handler ends, and a failure alone wouldn't hold it back.
-  copies.settle(spare_id) catch e {
-    out.abort()
-    fail e.as_partly_done()
-  }
 }
 
 // Saves a capture, and answers 201. One that's already on the shelf is left alone, and gets 200.

@@ -60,9 +60,8 @@ def check_largest_file(volunteer):
     capture = call(connect(), 201, "POST", path, chunks, {**volunteer, "content-length": size})
     call(connect(), 413, "POST", path, None, {**volunteer, "content-length": size + 1})
 
-    # A duplicate leaves a sound copy alone, and mends one whose damage is at its very end.
+    # A duplicate mends a copy whose damage is at its very end.
     [stored] = glob.glob("data/blobs/[0-9a-f]*")
-    call(connect(), 200, "POST", path, chunks, {**volunteer, "content-length": size})
     with open(stored, "r+b") as copy:
         copy.seek(-100, os.SEEK_END)
         copy.write(bytes(16))
@@ -77,6 +76,29 @@ def check_largest_file(volunteer):
         assert reply.read(len(chunk)) == chunk
         received.update(chunk)
     assert received.hexdigest() == file["sha256"]
+
+
+def check_downloads_during_duplicates(volunteer):
+    """Each duplicate replaces the stored copy, and no download may fail for that."""
+    path, body = "/captures?" + fetch_query("https://a.tw/", 0), b"roads,120"
+    download = call(connect(), 201, "POST", path, body, volunteer)["file"]["download"]
+
+    def upload():
+        connection = connect()
+        for _ in range(500):
+            call(connection, 200, "POST", path, body, volunteer)
+
+    def fetch():
+        connection = connect()
+        while not all(writer.done() for writer in writers):
+            connection.request("GET", download)
+            assert connection.getresponse().read() == body
+
+    with ThreadPoolExecutor(12) as pool:
+        writers = [pool.submit(upload) for _ in range(4)]
+        readers = [pool.submit(fetch) for _ in range(8)]
+    for task in writers + readers:
+        task.result()
 
 
 def check_longest_history(volunteer):
@@ -219,6 +241,7 @@ server = subprocess.Popen([os.environ["PROGRAM"]], stdout=subprocess.PIPE, stder
 try:
     assert server.stdout.readline(), "the server didn't start"
     check_largest_file(join("ann"))
+    check_downloads_during_duplicates(join("al"))
     bo = join("bo")
     check_longest_history(bo)
     check_many_conflicts(join("cy"))
