@@ -161,7 +161,7 @@ What an upload does, once its address, time and bytes have been read:
 - Its capture has just that address, time and content, and counts. If a capture has that id already,
   that one is left as it was. No other capture changes.
 - Its copy is recorded as the shelf's own, and no other file's record changes. If the shelf had that
-  file already, the upload takes none of anyone's quota of bytes, and isn't refused for it.
+  file already, the upload adds nothing to the bytes that count against anyone.
 
 What recording a new name does (that `/rename` records it is only tested):
 - The member's handle gets the new name, even if an earlier build saved their captures and rulings.
