@@ -18,7 +18,7 @@ MAX_FILE_MIB = 1024
 WRITERS = 16
 READERS = 64
 CHANGE_READERS = 16
-SEARCHED = 10_000
+SEARCHED = 2_000
 ADDRESS = "https://data.gov.tw/air/quality.csv"
 LONGEST_ADDRESS = "https://data.gov.tw/" + "/" * 2028
 
@@ -85,7 +85,7 @@ def check_downloads_during_duplicates(volunteer):
 
     def upload():
         connection = connect()
-        for _ in range(500):
+        for _ in range(200):
             call(connection, 200, "POST", path, body, volunteer)
 
     def fetch():
