@@ -35,18 +35,18 @@ fn Window.shows(self, capture: Capture, content: Content) -> Bool {
 fn time_away(periods: [Period], sorted: [Sighting], index: Size, content: Content) -> Window? {
   claim (result is none) == (index + 1 == periods.size or periods[index + 1].contents.has(content))
 
-  from = try lost_at(periods, sorted, index, content)
-  Window { from, until: back_at(periods, sorted, index, content) }
+  if not is_lost(periods, index, content) { return none }
+  last = last_seen_by(sorted, content, periods[index].last_seen)
+  Window { from: gone_from(sorted, last), until: back_at(periods, sorted, index, content) }
 }
 
-// Returns when that time away began.
-pub fn lost_at(periods: [Period], sorted: [Sighting], index: Size, content: Content) -> Moment? {
-  next = try periods[index + 1..].first()
-  if next.contents.has(content) { return none }
-  gone_from(sorted, last_seen_by(sorted, content, periods[index].last_seen))
+// Whether there's a period after the one at `index`, and it lacks `content`.
+pub fn is_lost(periods: [Period], index: Size, content: Content) -> Bool {
+  periods[index + 1..].first() is some(next) and not next.contents.has(content)
 }
 
-// Returns when it ended, if it has. Going by the periods skips the sightings in between.
+// Returns when `content` was next seen after the period at `index`. Going by the periods skips the
+// sightings in between.
 fn back_at(periods: [Period], sorted: [Sighting], index: Size, content: Content) -> Moment? {
   claim if sorted.is_sorted()
       and timeline.is_in_order(periods)
@@ -90,7 +90,7 @@ fn first_seen_from(sorted: [Sighting], content: Content, start: Moment) -> Momen
 }
 
 // Returns when a file that was last seen at `last` counts as gone, by the next second's sightings.
-fn gone_from(sorted: [Sighting], last: Moment) -> Moment {
+pub fn gone_from(sorted: [Sighting], last: Moment) -> Moment {
   claim if sorted.is_sorted() {
     last < result and every next in sorted {
       if is_next_after(sorted, last, next) {

@@ -29,10 +29,13 @@ pub fn Trails.destinations(
 ) -> Destinations {
   if not moves.is_movable(state, content) { return Destinations {} }
   History { address, sightings, periods } = history
-  from = moves.lost_at(periods, sightings, index, content) else return Destinations {}
+  if not moves.is_lost(periods, index, content) { return Destinations {} }
+
   edit trail = @by_content.get_or_insert_by(content, () => trail_of(state, content))
-  until = trail.next_at(address, periods[index].last_seen)
-  trail.moves_during(Window { from, until }, limit)
+  times = trail.times.get(address) else panic("the address had the file")
+  later = times.partition_point(at => at <= periods[index].last_seen)
+  window = Window { from: moves.gone_from(sightings, times[later - 1]), until: times.get(later) }
+  trail.moves_during(window, limit)
 }
 
 fn trail_of(state: State, content: Content) -> Trail {
@@ -46,12 +49,6 @@ fn trail_of(state: State, content: Content) -> Trail {
   }
 
   Trail { times }
-}
-
-// Returns when the file was first captured at the address later than `after`, if it was.
-fn Trail.next_at(self, address: Address, after: Moment) -> Moment? {
-  times = try @times.get(address)
-  times.get(times.partition_point(at => at <= after))
 }
 
 fn Trail.moves_during(self, window: Window, limit: Size) -> Destinations {
