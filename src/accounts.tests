@@ -1,6 +1,6 @@
 import tasks
 import server/scenarios { anonymous }
-import ./scenes { budget, history, january, rule_on, sign_up, upload, with_server }
+import ./scenes { budget, history, january, march, rule_on, sign_up, upload, with_server }
 
 with scenarios
 
@@ -46,5 +46,35 @@ test "whatever name a member joined with, their captures are listed and they can
     expect rule_on(member, capture, "discount").status() == 200
     expect admin.delete("/moderators/{in_path}").status() == 204
     expect rule_on(member, capture, "restore").status() == 403
+  })
+}
+
+test "logging out ends that token, and no other" {
+  with_server(() => {
+    (first, second) = (sign_up("ann"), scenes.log_in("ann"))
+    expect first.post("/logout", "").status() == 204
+    expect upload(first, budget, march(1), "roads,120").status() == 401
+    expect upload(second, budget, march(1), "roads,120").status() == 201
+  })
+}
+
+test "a token ends if it's idle during 20 more logins" {
+  (logins, status) = each((19, 201), (20, 401))
+  with_server(() => {
+    first = sign_up("ann")
+    later = List.filled_by(logins, _ => scenes.log_in("ann"))
+    expect upload(first, budget, march(1), "roads,120").status() == status
+    expect upload(later[logins - 1], budget, march(2), "roads,120").status() == 201
+  })
+}
+
+test "a token ends after 30 days, even if it's in use" {
+  with_server(() => {
+    ann = sign_up("ann")
+    scenarios.wait(30 * 24h - 1m)
+    expect upload(ann, budget, march(1), "roads,120").status() == 201
+    scenarios.wait(2m)
+    expect upload(ann, budget, march(2), "roads,120").status() == 401
+    expect upload(scenes.log_in("ann"), budget, march(2), "roads,120").status() == 201
   })
 }

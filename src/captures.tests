@@ -1,5 +1,7 @@
 import server/scenarios { anonymous, wait }
-import ./scenes { budget, column, january, report_absence, sign_up, upload, with_server }
+import ./scenes {
+  budget, column, digest_of, january, march, report_absence, sign_up, upload, with_server,
+}
 
 with scenarios
 
@@ -42,5 +44,47 @@ test "a volunteer's captures are listed from the latest upload back" {
     expect column(anonymous().get("/volunteers/ann/captures"), "captures", "fetched_at")
       == "{january(2)} {january(1)} {january(3)}"
     expect anonymous().get("/volunteers/cy/captures").status() == 404
+  })
+}
+
+const a = "https://data.gov.tw/a.csv"
+const b = "https://data.gov.tw/b.csv"
+
+fn with_one_file_at_two_addresses(scene: fn()) {
+  with_server(() => {
+    ann = sign_up("ann")
+    for (address, day) in [(a, 3), (b, 2), (a, 1)] {
+      _ = upload(ann, address, march(day), "roads,120")
+    }
+
+    scene()
+  })
+}
+
+test "a file's captures are listed by when they were fetched, at any address" {
+  with_one_file_at_two_addresses(() => {
+    path = "/files/{digest_of("roads,120")}/captures?limit=2"
+    first = anonymous().get(path)
+    expect column(first, "captures", "address") == "{a} {b}"
+    expect column(first, "captures", "fetched_at") == "2026-03-01T02:00:00Z 2026-03-02T02:00:00Z"
+    second = anonymous().get("{path}&from={first.text_at("next")}")
+    expect column(second, "captures", "address") == a and second.json_at("next") == "null"
+    expect column(second, "captures", "fetched_at") == "2026-03-03T02:00:00Z"
+    expect anonymous().get("/files/{digest_of("roads,95")}/captures?limit=2").status() == 404
+  })
+}
+
+test "an empty prefix or from is ignored, and an unknown parameter is refused" {
+  with_one_file_at_two_addresses(() => {
+    expect anonymous().get("/addresses?prefix=&from=").body == anonymous().get("/addresses").body
+    for path in [
+      "/addresses?prefix={a}",
+      "/captures?address={a}",
+      "/dataset?address={a}&as_of=2026-03-01",
+    ] {
+      expect anonymous().get(path).status() == 200
+      refused = anonymous().get("{path}&year=115")
+      expect refused.status() == 400 and refused.text_at("error") == "unknown_parameter"
+    }
   })
 }

@@ -1,11 +1,9 @@
 import random
 import tasks
 import server/scenarios { anonymous, count_files_containing, kill, power_loss, Reply, start, wait }
-import ./scenes { budget, digest_of, history, march, path_of, sign_up, upload, with_server }
+import ./scenes { budget, get_file, history, march, path_of, sign_up, upload, with_server }
 
 with scenarios
-
-fn download(bytes: Str) -> Reply { anonymous().get("/files/{digest_of(bytes)}") }
 
 // `cut` has the size that's left, `altered` the place of the byte, and `overwritten` the path of
 // another file's copy.
@@ -35,7 +33,7 @@ test "an upload mends a copy that was cut short, altered or removed" {
     if not was_running { kill() }
     damage(roads, how)
     if not was_running { start([]) }
-    expect download(roads).status() == 503
+    expect get_file(roads).status() == 503
 
     if is_resent {
       expect upload(ann, budget, march(1), roads).status() == 200
@@ -43,10 +41,10 @@ test "an upload mends a copy that was cut short, altered or removed" {
       expect upload(bo, budget, march(2), roads).status() == 201
     }
 
-    expect download(roads).body == roads
+    expect get_file(roads).body == roads
     kill()
     start([])
-    expect download(roads).body == roads
+    expect get_file(roads).body == roads
 
     expect anonymous().get("/captures/{first.text_at("id")}").body == first.body
     expect history(budget).int_at("period_count") == 1
@@ -85,7 +83,7 @@ test "an accepted upload downloads whole, and spoils no sound file" (seed: u64) 
         }
       }
 
-      for whole in sound { expect download(whole).body == whole }
+      for whole in sound { expect get_file(whole).body == whole }
     }
 
     // Neither a duplicate nor a damaged copy takes lasting space.
@@ -102,7 +100,7 @@ test "uploads that race to mend a copy all succeed, and one of theirs is kept" {
     damage("roads,120", :cut(5))
     simulate(only: [], () => tasks.each_index(people.size, i => {
       expect upload(people[i], budget, march(2), "roads,120").status() == 201
-      expect download("roads,120").body == "roads,120"
+      expect get_file("roads,120").body == "roads,120"
     }))
 
     wait(10s)
@@ -122,7 +120,7 @@ test "whatever fails, an accepted upload has mended its file, and none spoils a 
 
     // An upload that got no answer may still have saved its capture.
     if was_sound or reply.end is :status(200 | 201) or scenarios.stored_rows("captures").size == 2 {
-      expect download("roads,120").body == "roads,120"
+      expect get_file("roads,120").body == "roads,120"
     }
   })
 }
@@ -135,7 +133,7 @@ test "an upload isn't accepted if the disk fails before its file is mended" {
     damage("roads,120", :removed)
     scenarios.set_disk_fault(:error_after(syncs), optional: true)
     is_accepted = upload(ann, budget, march(2), "roads,120").end is :status(201)
-    expect is_accepted == (download("roads,120").body == "roads,120")
+    expect is_accepted == (get_file("roads,120").body == "roads,120")
   })
 }
 
@@ -149,7 +147,7 @@ test "a sound file downloads whole while duplicates replace its copy" {
           expect upload(ann, budget, march(1), "roads,120").status() == 200
         }
       } else {
-        for _ in 0..6 { expect download("roads,120").body == "roads,120" }
+        for _ in 0..6 { expect get_file("roads,120").body == "roads,120" }
       }
     }))
   })

@@ -1,5 +1,7 @@
 import server/scenarios { anonymous, power_loss, start }
-import ./scenes { budget, digest_of, january, sign_up, upload, with_server }
+import ./scenes {
+  budget, dataset, digest_of, get_file, january, march, path_of, sign_up, upload, with_server,
+}
 
 with scenarios
 
@@ -28,5 +30,31 @@ test "a file that nobody uploaded isn't found" {
   with_server(() => {
     expect anonymous().get("/files/{digest_of("a")}").status() == 404
     expect anonymous().get("/files/a").status() == 404
+  })
+}
+
+test "a download is resumed only with the etag of the file's latest upload" {
+  with_server(() => {
+    path = upload(sign_up("ann"), budget, march(1), "roads,120").text_at("file.download")
+    ranged = anonymous().with_header("range", "bytes=6-")
+    resuming = ranged.with_header("if-range", get_file("roads,120").header("etag"))
+    rest = resuming.get(path)
+    expect rest.status() == 206 and rest.body == "120"
+    whole = ranged.get(path)
+    expect whole.status() == 200 and whole.body == "roads,120"
+
+    _ = upload(sign_up("bo"), budget, march(2), "roads,120")
+    again = resuming.get(path)
+    expect again.status() == 200 and again.body == "roads,120"
+  })
+}
+
+test "only a download notices that a stored copy is missing" {
+  with_server(() => {
+    _ = upload(sign_up("ann"), budget, march(1), "roads,120")
+    scenarios.remove_file(path_of("roads,120"))
+    expect get_file("roads,120").status() == 503
+    expect anonymous().get("/healthz").status() == 200
+    expect dataset(budget, "2026-03-01").text_at("status") == "confirmed"
   })
 }

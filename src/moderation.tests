@@ -1,7 +1,7 @@
 import tasks
-import server/scenarios { anonymous, power_loss, start }
+import server/scenarios { anonymous, power_loss, Reply, start, TestClient }
 import ./scenes {
-  budget, column, dataset, history, january, log_in, rule_on, sign_up, upload, with_server,
+  budget, column, dataset, history, january, log_in, march, rule_on, sign_up, upload, with_server,
 }
 
 with scenarios
@@ -110,5 +110,28 @@ test "a ruling that races its moderator's dismissal is saved only if it's acknow
     )
     expect dismissal.status() == 204
     expect (ruling.status(), history(budget).int_at("period_count")) is (200, 0) | (403, 1)
+  })
+}
+
+fn discount_with_reason_of(bytes: Size, moderator: TestClient, capture: Reply) -> Reply {
+  grounds = json.object().put("reason", "x".repeat(bytes)).finish()
+  moderator.post("/captures/{capture.text_at("id")}/discount", grounds)
+}
+
+test "a reason may have 2,000 bytes, and a discounted capture is listed but is no change" {
+  with_server(() => {
+    (admin, capture) = (log_in("admin"), upload(sign_up("ann"), budget, march(1), "roads,120"))
+    expect discount_with_reason_of(2_001, admin, capture).status() == 400
+    expect discount_with_reason_of(2_000, admin, capture).status() == 200
+    again = rule_on(admin, capture, "discount")
+    expect again.status() == 409 and again.text_at("error") == "already_discounted"
+
+    addresses = anonymous().get("/addresses")
+    expect column(addresses, "addresses", "address") == budget
+    expect addresses.int_at("addresses.0.capture_count") == 1
+    listed = anonymous().get("/captures?address={budget}")
+    expect column(listed, "captures", "discounted") == "true"
+    expect listed.int_at("captures.0.rulings.size") == 1
+    expect anonymous().get("/changes?event=first_captured").json_at("changes") == "[]"
   })
 }

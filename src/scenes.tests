@@ -58,6 +58,8 @@ pub fn digest_of(bytes: [u8]) -> Digest {
   Digest.of(codec.hex(sha256.sha256(bytes))) else panic("it's in hex")
 }
 
+pub fn get_file(bytes: Str) -> Reply { anonymous().get("/files/{digest_of(bytes)}") }
+
 // Returns where the shelf keeps its copy of the file.
 pub fn path_of(bytes: Str) -> Text {
   row = scenarios.stored_rows("files").first_where(it => it.key == digest_of(bytes))

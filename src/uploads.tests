@@ -1,6 +1,8 @@
 import tasks
 import server/scenarios { Reply, TestClient, anonymous, count_files_containing, kill, start, wait }
-import ./scenes { budget, january, report_absence, digest_of, sign_up, upload, with_server }
+import ./scenes {
+  budget, digest_of, get_file, january, march, report_absence, sign_up, upload, with_server,
+}
 
 with scenarios
 
@@ -221,5 +223,16 @@ test "a time before 1990, such as one with a Minguo year, is refused" {
       and scenarios.stored_rows("files").is_empty()
     expect upload(ann, budget, "1990-01-01T08:00:00+08:00", "A").status() == 201
     expect scenes.dataset(budget, "0115-03-09").text_at("status") == "no_record"
+  })
+}
+
+test "other bytes under a used idempotency key are refused, and aren't kept" {
+  with_server(() => {
+    ann = sign_up("ann").with_header("idempotency-key", "k")
+    first = upload(ann, budget, march(1), "roads,120")
+    refused = upload(ann, budget, march(1), "roads,95")
+    expect refused.status() == 409 and refused.text_at("error") == "key_reused"
+    expect get_file("roads,95").status() == 404
+    expect anonymous().get("/captures?address={budget}").json_at("captures") == "[{first.body}]"
   })
 }
