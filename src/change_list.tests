@@ -4,6 +4,7 @@ import ./scenes {
   column, digest_of, history, log_in, march, report_absence, rule_on, sign_up, upload,
   with_saved_shelf, with_server,
 }
+import ./shelves
 
 with scenarios
 
@@ -59,14 +60,10 @@ test "every change is listed, with the latest first and ties by address" {
   })
 }
 
-// The build before `/changes` wrote this data folder from the same captures. Its padding is cut
-// off.
-const saved_shelf = embed "march_shelf/"
-
 test "captures that an earlier build saved give the same reply" {
   var expected = ""
   with_shelf((_, _) => { expected = ask().body })
-  with_saved_shelf(saved_shelf, () => { expect ask().body == expected })
+  with_saved_shelf(shelves.before_changes, () => { expect ask().body == expected })
 }
 
 // Returns an address's period as `/history` has it, less the two lists that a change leaves out.

@@ -7,6 +7,7 @@ import ./scenes {
   budget, digest_of, history, january, log_in, rename, report_absence, rule_on, sign_up, upload,
   with_server,
 }
+import ./shelves
 
 // Sends each write once, so that the tests below have a working request to vary.
 fn set_up_people(name: Str) -> Customer {
@@ -134,9 +135,6 @@ test "a mend takes none of its sender's quota, and gives none back" with scenari
   })
 }
 
-// There, ann uploaded "A", and then bo uploaded "A" and "B".
-const saved_shelf = embed "named_shelf/"
-
 test "a file that an earlier build saved still counts against its first uploader" with scenarios {
   with_quota_of_10_bytes(() => {
     (ann, bo) = (log_in("ann"), log_in("bo"))
@@ -147,5 +145,5 @@ test "a file that an earlier build saved still counts against its first uploader
       expect upload(volunteer, budget, january(2), letter.repeat(10)).status() == 403
       expect upload(volunteer, budget, january(2), letter.repeat(9)).status() == 201
     }
-  }, saved_shelf)
+  }, shelves.before_rename)
 }

@@ -7,16 +7,12 @@ import ./scenes {
   column, dataset, history, log_in, march, rename, report_absence, rule_on, sign_up, upload,
   with_saved_shelf, with_server,
 }
+import ./shelves
 
 with scenarios
 
 const a = "https://data.gov.tw/a.csv"
 const b = "https://data.gov.tw/b.csv"
-
-// The build before `/rename` wrote this data folder in a scene, so its passwords work in one. Its
-// padding is cut off. There, ann uploaded under the idempotency key "first", and cy has also
-// discounted bo's capture of the 2nd and restored it.
-const saved_shelf = embed "named_shelf/"
 
 data People { admin: TestClient, ann: TestClient, bo: TestClient, cy: TestClient }
 
@@ -31,14 +27,14 @@ fn with_new_shelf(scene: fn(People)) {
   })
 }
 
-fn with_old_shelf(scene: fn(People)) {
-  with_saved_shelf(saved_shelf, () => {
+fn with_shelf_before_rename(scene: fn(People)) {
+  with_saved_shelf(shelves.before_rename, () => {
     scene(People { admin: log_in("admin"), ann: log_in("ann"), bo: log_in("bo"), cy: log_in("cy") })
   })
 }
 
 fn with_each_shelf(scene: fn(People)) {
-  if each(true, false) { with_new_shelf(scene) } else { with_old_shelf(scene) }
+  if each(true, false) { with_new_shelf(scene) } else { with_shelf_before_rename(scene) }
 }
 
 const first = "periods.0.versions.0"
@@ -110,7 +106,7 @@ test "a moderator's rulings and role go with their new name" {
 }
 
 test "a ruling that an earlier build saved shows its moderator's new name" {
-  with_old_shelf(People { cy, .. } => {
+  with_shelf_before_rename(People { cy, .. } => {
     expect column(capture_in(first, 1), "rulings", "moderator") == "cy cy"
     _ = rename(cy, "小明")
     expect column(capture_in(first, 1), "rulings", "moderator") == "小明 小明"
@@ -264,7 +260,7 @@ test "when two members and a newcomer ask for a name at once, one of them gets i
 }
 
 test "uploads that race with two changes of name all end up under the one that stands" {
-  with_old_shelf(People { ann, .. } => {
+  with_shelf_before_rename(People { ann, .. } => {
     statuses = simulate(only: [], () => tasks.map([1, 3, 4, 5], turn => match turn {
       4 => rename(ann, "mei").status()
       5 => rename(ann, "zoe").status()
@@ -279,7 +275,7 @@ test "uploads that race with two changes of name all end up under the one that s
 }
 
 test "whatever fails, an account and its captures have the same name" {
-  with_old_shelf(People { ann, .. } => {
+  with_shelf_before_rename(People { ann, .. } => {
     reply = simulate(() => rename(ann, "mei"))
     scenarios.power_loss()
     start([])
@@ -326,7 +322,7 @@ test "a repeat doesn't show a name that was held only for a while" {
 }
 
 test "nor does a repeat of an upload that an earlier build answered" {
-  with_old_shelf(People { ann, .. } => {
+  with_shelf_before_rename(People { ann, .. } => {
     expect upload(with_key(ann, "first"), a, march(1), "A").status() == 201
     _ = rename(ann, "mei")
     expect upload(with_key(ann, "first"), a, march(1), "A").text_at("volunteer") == "mei"

@@ -1,20 +1,17 @@
-// old_shelf/ is the data folder of an earlier build, less its padding. That build took addresses
-// with keys, and only saw conflicts within one second. These captures are from 1 March 2026:
-// - ann got "A" from `keyed` at 10:00:00.
-// - ann got "A" from the budget at 10:00:00, and bo got "B" at 10:00:20. Its copy is damaged.
+// What's answered on a shelf that an earlier build saved. shelves.tests says what it holds.
 import server/scenarios { anonymous }
 import ./scenes {
   budget, column, dataset, digest_of, history, log_in, march, rule_on, sign_up, upload,
   with_saved_shelf,
 }
+import ./shelves
 
 with scenarios
 
-const saved = embed "old_shelf/"
 const keyed = "https://data.gov.tw/old?api_key=K"
 
 test "a capture that was saved with a key can still be read, and ruled on" {
-  with_saved_shelf(saved, () => {
+  with_saved_shelf(shelves.before_key_check, () => {
     id = history(keyed).text_at("periods.0.versions.0.sightings.0.capture")
     capture = anonymous().get("/captures/{id}")
     expect capture.text_at("address") == keyed and capture.text_at("volunteer") == "ann"
@@ -28,14 +25,14 @@ test "a capture that was saved with a key can still be read, and ruled on" {
 }
 
 test "captures that were saved as a change are shown as a conflict" {
-  with_saved_shelf(saved, () => {
+  with_saved_shelf(shelves.before_key_check, () => {
     expect column(history(budget), "periods", "event") == "conflicted"
     expect dataset(budget, "2026-03-20").text_at("status") == "conflicting"
   })
 }
 
 test "a damaged copy that an earlier build stored is mended" {
-  with_saved_shelf(saved, () => {
+  with_saved_shelf(shelves.before_key_check, () => {
     expect anonymous().get("/files/{digest_of("B")}").status() == 503
     expect upload(sign_up("cy"), budget, march(2), "B").status() == 201
     expect anonymous().get("/files/{digest_of("B")}").body == "B"

@@ -1,17 +1,12 @@
-// lax_shelf/ is the data folder of an earlier build, less its padding. That build dropped every
-// fragment, and took times back to the year 0. There, ann got:
-// - "A" from `routed` on 1 March 2026, under the idempotency key "first".
-// - "B" from https://data.gov.tw/a.csv at 0115-03-09T10:00:00+08:00.
-// - "c" from the budget at 1970-01-01T00:00:00Z, "b" at 1969-12-31T23:59:59.999Z, and "a" at
-//   0000-01-01T00:00:00Z.
+// What's answered on a shelf that an earlier build saved. shelves.tests says what it holds.
 import server/scenarios { anonymous }
 import ./scenes {
   budget, column, dataset, digest_of, history, log_in, march, rename, upload, with_saved_shelf,
 }
+import ./shelves
 
 with scenarios
 
-const saved = embed "lax_shelf/"
 const routed = "https://t.tw/#/d?id=1"
 
 // Compares one of ann's captures with what that build answered, which had these parts.
@@ -28,7 +23,7 @@ fn check_as_before(id: Str, url: Str, given: Str, fetched_at: Str, file: Str, up
 
 test "a capture that was saved without its fragment keeps the address that it has" {
   (id, site) = ("3b62593ff206b54aec014f581e7a79c9", "https://t.tw/")
-  with_saved_shelf(saved, () => {
+  with_saved_shelf(shelves.before_fragments, () => {
     expect history(routed).int_at("period_count") == 0
     again = upload(log_in("ann"), routed, march(1), "A")
     expect again.status() == 201 and again.text_at("address") == routed
@@ -39,7 +34,7 @@ test "a capture that was saved without its fragment keeps the address that it ha
 }
 
 test "a repeat of that upload under its key shows no old name" {
-  with_saved_shelf(saved, () => {
+  with_saved_shelf(shelves.before_fragments, () => {
     ann = log_in("ann")
     with_key = ann.with_header("idempotency-key", "first")
     expect upload(with_key, routed, march(1), "A").text_at("address") == "https://t.tw/"
@@ -50,7 +45,7 @@ test "a repeat of that upload under its key shows no old name" {
 
 test "a capture that was saved with a Minguo year still counts, and can be discounted" {
   (id, url) = ("70b55e506ad3ae63dfa21ee4de375a77", "https://data.gov.tw/a.csv")
-  with_saved_shelf(saved, () => {
+  with_saved_shelf(shelves.before_fragments, () => {
     check_as_before(id, url, url, "0115-03-09T02:00:00Z", "B", "2027-03-01T09:00:00.118Z")
     reply = dataset(url, "0115-03-09")
     expect reply.text_at("status") == "confirmed" and reply.text_at("file.sha256") == digest_of("B")
@@ -61,7 +56,7 @@ test "a capture that was saved with a Minguo year still counts, and can be disco
 }
 
 test "times before 1970, and back to the year 0, keep their order and their days" {
-  with_saved_shelf(saved, () => {
+  with_saved_shelf(shelves.before_fragments, () => {
     expect upload(log_in("ann"), budget, "0000-01-01T00:00:00+08:00", "d").status() == 400
 
     expect column(history(budget), "periods", "first_seen")
