@@ -1,8 +1,8 @@
 import tasks
 import server/scenarios { Reply, anonymous }
 import ./scenes {
-  budget, column, dataset, digest_of, history, january, log_in, report_absence, rule_on, sign_up,
-  upload, with_server,
+  budget, column, dataset, digest_of, history, january, log_in, march, report_absence, rule_on,
+  sign_up, upload, with_server,
 }
 
 with scenarios
@@ -198,9 +198,6 @@ test "an uncertain answer comes in pages that stay within the date" {
   })
 }
 
-// A time in Taiwan, on a day of March 2026.
-fn march(day: Int, clock: Str) -> Text { "2026-03-{day.zero_pad(2)}T{clock}+08:00" }
-
 fn clock_in_taiwan(timestamp: Str) -> Text {
   at = time.parse(timestamp) else panic("it's a time")
   Text("{at + 8h}"[11..19])
@@ -326,18 +323,18 @@ test "datasets that differ only in a fragment's route have histories of their ow
   (first, second) = ("https://t.tw/#/d?id=1", "https://t.tw/#/d?id=2")
   with_server(() => {
     ann = sign_up("ann")
-    _ = upload(ann, first, scenes.march(1), "A")
-    _ = upload(ann, second, scenes.march(9), "B")
+    _ = upload(ann, first, march(1), "A")
+    _ = upload(ann, second, march(9), "B")
     for (url, status, file) in [(first, "last_seen", "A"), (second, "confirmed", "B")] {
       reply = dataset(url, "2026-03-09")
       expect reply.text_at("status") == status and reply.text_at("file.sha256") == digest_of(file)
     }
 
     expect column(anonymous().get("/addresses"), "addresses", "address") == "{first} {second}"
-    expect upload(ann, "https://t.tw/#!/%7ed", scenes.march(1), "A").text_at("address")
+    expect upload(ann, "https://t.tw/#!/%7ed", march(1), "A").text_at("address")
       == "https://t.tw/#!/~d"
-    expect upload(ann, "{budget}#top", scenes.march(1), "A").text_at("address") == budget
-    refused = upload(ann, "https://t.tw/#/d?api_key=X", scenes.march(1), "A")
+    expect upload(ann, "{budget}#top", march(1), "A").text_at("address") == budget
+    refused = upload(ann, "https://t.tw/#/d?api_key=X", march(1), "A")
     expect refused.status() == 400 and refused.text_at("error") == "has_key"
   })
 }

@@ -44,15 +44,10 @@ test "each write is refused to those who lack its role" with scenarios {
 
 // slow/quota.py fills the real quota.
 fn with_quota_of_10_bytes(scene: fn(), saved: [(Str, [u8])] = []) {
-  paths = saved.map(((name, _)) => "data/{name}")
-  scenarios.run(
-    () => {
-      serve(10)
-      0
-    },
-    files: List.filled_by(saved.size, i => (paths[i][..], saved[i].1)),
-    scene,
-  )
+  scenes.with_main(() => {
+    serve(10)
+    0
+  }, saved, scene)
 }
 
 test "a volunteer's files may fill their quota, and no more" with scenarios {

@@ -11,11 +11,14 @@ pub const budget = "https://data.gov.tw/budget.csv"
 
 pub fn with_server(scene: fn()) { with_saved_shelf([], scene) }
 
-// `saved` has the files of a data folder.
-pub fn with_saved_shelf(saved: [(Str, [u8])], scene: fn()) {
+// `saved` has the files of a data folder, as in shelves.tests.
+pub fn with_saved_shelf(saved: [(Str, [u8])], scene: fn()) { with_main(server.main, saved, scene) }
+
+// The same, for a server that's started in another way.
+pub fn with_main(main: concurrent fn() -> u8, saved: [(Str, [u8])], scene: fn()) {
   paths = saved.map(((name, _)) => "data/{name}")
   scenarios.run(
-    server.main,
+    main,
     settings: ["ADMIN_NAME=admin", "ADMIN_PASSWORD=admin long phrase"],
     files: List.filled_by(saved.size, i => (paths[i][..], saved[i].1)),
     scene,
@@ -37,6 +40,7 @@ pub fn rename(member: TestClient, name: Str) -> Reply {
   member.post("/rename", "name={name.percent_encode()}&password={member.name}+long+phrase", :form)
 }
 
+// A time in Taiwan, on a day of March 2026.
 pub fn march(day: Int, time: Str = "10:00:00") -> Text { "2026-03-{day.zero_pad(2)}T{time}+08:00" }
 
 // 10:00 in Taiwan, on a day of January 2027.
