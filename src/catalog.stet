@@ -2,6 +2,7 @@
 import json { Json }
 import server/http { Anyone, Request }
 import server/verbs { Verbs }
+import ./address_walk
 import ./datasets
 import ./inputs { PageSize }
 import ./turns
@@ -24,7 +25,7 @@ fn list(_: Anyone, request: Request, query: CatalogQuery) -> CatalogPage {
   prefix = inputs.prefix_in(query.prefix)
   turns.read_addresses(request, prefix, state => {
     var addresses = List<Entry>(), last = query.from
-    while state.next_kept(prefix, last) is some(found) {
+    while address_walk.next_kept(state, prefix, last) is some(found) {
       if addresses.size == query.limit { return CatalogPage { addresses, next: last } }
       address = found.url
       capture_count = state.captures.all_by(it => it.address).under(address).count()

@@ -1,4 +1,7 @@
-// The stored data, and the rules that it follows. All of it is public, except for handles.
+// The stored data, and the rules that it follows. All of it is public, except for the handles that
+// handles.stet explains.
+part handles
+
 import codec
 import json
 import sha256
@@ -6,7 +9,6 @@ import server/attachments
 import server/saved_state { Tx }
 import server/store
 import ./address { Address }
-import ./prefixes { Prefix }
 import ./roles
 import ./sighting { Sighting }
 
@@ -19,9 +21,7 @@ pub const earliest_fetch = Moment.from_seconds(631_152_000)
 pub type Reason = Text
   where 1 <= it.size <= 2_000 and not it.is_blank(), "must have 1 to 2,000 bytes"
 
-// Captures and rulings are saved under their member's *handle*, which never changes. A byline says
-// whose a handle is, and what name to show for it. A handle is usually the name that its member
-// first had, so a reply has to show `State.name_of` it, and never the handle itself.
+// Whose a handle is, and what name to show for it.
 pub data Byline { member_id: Text, name: Text, was_renamed: Bool = false }
 
 pub data BylineIndexes { member: store.Index<Text> }
@@ -98,66 +98,6 @@ pub fn State.file(self, digest: Str) -> attachments.File {
   @files.get(digest) else panic("a capture's file is on the shelf")
 }
 
-// Earlier builds saved no bylines, so a handle that has none is still its member's name.
-pub fn State.name_of(self, handle: Str) -> Text { @bylines.get(handle)?.name else handle }
-
-// Returns whether the capture's uploader, or anyone who has ruled on it, has ever changed their
-// name.
-pub fn State.has_renamed_member(self, capture: Capture) -> Bool {
-  @was_renamed(capture.sighting.volunteer)
-    or capture.rulings.any(ruling => @was_renamed(ruling.moderator))
-}
-
-fn State.was_renamed(self, handle: Str) -> Bool { @bylines.get(handle)?.was_renamed else false }
-
-pub spec fn State.is_handle_of(self, handle: Str, member_id: Str) -> Bool {
-  @bylines.row(handle) is some(byline) and byline.member_id == member_id
-}
-
-// Returns the member's handle, and sees that it's shown as `name`.
-pub fn State.sign(edit self, member_id: Str, name: Str) -> Text {
-  claim @is_handle_of(result, member_id), @name_of(result) == name
-  claim every handle: Text {
-    if (old self).is_handle_of(handle, member_id) { handle == result }
-  }
-
-  claim (old self).is_handle_of(result, member_id) or (old @bylines).row(result) is none
-  claim @bylines.differs_only_at(old @bylines, result)
-
-  byline = Byline { member_id, name }
-  if @bylines.find(it => it.member, member_id) is some((handle, earlier)) {
-    if earlier.name != name { @bylines.put(handle, Byline { ..byline, was_renamed: true }) }
-    return handle
-  }
-
-  // The name may be the handle of someone who had it before. No name has a slash without an @.
-  handle: Text = if @bylines.has(name) { "/{member_id}" } else { name }
-  @bylines.insert(handle, byline)
-  handle
-}
-
-pub fn State.rename(edit self, member_id: Str, old_name: Str, name: Str) {
-  claim every handle: Text {
-    if (old self).is_handle_of(handle, member_id) { @name_of(handle) == name }
-  }
-
-  // The harm: the old name stays on what an earlier build saved, or someone else's name changes.
-  claim if (old @bylines).row(old_name) is none
-      and every handle: Text { not (old self).is_handle_of(handle, member_id) } {
-    @name_of(old_name) == name
-  }
-
-  claim every handle: Text {
-    @is_handle_of(handle, member_id) or @name_of(handle) == (old self).name_of(handle)
-  }
-
-  claim identical(@captures, old @captures), identical(@files, old @files)
-
-  // A member with no byline yet may still have captures and rulings under the old name.
-  _ = @sign(member_id, old_name)
-  _ = @sign(member_id, name)
-}
-
 // Whether a capture that isn't discounted says that this was seen at the address.
 pub spec fn State.counts(self, address: Address, seen: Sighting) -> Bool {
   any id: Text {
@@ -207,62 +147,6 @@ pub fn State.sightings_at(self, address: Address) -> List<Sighting> {
   }
 
   found
-}
-
-// Returns the first address after `last` that the prefix keeps, and that has any captures.
-pub fn State.next_kept(self, prefix: Prefix, last: Str?) -> Address? {
-  claim if result is some(next) { prefix.keeps(next) and not is_passed(next, last) }
-  claim every id: Text {
-    if @captures.row(id) is some(c) and prefix.keeps(c.address) and not is_passed(c.address, last) {
-      result is some(next) and next.url <= c.address.url
-    }
-  }
-
-  var found = try @address_after(prefix.start, last)
-  while not prefix.keeps(found) { found = try @address_after(prefix.start, found.url) }
-  found
-}
-
-// Returns the first address after `last` that begins with `prefix` and has any captures. This skips
-// all of the captures of `last` in one step, however many there are.
-fn State.address_after(self, prefix: Str, last: Str?) -> Address? {
-  claim if result is some(next) { next.url.starts_with(prefix) and not is_passed(next, last) }
-  claim every id: Text {
-    if @captures.row(id) is some(c)
-        and c.address.url.starts_with(prefix)
-        and not is_passed(c.address, last) {
-      result is some(next) and next.url <= c.address.url
-    }
-  }
-
-  // A proof doesn't know which rows `with_prefix` keeps.
-  var rows = @captures.all_by(it => it.address).from(prefix)
-  if last is some(url) { rows = rows.after(url) }
-  first = rows.limit(1).values().first()?.address
-  prove every id: Text {
-    if @captures.row(id) is some(c)
-        and c.address.url.starts_with(prefix)
-        and not is_passed(c.address, last) {
-      first is some(next) and next.url <= c.address.url and next.url.starts_with(prefix)
-    }
-  } by {
-    if @captures.row(id) is some(c) {
-      prefix_is_a_range(prefix, c.address.url, c.address.url)
-      if first is some(next) { prefix_is_a_range(prefix, next.url, c.address.url) }
-    }
-  }
-
-  next = try first
-  if next.url.starts_with(prefix) { next } else { none }
-}
-
-pub spec fn is_passed(address: Address, last: Str?) -> Bool {
-  last is some(url) and address.url <= url
-}
-
-proof fn prefix_is_a_range(prefix: Str, between: Str, url: Str) {
-  claim if url.starts_with(prefix) { prefix <= url }
-  claim if url.starts_with(prefix) and prefix <= between <= url { between.starts_with(prefix) }
 }
 
 // Returns true if `now` is `was` with nothing changed but rulings added to the end.

@@ -1,10 +1,11 @@
 // Goes through the whole shelf for a page of changes.
 import ./address { Address }
+import ./address_walk { is_passed }
 import ./changes { Filter }
 import ./events { Event }
 import ./inputs { PageSize }
 import ./position { order_of, Position }
-import ./state { is_passed, State }
+import ./state { State }
 import ./timeline
 import ./views { History }
 
@@ -140,7 +141,7 @@ fn first_changes(state: State, filter: Filter, from: Position?, limit: Size) -> 
   }
 
   var listed = List<Change>(), last: Text? = none
-  while state.next_kept(filter.prefix, last) is some(address) {
+  while address_walk.next_kept(state, filter.prefix, last) is some(address) {
     invariant every change in listed {
       change.source.history == views.history_of(state, change.source.history.address)
         and belongs(change, filter, from)
