@@ -1,6 +1,6 @@
-// The stored data, and the rules that it follows. All of it is public, except for the handles that
-// handles.stet explains.
-part handles
+// The stored data. All of it is public, except for the handles that handles.stet explains.
+// state_rules.stet says how it may change.
+part handles, state_rules
 
 import codec
 import json
@@ -147,141 +147,4 @@ pub fn State.sightings_at(self, address: Address) -> List<Sighting> {
   }
 
   found
-}
-
-// Returns true if `now` is `was` with nothing changed but rulings added to the end.
-fn only_adds_rulings(was: Capture, now: Capture) -> Bool {
-  Capture { ..now, rulings: was.rulings } == was
-    and now.rulings.first_items(was.rulings.size) == was.rulings
-}
-
-fn is_of(byline: Byline?, member_id: Str, name: Str?) -> Bool {
-  byline is some(found) and found.member_id == member_id and name == found.name
-}
-
-pub State is saved_state.Stored {
-  keeps_members = true
-  keeps_files = true
-
-  // This runs after every change, whichever route made it. If a rule is broken, nothing is saved.
-  fn rules(before: State, after: State, edit tx: Tx) {
-    // A new table won't compile until it's listed here.
-    State { captures, files, bylines, charges } = after
-
-    is_unaltered = captures.all_changes(before.captures, (_, was, now) => match (was, now) {
-      (none, _) => true
-      (some(_), none) => false
-      (some(earlier), some(later)) => only_adds_rulings(earlier, later)
-    })
-
-    kept_unaltered =
-      tx.keeps_rule("a capture and its rulings are never altered or removed", is_unaltered)
-    proved require kept_unaltered
-
-    is_own =
-      captures.all_new_values(before.captures, row => row.uploader_id, id => id == tx.user_id)
-    kept_own = tx.keeps_rule("a capture belongs to the member who uploaded it", is_own)
-    proved require kept_own
-
-    // Witnesses are told apart by handle, and the index lets a member have only one.
-    own_name = tx.members.get(tx.user_id)?.name
-    handles_stay = bylines.all_changes(before.bylines, (_, was, now) => {
-      was is none or now?.member_id == was?.member_id
-    })
-
-    kept_handles = tx.keeps_rule("a handle stays with its member for good", handles_stay)
-    proved require kept_handles
-
-    named_by_self =
-      bylines.all_changes(before.bylines, (_, _, now) => is_of(now, tx.user_id, own_name))
-    kept_named = tx.keeps_rule("only its member sets a byline, to their own name", named_by_self)
-    proved require kept_named
-
-    // A member with no byline may have captures under their name, from an earlier build. This rule
-    // rests on the library's keeping names apart, so it isn't one to prove.
-    takes_no_name = bylines.all_changes(before.bylines, (handle, was, _) => {
-      was is not none or (tx.members.any_by_name(handle)?.id else tx.user_id) == tx.user_id
-    })
-
-    tx.guard_rule("a new handle isn't another member's name", takes_no_name)
-
-    in_own_name = captures.all_new_values(
-      before.captures,
-      row => row.sighting.volunteer,
-      handle => is_of(bylines.get(handle), tx.user_id, own_name),
-    )
-    kept_own_name = tx.keeps_rule("a capture bears its uploader's name", in_own_name)
-    proved require kept_own_name
-
-    // Under a second id, a report that was discounted would count again.
-    is_filed = captures.all_changes(before.captures, (id, was, now) => match (was, now) {
-      (none, some(capture)) => id == capture_id(capture.address, capture.sighting)
-      else => true
-    })
-
-    kept_filed = tx.keeps_rule("a report is only ever saved under one id", is_filed)
-    proved require kept_filed
-
-    // An older capture may have a key, and can still be ruled on.
-    is_keyless = captures.all_new_values(
-      before.captures,
-      row => row.address_as_given,
-      given => address.key_name_in(given) is none,
-    )
-    kept_keyless = tx.keeps_rule("a new capture's address has no key", is_keyless)
-    proved require kept_keyless
-
-    // An older capture may be from before then, and still counts.
-    is_recent =
-      captures.all_new_values(before.captures, row => row.sighting.at, at => at >= earliest_fetch)
-    kept_recent = tx.keeps_rule("a new capture is from 1990 or later", is_recent)
-    proved require kept_recent
-
-    by_moderator = captures.all_new_values(
-      before.captures,
-      row => row.rulings.size,
-      count => count == 0 or tx.role >= roles.moderator,
-    )
-    kept_by_moderator = tx.keeps_rule("only a moderator rules on a capture", by_moderator)
-    proved require kept_by_moderator
-
-    is_signed = captures.all_changes(before.captures, (_, was, now) => {
-      capture = now else return true
-      earlier = min(was?.rulings.size else 0, capture.rulings.size)
-      capture.rulings[earlier..].all(
-        ruling => is_of(bylines.get(ruling.moderator), tx.user_id, own_name)
-      )
-    })
-
-    kept_signed = tx.keeps_rule("a ruling bears its moderator's name", is_signed)
-    proved require kept_signed
-
-    // A file's copy may be replaced, since that's how a damaged one is mended.
-    files_stay = files.all_changes(before.files, (digest, _, now) => now?.sha256 == digest)
-    kept_files = tx.keeps_rule("a file stays under its own digest for good", files_stay)
-    proved require kept_files
-
-    charges_stay = charges.all_old_rows(before.charges, _ => false)
-    tx.guard_rule("a file counts against the same member for good", charges_stay)
-
-    has_file = captures.all_new_values(
-      before.captures,
-      row => row.sighting.content,
-      content => if content.digest() is some(digest) { files.has(digest) } else { true },
-    )
-    kept_has_file = tx.keeps_rule("a capture's file is on the shelf", has_file)
-    proved require kept_has_file
-
-    // A request may break this rule, so it isn't one to prove. It gets 409 with the message.
-    within_quota = captures.all_new_values(
-      before.captures,
-      row => row.uploader_id,
-      id => captures.all_by(it => it.uploader).under(id).count() <= max_captures_per_volunteer,
-    )
-    tx.guard_rule(
-      "a volunteer's captures fit their quota",
-      within_quota,
-      message: "You have too many captures.",
-    )
-  }
 }
