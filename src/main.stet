@@ -4,7 +4,6 @@
 import cores
 import settings
 import system
-import server/attachments
 import server/auth
 import server/config
 import server/http
@@ -15,10 +14,10 @@ import ./accounts
 import ./captures
 import ./catalog
 import ./change_list
-import ./copies
 import ./datasets
 import ./files
 import ./moderation
+import ./quotas { Quotas }
 import ./roles
 import ./state { database }
 import ./uploads
@@ -39,10 +38,10 @@ fn sign_in(request: http.SignInRequest) -> auth.SignIn<Text> {
   members.identify_caller(request, database.members())
 }
 
-fn main() { serve(uploads.max_bytes_per_volunteer) }
+fn main() { serve(Quotas {}) }
 
 // HOSTS lists the names that the server answers to, and DATA is the folder for its data.
-fn serve(max_bytes_per_volunteer: Size) {
+pub fn serve(per_volunteer: Quotas) {
   system.private_file_modes()  // so that this machine's other users can't read what it saves
   host = settings.host("HOST") else "127.0.0.1"
   port = settings.port("PORT") else 8080
@@ -55,14 +54,11 @@ fn serve(max_bytes_per_volunteer: Size) {
   // Check the settings first, since opening the data may upgrade it, and that can't be undone.
   http_config.validate(host)
 
-  // The library's quota would count a file against whoever sent its latest copy.
-  unlimited = attachments.Options { max_bytes_per_owner: system.no_limit }
-  quota = copies.Quota { max_bytes: max_bytes_per_volunteer }
-  with saved_state.Store = database.open(saved_state.Options { files: unlimited }),
-      settings.Given = settings.give(quota),
+  with saved_state.Store = database.open(saved_state.Options { files: quotas.file_options }),
+      settings.Given = settings.give(per_volunteer),
       slots.Slots = slots.SlotTable.new() {
     members.add_admin_from_env("ADMIN_NAME", "ADMIN_PASSWORD", database, role: roles.admin)
-    copies.charge_earlier_files()
+    quotas.charge_earlier_files()
 
     // Up to four cores serve requests. They share what's provided above, and each has its own
     // copy of anything that's created inside this call.

@@ -9,10 +9,9 @@ import server/attachments
 import server/saved_state { Tx }
 import server/store
 import ./address { Address }
+import ./quotas
 import ./roles
 import ./sighting { Sighting }
-
-const max_captures_per_volunteer = 100_000
 
 // This is 1990-01-01T00:00:00Z. An earlier time is a mistake, such as a Minguo year or a clock that
 // was never set, and would put its capture at the wrong end of a history.

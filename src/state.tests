@@ -1,9 +1,12 @@
 // These tests break each rule in `State.rules` on purpose. The routes never do, so nothing else
 // would notice if a rule were weakened or removed.
+import settings
 import server/members { Member }
 import ./samples { Found, seen, Volunteer }
 import ./scenes { digest_of }
 import ./sighting { Content }
+
+with settings.Given = settings.give(quotas.Quotas { max_bytes: 10 })
 
 fn address_of(url: Str) -> Address { address.parse(url) else panic("it's valid") }
 
@@ -161,12 +164,42 @@ test "reports that differ in any part have different ids" {
 expect capture_id(address_of("https://a.tw/"), seen(1, :nothing))
   == "d2fe21bc2cc27553b3407d701f2947fb"
 
+// Saves a file and a charge for it, without any of a route's checks.
+fn add_file(edit state: State, digest: Str, bytes: Str, payer: Member, charged: Size) {
+  state.files.insert(digest, attachments.fake_file(bytes))
+  state.charges.insert(digest, Charge { member_id: payer.id, bytes: charged })
+}
+
 test "a file stays under its own digest for good" {
+  expect is_allowed(
+    "bo",
+    (state, people) => add_file(edit state, digest_of("b"), "b", people.bo, 1),
+  )
+  expect not is_allowed(
+    "bo",
+    (state, people) => add_file(edit state, digest_of("c"), "b", people.bo, 1),
+  )
+
   file = attachments.fake_file("b")
-  expect is_allowed("bo", (state, _) => state.files.insert(digest_of("b"), file))
-  expect not is_allowed("bo", (state, _) => state.files.insert(digest_of("c"), file))
   expect not is_allowed("bo", (state, _) => state.files.put(digest_of("a"), file))
   expect not is_allowed("bo", (state, _) => state.files.remove(digest_of("a")))
+}
+
+test "a new file counts in full against the member who saved it" {
+  digest = digest_of("bb")
+  expect is_allowed("bo", (state, people) => add_file(edit state, digest, "bb", people.bo, 2))
+  expect not is_allowed("bo", (state, _) => state.files.insert(digest, attachments.fake_file("bb")))
+  expect not is_allowed("bo", (state, people) => add_file(edit state, digest, "bb", people.bo, 1))
+  expect not is_allowed("bo", (state, people) => add_file(edit state, digest, "bb", people.ann, 2))
+}
+
+test "a new file fits its volunteer's quota" {
+  // Ann has used one byte of her ten.
+  (size, fits) = each((9, true), (10, false))
+  bytes = "b".repeat(size)
+  expect is_allowed("ann", (state, people) => {
+    add_file(edit state, digest_of(bytes), bytes, people.ann, size)
+  }) == fits
 }
 
 test "a file counts against the same member for good" {

@@ -13,7 +13,7 @@ pub State is saved_state.Stored {
     capture_rules(before, after, edit tx)
     name_rules(before, after, edit tx)
     file_rules(before, after, edit tx)
-    quota_rules(before, after, edit tx)
+    quotas.store_rules(before, after, edit tx)
   }
 }
 
@@ -155,24 +155,4 @@ inline fn file_rules(before: State, after: State, edit tx: Tx) {
     ),
   )
   proved require has_file
-}
-
-inline fn quota_rules(before: State, after: State, edit tx: Tx) {
-  State { captures, charges, .. } = after
-
-  tx.guard_rule(
-    "a file counts against the same member for good",
-    charges.all_old_rows(before.charges, _ => false),
-  )
-
-  // A request may break this rule, so it isn't one to prove. It gets 409 with the message.
-  tx.guard_rule(
-    "a volunteer's captures fit their quota",
-    captures.all_new_values(
-      before.captures,
-      row => row.uploader_id,
-      id => captures.all_by(it => it.uploader).under(id).count() <= max_captures_per_volunteer,
-    ),
-    message: "You have too many captures.",
-  )
 }

@@ -14,7 +14,6 @@ import ./sighting { Content, Digest, Sighting }
 import ./state { Capture, capture_id, database, earliest_fetch, State }
 
 const max_file_bytes = 1 << 30
-pub const max_bytes_per_volunteer = 20 << 30
 
 // How far ahead of ours a volunteer's clock may be.
 const max_clock_lead = 5m
