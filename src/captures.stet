@@ -33,9 +33,9 @@ pub CaptureView is Json { writes_null = true }
 data RulingView is Json { discounted: Bool, reason: Text, moderator: Text, at: Timestamp }
 
 pub fn view(state: State, id: Str, capture: Capture) -> CaptureView {
-  claim result.volunteer == state.name_of(capture.sighting.volunteer)
+  claim result.volunteer == state.name_of(capture.sighting.handle)
   claim result.rulings.size == capture.rulings.size and every i in 0..capture.rulings.size {
-    result.rulings[i].moderator == state.name_of(capture.rulings[i].moderator)
+    result.rulings[i].moderator == state.name_of(capture.rulings[i].handle)
   }
 
   CaptureView {
@@ -44,13 +44,13 @@ pub fn view(state: State, id: Str, capture: Capture) -> CaptureView {
     address_as_given: capture.address_as_given,
     fetched_at: Timestamp.of(capture.sighting.at),
     file: views.file_view(state, capture.sighting.content),
-    volunteer: state.name_of(capture.sighting.volunteer),
+    volunteer: state.name_of(capture.sighting.handle),
     uploaded_at: Timestamp.of(capture.uploaded_at),
     discounted: capture.is_discounted(),
     rulings: capture.rulings.map(ruling => RulingView {
       discounted: ruling.discounts,
       reason: ruling.reason,
-      moderator: state.name_of(ruling.moderator),
+      moderator: state.name_of(ruling.handle),
       at: Timestamp.of(ruling.at),
     }),
   }

@@ -7,9 +7,7 @@ const window = 300s
 pub spec fn clash(one: Sighting, other: Sighting) -> Bool {
   one.content != other.content
     and (one.at == other.at
-      or (one.volunteer != other.volunteer
-        and one.at - other.at <= 300s
-        and other.at - one.at <= 300s))
+      or (one.handle != other.handle and one.at - other.at <= 300s and other.at - one.at <= 300s))
 }
 
 // The sighting clashes with one of the same second or later.
@@ -101,12 +99,11 @@ spec fn Lookahead.holds_from(self, sorted: [Sighting], index: Int) -> Bool {
   0 <= index
     and max(@same_content, @same_volunteer) <= @same_either <= sorted.size
     and (every j in index..@same_content { sorted[j].content == sorted[index].content })
-    and (every j in index..@same_volunteer { sorted[j].volunteer == sorted[index].volunteer })
+    and (every j in index..@same_volunteer { sorted[j].handle == sorted[index].handle })
     and if index < min(@same_content, @same_volunteer) {
       (@same_content == sorted.size or sorted[@same_content].content != sorted[index].content)
         and every j in index..@same_either {
-          sorted[j].content == sorted[index].content
-            or sorted[j].volunteer == sorted[index].volunteer
+          sorted[j].content == sorted[index].content or sorted[j].handle == sorted[index].handle
         }
     } else {
       true
@@ -122,13 +119,12 @@ fn Lookahead.finds_clash(edit self, sorted: [Sighting], index: Size) -> Bool {
   s = sorted[index]
   if index >= min(@same_content, @same_volunteer) {
     @same_content = skip_while(sorted, max(@same_content, index), it => it.content == s.content)
-    @same_volunteer =
-      skip_while(sorted, max(@same_volunteer, index), it => it.volunteer == s.volunteer)
+    @same_volunteer = skip_while(sorted, max(@same_volunteer, index), it => it.handle == s.handle)
     @same_either = max(@same_content, @same_volunteer)
   }
 
   @same_either = skip_while(sorted, @same_either, it => {
-    it.at - s.at <= window and (it.content == s.content or it.volunteer == s.volunteer)
+    it.at - s.at <= window and (it.content == s.content or it.handle == s.handle)
   })
 
   (sorted.get(@same_content) is some(differing) and differing.at == s.at)

@@ -50,7 +50,7 @@ test "captures aren't compared with everything in their five minutes" {
   changes = each(0, 1, 299)
   var sightings =
     List.filled_by(300, i => seen(i, if i >= 300 - changes and i % 2 == 1 { :b } else { :a }))
-  sightings.append(List.filled_by(200_000, i => Sighting { ..seen(300, :a), volunteer: "{i}" }))
+  sightings.append(List.filled_by(200_000, i => Sighting { ..seen(300, :a), handle: "{i}" }))
   sightings.sort()
 
   starts = tasks.isolated(limits: tasks.Limits { cpu: :total(200ms) }, () => starts_in(sightings))

@@ -4,14 +4,14 @@ import ./timeline { Period }
 
 // One of a period's contents, with the sightings that support it and the handles of the
 // volunteers who made them.
-pub data Version { content: Content, sightings: List<Sighting>, witnesses: List<Text> }
+pub data Version { content: Content, sightings: List<Sighting>, witness_handles: List<Text> }
 
 // Returns a version for each content that was seen during the period, with the best witnessed
 // first, and then by digest. That only sets their order: a conflict isn't settled by a vote.
 pub fn versions_in(period: Period, sightings: [Sighting]) -> List<Version> {
   claim every version in result { is_seen_in(version, period, sightings) }
   claim every version in result { is_whole(version, period, sightings) }
-  claim every version in result { are_witnesses(version.witnesses, version.sightings) }
+  claim every version in result { are_witnesses(version.witness_handles, version.sightings) }
   claim every s in sightings {
     if period.first_seen <= s.at <= period.last_seen {
       any version in result { version.content == s.content }
@@ -19,9 +19,12 @@ pub fn versions_in(period: Period, sightings: [Sighting]) -> List<Version> {
   }
 
   claim contents_differ(result)
-  claim every i in 1..result.size { result[i - 1].witnesses.size >= result[i].witnesses.size }
   claim every i in 1..result.size {
-    if result[i - 1].witnesses.size == result[i].witnesses.size {
+    result[i - 1].witness_handles.size >= result[i].witness_handles.size
+  }
+
+  claim every i in 1..result.size {
+    if result[i - 1].witness_handles.size == result[i].witness_handles.size {
       result[i - 1].content <= result[i].content
     }
   }
@@ -29,14 +32,14 @@ pub fn versions_in(period: Period, sightings: [Sighting]) -> List<Version> {
   during = sightings.filter(s => period.first_seen <= s.at <= period.last_seen).sorted()
   versions = versions_of(during)
   prove every version in versions { is_whole(version, period, sightings) }
-  versions.sorted_by(version => (-version.witnesses.size, version.content.digest() else ""))
+  versions.sorted_by(version => (-version.witness_handles.size, version.content.digest() else ""))
 }
 
 fn versions_of(sightings: [Sighting]) -> List<Version> {
   claim every version in result {
     version.sightings.size > 0
       and version.sightings == sightings.filter(s => s.content == version.content)
-      and are_witnesses(version.witnesses, version.sightings)
+      and are_witnesses(version.witness_handles, version.sightings)
   }
 
   claim every s in sightings {
@@ -48,7 +51,7 @@ fn versions_of(sightings: [Sighting]) -> List<Version> {
   var versions = List<Version>()
   groups = sightings.group_by(s => s.content)
   for content, group in groups {
-    versions.push(Version { content, sightings: group, witnesses: witnesses_of(group) })
+    versions.push(Version { content, sightings: group, witness_handles: witnesses_of(group) })
   }
 
   versions
@@ -69,10 +72,10 @@ pub proof fn versions_match_contents(sightings: [Sighting], period: Period) {
 }
 
 // A volunteer is a witness of a version if they saw its content during the period, and only then.
-pub proof fn witnesses_are_whoever_saw_it(sightings: [Sighting], period: Period, name: Text) {
+pub proof fn witnesses_are_whoever_saw_it(sightings: [Sighting], period: Period, handle: Text) {
   claim every version in versions_in(period, sightings) {
-    version.witnesses.has(name) == any s in sightings {
-      s.volunteer == name
+    version.witness_handles.has(handle) == any s in sightings {
+      s.handle == handle
         and s.content == version.content
         and period.first_seen <= s.at <= period.last_seen
     }
@@ -133,18 +136,18 @@ proof fn filter_is_slice(all: [Sighting], start: Size, end: Size, is_kept: fn(Si
 pub fn witnesses_of(sightings: [Sighting]) -> List<Text> {
   claim are_witnesses(result, sightings)
 
-  var names = sightings.map(s => s.volunteer).sorted()
-  names.dedup()
-  names
+  var handles = sightings.map(s => s.handle).sorted()
+  handles.dedup()
+  handles
 }
 
-// Each volunteer who made one of the sightings is named exactly once, and nobody else is.
-pub spec fn are_witnesses(names: [Text], sightings: [Sighting]) -> Bool {
-  (every j in 0..names.size {
-    every i in 0..j { names[i] != names[j] }
+// Each volunteer who made one of the sightings is listed exactly once, and nobody else is.
+pub spec fn are_witnesses(handles: [Text], sightings: [Sighting]) -> Bool {
+  (every j in 0..handles.size {
+    every i in 0..j { handles[i] != handles[j] }
   })
-    and (every s in sightings { names.has(s.volunteer) })
-    and every name in names {
-      any s in sightings { s.volunteer == name }
+    and (every s in sightings { handles.has(s.handle) })
+    and every handle in handles {
+      any s in sightings { s.handle == handle }
     }
 }

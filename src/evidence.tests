@@ -10,19 +10,19 @@ test "repeated captures by one volunteer are one witness" {
     seen(306, :a, :cy),
   ]
   [version] = versions_in(timeline.periods_of(sightings)[0], sightings) else panic("it has one")
-  expect version.witnesses == ["ann", "bo"] and version.sightings == sightings[..4]
+  expect version.witness_handles == ["ann", "bo"] and version.sightings == sightings[..4]
 }
 
 test "each side of a conflict has its own witnesses, and the better witnessed comes first" {
   sightings = [seen(1, :a), seen(1, :b, :cy), seen(1, :b, :bo)]
   versions = versions_in(timeline.periods_of(sightings)[0], sightings)
-  expect versions.map(version => version.witnesses.join(" ")) == ["bo cy", "ann"]
+  expect versions.map(version => version.witness_handles.join(" ")) == ["bo cy", "ann"]
 }
 
 test "sides that are as well witnessed go by digest, whichever was seen first" {
   sightings = [seen(1, :b), seen(2, :a, :bo), seen(3, :nothing, :cy)]
   versions = versions_in(timeline.periods_of(sightings)[0], sightings)
-  expect versions.map(version => version.witnesses.join(" ")) == ["cy", "bo", "ann"]
+  expect versions.map(version => version.witness_handles.join(" ")) == ["cy", "bo", "ann"]
 }
 
 test "a period has one version for each content, whatever the order" (samples: List<Sample>) {

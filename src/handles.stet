@@ -11,8 +11,8 @@ pub fn State.name_of(self, handle: Str) -> Text { @bylines.get(handle)?.name els
 // Returns whether the capture's uploader, or anyone who has ruled on it, has ever changed their
 // name.
 pub fn State.has_renamed_member(self, capture: Capture) -> Bool {
-  @was_renamed(capture.sighting.volunteer)
-    or capture.rulings.any(ruling => @was_renamed(ruling.moderator))
+  @was_renamed(capture.sighting.handle)
+    or capture.rulings.any(ruling => @was_renamed(ruling.handle))
 }
 
 fn State.was_renamed(self, handle: Str) -> Bool { @bylines.get(handle)?.was_renamed else false }
@@ -37,7 +37,9 @@ pub fn State.sign(edit self, member_id: Str, name: Str) -> Text {
     return handle
   }
 
-  // The name may be the handle of someone who had it before. No name has a slash without an @.
+  // If the name is the handle of someone who had it before, this member needs another. That has to
+  // be one that can't be a name, or a stranger could take it first, and so block all of this
+  // member's uploads. The library refuses a name that has a slash and no @, and an id has no @.
   handle: Text = if @bylines.has(name) { "/{member_id}" } else { name }
   @bylines.insert(handle, byline)
   handle

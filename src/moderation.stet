@@ -43,7 +43,7 @@ fn add_ruling(
 
     member = tx.members.get(tx.user_id) else panic("a signed-in caller is a member")
     handle = state.sign(tx.user_id, member.name)
-    capture.rulings.push(Ruling { discounts, reason, moderator: handle, at: tx.now })
+    capture.rulings.push(Ruling { discounts, reason, handle, at: tx.now })
     state.captures.put(id, capture)
     http.json_of(200, captures.view(state, id, capture))
   })

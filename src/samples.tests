@@ -19,7 +19,7 @@ pub fn Found.content(self) -> Content {
 }
 
 pub fn seen(second: Int, found: Found, volunteer: Volunteer = :ann) -> Sighting {
-  Sighting { at: Moment.from_seconds(second), content: found.content(), volunteer: volunteer.name }
+  Sighting { at: Moment.from_seconds(second), content: found.content(), handle: volunteer.name }
 }
 
 pub fn sightings_of(samples: [Sample]) -> List<Sighting> {
@@ -27,7 +27,7 @@ pub fn sightings_of(samples: [Sample]) -> List<Sighting> {
 }
 
 // Puts a capture straight on a shelf, which is much quicker than an upload in a scene.
-pub fn add_capture(edit shelf: State, url: Str, second: Int, bytes: Str?, volunteer: Str = "ann") {
+pub fn add_capture(edit shelf: State, url: Str, second: Int, bytes: Str?, handle: Str = "ann") {
   var content = sighting.absent
   if bytes is some(file) {
     digest = digest_of(file)
@@ -38,8 +38,8 @@ pub fn add_capture(edit shelf: State, url: Str, second: Int, bytes: Str?, volunt
   capture = Capture {
     address: address.parse(url) else panic("it's valid"),
     address_as_given: url,
-    sighting: Sighting { at: Moment.from_seconds(second), content, volunteer },
-    uploader_id: volunteer,
+    sighting: Sighting { at: Moment.from_seconds(second), content, handle },
+    uploader_id: handle,
     uploaded_at: Moment.epoch(),
   }
 

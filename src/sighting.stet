@@ -18,8 +18,9 @@ pub fn Content.digest(self) -> Str? {
   if @digest_or_empty.is_empty() { none } else { @digest_or_empty }
 }
 
-// `at` is when it was fetched, and `volunteer` is the handle of the member who fetched it (see
-// `Byline` in state.stet). Nothing here says when it was uploaded, or what that member is called
+// `at` is when it was fetched, and `handle` is that of the volunteer who fetched it, which must
+// never be shown (see handles.stet). Nothing here says when it was uploaded, or what they're called
 // now, so nothing that's worked out from sightings can depend on those.
-pub data Sighting { at: Moment, content: Content, volunteer: Text }
+pub data Sighting { at: Moment, content: Content, handle: Text }
+pub Sighting is store.Row { handle as "volunteer" }
 Sighting is Ordered

@@ -29,8 +29,10 @@ pub BylineIndexes is store.Indexes<Text, Byline> {
   fn add_keys(edit self, _handle: Text, byline: Byline) { @member.add_unique(byline.member_id) }
 }
 
-// A moderator's decision to discount a capture or to restore it. `moderator` is their handle.
-pub data Ruling { discounts: Bool, reason: Reason, moderator: Text, at: Moment }
+// A moderator's decision to discount a capture or to restore it. Their `handle` must never be
+// shown.
+pub data Ruling { discounts: Bool, reason: Reason, handle: Text, at: Moment }
+pub Ruling is store.Row { handle as "moderator" }
 
 // `rulings` are in the order that they were made, and the last one stands.
 pub data Capture {
@@ -46,8 +48,8 @@ pub fn Capture.is_discounted(self) -> Bool { @rulings.last() is some(ruling) and
 
 // The id comes from what the capture says, so the same report is only ever stored once.
 pub fn capture_id(address: Address, seen: Sighting) -> Text {
-  Sighting { at, content, volunteer } = seen
-  parts: List<Text> = [address.url, "{at.seconds()}", content.digest() else "", volunteer]
+  Sighting { at, content, handle } = seen
+  parts: List<Text> = [address.url, "{at.seconds()}", content.digest() else "", handle]
   codec.hex(sha256.sha256(json.encode(parts))[..16])
 }
 

@@ -14,7 +14,7 @@ fn absence_by(volunteer: Member) -> Capture {
   Capture {
     address: address_of("https://data.gov.tw/"),
     address_as_given: "https://data.gov.tw",
-    sighting: Sighting { at: earliest_fetch, content: sighting.absent, volunteer: volunteer.name },
+    sighting: Sighting { at: earliest_fetch, content: sighting.absent, handle: volunteer.name },
     uploader_id: volunteer.id,
     uploaded_at: Moment.epoch(),
   }
@@ -24,7 +24,7 @@ fn discounted(take capture: Capture, moderator: Str = "mei") -> Capture {
   capture.rulings.push(Ruling {
     discounts: true,
     reason: "a proxy's page",
-    moderator,
+    handle: moderator,
     at: Moment.epoch(),
   })
 
@@ -234,7 +234,7 @@ test "a ruling bears its moderator's name" {
 
 test "even a moderator can't alter a capture, or a ruling that was made" {
   expect not may_edit("mei", roles.admin, "first", row => {
-    discounted(Capture { ..row, sighting: Sighting { ..row.sighting, volunteer: "mei" } })
+    discounted(Capture { ..row, sighting: Sighting { ..row.sighting, handle: "mei" } })
   })
 
   expect not may_edit("mei", roles.admin, "discounted", row => {

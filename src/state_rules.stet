@@ -113,7 +113,7 @@ inline fn name_rules(before: State, after: State, edit tx: Tx) {
     "a capture bears its uploader's name",
     captures.all_new_values(
       before.captures,
-      row => row.sighting.volunteer,
+      row => row.sighting.handle,
       handle => is_of(bylines.get(handle), tx.user_id, own_name),
     ),
   )
@@ -125,7 +125,7 @@ inline fn name_rules(before: State, after: State, edit tx: Tx) {
       capture = now else return true
       earlier = min(was?.rulings.size else 0, capture.rulings.size)
       capture.rulings[earlier..].all(
-        ruling => is_of(bylines.get(ruling.moderator), tx.user_id, own_name)
+        ruling => is_of(bylines.get(ruling.handle), tx.user_id, own_name)
       )
     }),
   )

@@ -43,7 +43,7 @@ pub fn summary_of(state: State, edit trails: Trails, source: Source, index: Size
       destinations = trails.destinations(state, source.history, index, version.content, max_listed)
       VersionSummary {
         file: views.file_view(state, version.content),
-        witness_count: version.witnesses.size,
+        witness_count: version.witness_handles.size,
         sighting_count: version.sightings.size,
         moved_to_count: destinations.count,
         moved_to: destinations.earliest.map(views.move_view),

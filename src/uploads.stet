@@ -118,15 +118,15 @@ fn save_file(caller: SignedIn<Text>, edit out: http.Stream, request: Request, qu
 // Saves a capture, and answers 201. One that's already on the shelf is left alone, and gets 200.
 fn shelve(edit state: State, tx: Tx, fetch: Fetch, content: Content) -> Response {
   claim if tx.members.get(tx.user_id) is some(caller) {
-    any volunteer: Text {
-      state.is_handle_of(volunteer, tx.user_id)
-        and state.name_of(volunteer) == caller.name
-        and is_shelved(old state, state, fetch, Sighting { at: fetch.at, content, volunteer })
+    any handle: Text {
+      state.is_handle_of(handle, tx.user_id)
+        and state.name_of(handle) == caller.name
+        and is_shelved(old state, state, fetch, Sighting { at: fetch.at, content, handle })
     }
   }
 
   member = tx.members.get(tx.user_id) else panic("a signed-in caller is a member")
-  seen = Sighting { at: fetch.at, content, volunteer: state.sign(tx.user_id, member.name) }
+  seen = Sighting { at: fetch.at, content, handle: state.sign(tx.user_id, member.name) }
   id = capture_id(fetch.address, seen)
   if state.captures.get(id) is some(earlier) {
     return http.json_of(200, captures.view(state, id, earlier))

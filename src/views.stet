@@ -147,8 +147,8 @@ fn version_view(
   )
   VersionView {
     file: file_view(state, version.content),
-    witness_count: version.witnesses.size,
-    witnesses: first_by_name(state, version.witnesses),
+    witness_count: version.witness_handles.size,
+    witnesses: first_by_name(state, version.witness_handles),
     sighting_count: version.sightings.size,
     sightings: sighting_views(state, history.address, version.sightings, near),
     moved_to_count: destinations.fingerprints.size,
@@ -184,12 +184,12 @@ fn sighting_views(
 ) -> List<SightingView> {
   claim every listed in result {
     any s in sightings {
-      listed.capture == capture_id(address, s) and listed.volunteer == state.name_of(s.volunteer)
+      listed.capture == capture_id(address, s) and listed.volunteer == state.name_of(s.handle)
     }
   }
 
   named = in_listed_seconds(sightings, near)
-    .map(s => Named { sighting: s, name: state.name_of(s.volunteer) })
+    .map(s => Named { sighting: s, name: state.name_of(s.handle) })
   nearest_by_name(address, named, near)
 }
 
@@ -289,7 +289,7 @@ proof fn versions_agree(
     == version_view(b, history, index, version, near)
 
   moves.moves_agree(a, b, history.periods, history.sightings, index, version.content, max_listed)
-  witnesses_agree(a, b, version.witnesses)
+  witnesses_agree(a, b, version.witness_handles)
   sightings_agree(a, b, history.address, version.sightings, near)
 }
 

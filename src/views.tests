@@ -93,17 +93,13 @@ test "the sightings that are listed are the nearest by time and then by name" (s
   }
 
   for second in 0..1 + rng.below(5) {
-    for volunteer in handles.first_items(1 + rng.below(30)) {
-      sightings.push(Sighting {
-        at: Moment.from_seconds(second),
-        content: sighting.absent,
-        volunteer,
-      })
+    for handle in handles.first_items(1 + rng.below(30)) {
+      sightings.push(Sighting { at: Moment.from_seconds(second), content: sighting.absent, handle })
     }
   }
 
   near = Moment.from_seconds(rng.below(7) - 1)
-  all = sightings.map(s => (s.at, state.name_of(s.volunteer))).sorted()
+  all = sightings.map(s => (s.at, state.name_of(s.handle))).sorted()
   skipped = (all.count(((at, _)) => at < near) - 10).clamp(0, max(all.size - 20, 0))
   listed = sighting_views(state, address.parse(budget) else panic("it's valid"), sightings, near)
   expect listed.map(s => (s.fetched_at.moment(), copy s.volunteer))
