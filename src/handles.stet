@@ -2,7 +2,8 @@
 //
 // Captures and rulings are saved under their member's *handle*, which never changes. A handle is
 // usually the name that its member first had, so a reply has to show `State.name_of` it, and never
-// the handle itself.
+// the handle itself. A reply that was stored for a repeat may have old names too, which writes.stet
+// deals with.
 part of state
 
 // Earlier builds saved no bylines, so a handle that has none is still its member's name.

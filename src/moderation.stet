@@ -7,6 +7,7 @@ import server/verbs { Verbs }
 import ./captures
 import ./roles
 import ./state { database, Reason, Ruling }
+import ./writes
 
 pub fn add_routes(edit router: http.Router<Text>) {
   router.write("POST /captures/:id/discount", discount)
@@ -34,7 +35,7 @@ fn add_ruling(
   reason: Reason,
   discounts: Bool,
 ) -> Response {
-  response = database.write(request, moderator.caller, (state, tx) => {
+  writes.save(request, moderator.caller, :ruled_capture(id), (state, tx) => {
     if tx.role < roles.moderator { fail error.forbidden() }
     var capture = error.found(state.captures.get(id))
     if capture.is_discounted() == discounts {
@@ -47,22 +48,6 @@ fn add_ruling(
     state.captures.put(id, capture)
     http.json_of(200, captures.view(state, id, capture))
   })
-
-  if response.is_repeat { with_current_names(request, id, response) } else { response }
-}
-
-// A repeat under an idempotency key gets the first reply, but someone in it may have changed their
-// name since. So this shows the capture afresh, with just the rulings that it had then.
-fn with_current_names(request: Request, id: Str, first: Response) -> Response {
-  shown = json.parse(first.bytes() else panic("a ruling's reply has a body"))
-  ruling_count = shown.at("rulings").items().count()
-  view = database.read(request, state => {
-    var capture = state.captures.get(id) else panic("a capture is never removed")
-    capture.rulings.truncate(ruling_count)
-    captures.view(state, id, capture)
-  })
-
-  http.json_of(200, view).as_repeat()
 }
 
 type Admin = verbs.HasRole<Text, roles.admin>
@@ -76,7 +61,7 @@ fn dismiss(admin: Admin, request: Request, name: Str) -> Response {
 }
 
 fn set_role(admin: Admin, request: Request, name: Str, role: Int) -> Response {
-  database.write(request, admin.caller, (_, tx) => {
+  writes.save(request, admin.caller, :no_names, (_, tx) => {
     member = error.found(tx.members.any_by_name(name))
 
     // Otherwise the shelf could be left with nobody to appoint moderators.

@@ -1,9 +1,7 @@
 // The routes by which volunteers say what they found at an address.
 import error
 import time { Timestamp }
-import server/attachments
 import server/http { Request, Response, SignedIn }
-import server/rules
 import server/saved_state { Tx }
 import server/verbs { Verbs }
 import ./address as addresses { Address }
@@ -11,7 +9,8 @@ import ./captures
 import ./copies
 import ./inputs
 import ./sighting { Content, Digest, Sighting }
-import ./state { Capture, capture_id, database, earliest_fetch, State }
+import ./state { Capture, capture_id, earliest_fetch, State }
+import ./writes
 
 const max_file_bytes = 1 << 30
 
@@ -30,6 +29,8 @@ data FetchQuery is http.Query { address: Text, fetched_at: Timestamp }
 // Where and when a volunteer looked.
 type Fetch { address: Address, address_as_given: Text, at: Moment }
   claim addresses.key_name_in(@address_as_given) is none, @at >= earliest_fetch
+
+fn Fetch.report(self) -> writes.Report { writes.Report { address: @address, at: @at } }
 
 fn read_fetch(request: Request, query: FetchQuery) -> Fetch {
   inputs.refuse_other_parameters(request, ["address", "fetched_at"])
@@ -58,27 +59,6 @@ fn read_fetch(request: Request, query: FetchQuery) -> Fetch {
   Fetch { address, address_as_given: query.address, at }
 }
 
-// A repeat under an idempotency key gets the first reply, and `attachments.receive` gives no chance
-// to mend a name in that. But an upload is safe to run again, so if a name may have changed, it is.
-fn uploader(caller: SignedIn<Text>, request: Request, fetch: Fetch) -> rules.Actor<Text> {
-  by = rules.caller(caller)
-  if request.header("idempotency-key") is none { return by }
-
-  may_be_stale = database.read(request, state => {
-    // An earlier build may have saved the capture, and those dropped every fragment.
-    for url in [fetch.address.url[..], fetch.address.url.cut('#').0] {
-      for row in state.captures.all_by(it => it.address).under((url, fetch.at)) {
-        capture = row.value()
-        if capture.uploader_id == caller.id and state.has_renamed_member(capture) { return true }
-      }
-    }
-
-    false
-  })
-
-  if may_be_stale { by.ignore_idempotency_key() } else { by }
-}
-
 fn save_absence(
   caller: SignedIn<Text>,
   request: Request,
@@ -93,26 +73,19 @@ fn save_absence(
     fail error.bad_request("An absence has no body. Send a file to /captures.", code: "has_body")
   }
 
-  by = uploader(caller, request, fetch)
-  database.write(request, by, (state, tx) => shelve(edit state, tx, fetch, sighting.absent))
+  writes.save(request, caller, :own_capture(fetch.report()), (state, tx) => {
+    shelve(edit state, tx, fetch, sighting.absent)
+  })
 }
 
 fn save_file(caller: SignedIn<Text>, edit out: http.Stream, request: Request, query: FetchQuery) {
   fetch = read_fetch(request, query)
-  attachments.receive(
-    request,
-    uploader(caller, request, fetch),
-    database.upload_folder(),
-    max_file_bytes,
-    edit out,
-    database,
-    (_, tx) => tx.user_id,
-    (state, tx, file) => {
-      copies.keep(edit state, tx, file)
-      digest = Digest.of(file.sha256) else panic("a stored file's hash is in hex")
-      shelve(edit state, tx, fetch, Content.file(digest))
-    },
-  )
+  report = fetch.report()
+  writes.save_with_file(request, caller, report, max_file_bytes, edit out, (state, tx, file) => {
+    copies.keep(edit state, tx, file)
+    digest = Digest.of(file.sha256) else panic("a stored file's hash is in hex")
+    shelve(edit state, tx, fetch, Content.file(digest))
+  })
 }
 
 // Saves a capture, and answers 201. One that's already on the shelf is left alone, and gets 200.
