@@ -2,9 +2,10 @@
 // lost one file, such as an agency's error page, and it would be too slow for each to go through
 // its captures again.
 import ./address { Address }
-import ./moves { Move, Window }
+import ./moves { Move }
 import ./sighting { Content }
 import ./state { State }
+import ./time_away { Gap, TimeAway }
 import ./views { History }
 
 // When one file was captured at each address that has had it, from first to last.
@@ -29,13 +30,12 @@ pub fn Trails.destinations(
 ) -> Destinations {
   if not moves.is_movable(state, content) { return Destinations {} }
   History { address, sightings, periods } = history
-  if not moves.is_lost(periods, index, content) { return Destinations {} }
+  away = time_away.with_search(periods, sightings, index, content, end => {
+    @by_content.get_or_insert_by(content, () => trail_of(state, content)).gap_at(address, end)
+  }) else return Destinations {}
 
-  edit trail = @by_content.get_or_insert_by(content, () => trail_of(state, content))
-  times = trail.times.get(address) else panic("the address had the file")
-  later = times.partition_point(at => at <= periods[index].last_seen)
-  window = Window { from: moves.gone_from(sightings, times[later - 1]), until: times.get(later) }
-  trail.moves_during(window, limit)
+  trail = @by_content.get(content) else panic("the search has added it")
+  trail.moves_during(away, limit)
 }
 
 fn trail_of(state: State, content: Content) -> Trail {
@@ -51,11 +51,17 @@ fn trail_of(state: State, content: Content) -> Trail {
   Trail { times }
 }
 
-fn Trail.moves_during(self, window: Window, limit: Size) -> Destinations {
+fn Trail.gap_at(self, address: Address, end: Moment) -> Gap {
+  times = @times.get(address) else panic("the address had the file")
+  later = times.partition_point(at => at <= end)
+  Gap { last: times[later - 1], next: times.get(later) }
+}
+
+fn Trail.moves_during(self, away: TimeAway, limit: Size) -> Destinations {
   var earliest = List<Move>(), count = 0
   for address, times in @times {
-    seen_at = times.get(times.partition_point(at => at < window.from)) else continue
-    if not window.has(seen_at) { continue }
+    seen_at = times.get(times.partition_point(at => at < away.from)) else continue
+    if not away.has(seen_at) { continue }
 
     count += 1
     place = earliest.partition_point(move => move.order() < (seen_at, address.url[..]))
