@@ -12,11 +12,12 @@ pub data Move { seen_at: Moment, address: Address }
 
 pub fn Move.order(self) -> (Moment, Str) { (@seen_at, @address.url) }
 
-// The earliest of a file's moves, and a fingerprint of each address that it moved to. Anyone can
-// upload it at very many long addresses, so a read has no room to hold them all.
-pub data Moves { earliest: List<Move> = [], fingerprints: Set<Fingerprint> = Set() }
+// The earliest of a file's moves, and how many addresses it moved to.
+pub data Moves { earliest: List<Move> = [], count: Size = 0 }
 
-pub type Fingerprint = [u8; 32]
+// Addresses are counted by these. Anyone can upload a file at very many long addresses, so a read
+// has no room to hold them all.
+type Fingerprint = [u8; 32]
 
 fn fingerprint(address: Address) -> Fingerprint { sha256.sha256(address.url) }
 
@@ -45,9 +46,9 @@ pub fn destinations(
   claim if can_move(state, content)
       and time_away.of(periods, sorted, index, content) is some(away) {
     are_earliest(result.earliest, state, content, away, limit)
-      and are_fingerprints(result.fingerprints, state, content, away)
+      and is_count(result.count, state, content, away)
   } else {
-    result.earliest.is_empty() and result.fingerprints.is_empty()
+    result.earliest.is_empty() and result.count == 0
   }
 
   if not is_movable(state, content) { return Moves {} }
@@ -71,13 +72,12 @@ pub proof fn moves_agree(
 
   spec in_a = destinations(a, periods, sorted, index, content, limit)
   spec in_b = destinations(b, periods, sorted, index, content, limit)
-  claim in_a.earliest == in_b.earliest, in_a.fingerprints.size == in_b.fingerprints.size
+  claim in_a.earliest == in_b.earliest, in_a.count == in_b.count
 
   prove every address: Address {
     every at: Moment { had(a, address, content, at) == had(b, address, content, at) }
   }
 
-  prove in_a.fingerprints == in_b.fingerprints
   if can_move(a, content) and time_away.of(periods, sorted, index, content) is some(away) {
     earliest_is_listed(in_a.earliest, in_b.earliest, a, content, away, limit)
     earliest_is_listed(in_b.earliest, in_a.earliest, a, content, away, limit)
@@ -157,6 +157,12 @@ spec fn is_too_late(move: Move, listed: [Move], limit: Size) -> Bool {
   listed.size == limit and every other in listed { other.order() < move.order() }
 }
 
+spec fn is_count(count: Size, state: State, content: Content, away: TimeAway) -> Bool {
+  any fingerprints: Set<Fingerprint> {
+    are_fingerprints(fingerprints, state, content, away) and count == fingerprints.size
+  }
+}
+
 // The fingerprints are those of the addresses that had the content during the time away.
 spec fn are_fingerprints(
   fingerprints: Set<Fingerprint>,
@@ -200,7 +206,7 @@ spec fn had(state: State, address: Address, content: Content, at: Moment) -> Boo
 
 fn moves_during(state: State, content: Content, away: TimeAway, limit: Size) -> Moves {
   claim are_earliest(result.earliest, state, content, away, limit)
-  claim are_fingerprints(result.fingerprints, state, content, away)
+  claim is_count(result.count, state, content, away)
 
   digest = content.digest() else panic("only a file moves")
   var earliest = List<Move>(), fingerprints = Set<Fingerprint>()
@@ -241,7 +247,7 @@ fn moves_during(state: State, content: Content, away: TimeAway, limit: Size) -> 
     }
   }
 
-  Moves { earliest, fingerprints }
+  Moves { earliest, count: fingerprints.size }
 }
 
 // Adds `move`, unless its address is listed as early already, and keeps the first `limit`.

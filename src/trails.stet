@@ -2,7 +2,7 @@
 // lost one file, such as an agency's error page, and it would be too slow for each to go through
 // its captures again.
 import ./address { Address }
-import ./moves { Move }
+import ./moves { Move, Moves }
 import ./sighting { Content }
 import ./state { State }
 import ./time_away { Gap, TimeAway }
@@ -16,9 +16,6 @@ pub type Trails { by_content: Map<Content, Trail> }
 
 pub fn Trails.new() -> Trails { Trails { by_content: Map() } }
 
-// The earliest of a file's moves, and how many addresses it moved to.
-pub data Destinations { earliest: List<Move> = [], count: Size = 0 }
-
 // The history's period at `index` has `content`.
 pub fn Trails.destinations(
   edit self,
@@ -27,12 +24,12 @@ pub fn Trails.destinations(
   index: Size,
   content: Content,
   limit: Size,
-) -> Destinations {
-  if not moves.is_movable(state, content) { return Destinations {} }
+) -> Moves {
+  if not moves.is_movable(state, content) { return Moves {} }
   History { address, sightings, periods } = history
   away = time_away.with_search(periods, sightings, index, content, end => {
     @by_content.get_or_insert_by(content, () => trail_of(state, content)).gap_at(address, end)
-  }) else return Destinations {}
+  }) else return Moves {}
 
   trail = @by_content.get(content) else panic("the search has added it")
   trail.moves_during(away, limit)
@@ -57,7 +54,7 @@ fn Trail.gap_at(self, address: Address, end: Moment) -> Gap {
   Gap { last: times[later - 1], next: times.get(later) }
 }
 
-fn Trail.moves_during(self, away: TimeAway, limit: Size) -> Destinations {
+fn Trail.moves_during(self, away: TimeAway, limit: Size) -> Moves {
   var earliest = List<Move>(), count = 0
   for address, times in @times {
     seen_at = times.get(times.partition_point(at => at < away.from)) else continue
@@ -71,5 +68,5 @@ fn Trail.moves_during(self, away: TimeAway, limit: Size) -> Destinations {
     }
   }
 
-  Destinations { earliest, count }
+  Moves { earliest, count }
 }

@@ -25,8 +25,7 @@ test "a trail gives the moves that a history shows" (seed: u64) {
       for content in period.contents {
         limit = rng.below(5)
         shown = moves.destinations(shelf, history.periods, history.sightings, index, content, limit)
-        expect trails.destinations(shelf, history, index, content, limit)
-          == Destinations { earliest: shown.earliest, count: shown.fingerprints.size }
+        expect trails.destinations(shelf, history, index, content, limit) == shown
       }
     }
   }

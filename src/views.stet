@@ -151,7 +151,7 @@ fn version_view(
     witnesses: first_by_name(state, version.witness_handles),
     sighting_count: version.sightings.size,
     sightings: sighting_views(state, history.address, version.sightings, near),
-    moved_to_count: destinations.fingerprints.size,
+    moved_to_count: destinations.count,
     moved_to: destinations.earliest.map(move_view),
   }
 }
