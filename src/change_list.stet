@@ -9,10 +9,10 @@ import ./events { Event }
 import ./inputs { PageSize }
 import ./position { Position }
 import ./state { State }
-import ./summaries { PeriodSummary, summary_of }
-import ./survey { Change }
+import ./survey { Change, Source }
 import ./trails { Trails }
 import ./turns
+import ./views { max_listed, PeriodView }
 
 pub fn add_routes(edit router: http.Router<Text>) {
   router.with(datasets.long_reads, group => group.read("GET /changes", list))
@@ -69,8 +69,8 @@ fn events_in(given: Str) -> List<Event> {
 
 data ChangeView {
   address: Text,
-  period: PeriodSummary,
-  previous: PeriodSummary?,
+  period: PeriodView,
+  previous: PeriodView?,
   certain: Bool,
   change_count: Int,
 }
@@ -104,13 +104,20 @@ fn view(state: State, edit trails: Trails, window: Window, change: Change) -> Ch
   Change { source, index, .. } = change
   ChangeView {
     address: source.history.address.url,
-    period: summary_of(state, edit trails, source.value, index),
+    period: brief_period(state, edit trails, source.value, index),
     previous: if index > 0 {
-      summary_of(state, edit trails, source.value, index - 1)
+      brief_period(state, edit trails, source.value, index - 1)
     } else {
       none
     },
     certain: window.must_hold(source.history.periods, index),
     change_count: source.change_count,
   }
+}
+
+fn brief_period(state: State, edit trails: Trails, source: Source, index: Size) -> PeriodView {
+  views.period_view(source.history, index, source.events[index], version => {
+    moved = trails.destinations(state, source.history, index, version.content, max_listed)
+    views.brief_version(state, version, moved)
+  })
 }

@@ -11,12 +11,7 @@ import ./views { History }
 
 // What one address's changes come from. `events` has one for each period, and `change_count` is how
 // many of those pass the filter.
-pub type Source {
-  pub readonly history: History,
-  pub readonly events: List<Event>,
-  pub readonly change_count: Int,
-}
-  claim @history.sightings.is_sorted()
+pub data Source { history: History, events: List<Event>, change_count: Int }
 
 // The beginning of the source's period at `index`. An address's changes share its history, which is
 // freed if none of them is on the page.

@@ -4,7 +4,7 @@ import time { Timestamp }
 import ./address { Address }
 import ./events { Event }
 import ./evidence { Version }
-import ./moves { Move }
+import ./moves { Move, Moves }
 import ./sighting { Content, Sighting }
 import ./state { capture_id, State }
 import ./timeline { Period }
@@ -13,8 +13,13 @@ import ./timeline { Period }
 // its full count.
 pub const max_listed = 20
 
-// All that's known of an address. The sightings are sorted, and have no repeats.
-pub data History { address: Address, sightings: List<Sighting>, periods: List<Period> }
+// All that's known of an address. The sightings have no repeats.
+pub type History {
+  pub readonly address: Address,
+  pub readonly sightings: List<Sighting>,
+  pub readonly periods: List<Period>,
+}
+  claim @sightings.is_sorted()
 
 pub fn history_of(state: State, address: Address) -> History {
   claim result.address == address, result.periods == timeline.periods_of(result.sightings)
@@ -46,24 +51,24 @@ pub data PeriodView {
 
 pub PeriodView is Json { writes_null = true }
 
-data VersionView {
+// A list of changes leaves out `witnesses` and `sightings`, by making them none.
+pub data VersionView {
   file: FileView?,  // This is none if nothing was there.
   witness_count: Int,
-  witnesses: List<Text>,
+  witnesses: List<Text>?? = none,
   sighting_count: Int,
-  sightings: List<SightingView>,
+  sightings: List<SightingView>?? = none,
   moved_to_count: Int,
   moved_to: List<MoveView>,
 }
 
-VersionView is Json { writes_null = true }
+pub VersionView is Json { writes_null = true }
 
 data SightingView is Json { capture: Text, fetched_at: Timestamp, volunteer: Text }
 
-pub data MoveView { address: Text, seen_at: Timestamp }
-pub MoveView is Json
+data MoveView is Json { address: Text, seen_at: Timestamp }
 
-pub fn move_view(move: Move) -> MoveView {
+fn move_view(move: Move) -> MoveView {
   MoveView { address: move.address.url, seen_at: Timestamp.of(move.seen_at) }
 }
 
@@ -100,7 +105,7 @@ pub fn page_of(
   first = first_to_list(history, start, end, from)
   count = min(limit, end - first)
   PeriodPage {
-    periods: List.filled_by(count, i => period_view(state, history, first + i, near)),
+    periods: List.filled_by(count, i => full_period(state, history, first + i, near)),
     next: if first + count < end {
       Timestamp.of(history.periods[first + count].first_seen)
     } else {
@@ -121,38 +126,61 @@ fn first_to_list(history: History, start: Size, end: Size, from: Timestamp?) -> 
     + history.periods[start..end].partition_point(period => period.last_seen < earliest.moment())
 }
 
-fn period_view(state: State, history: History, index: Size, near: Moment?) -> PeriodView {
+// Shows the history's period at `index`, which began with `event`.
+pub inline fn period_view(
+  history: History,
+  index: Size,
+  event: Event,
+  show: fn(Version) -> VersionView,
+) -> PeriodView {
   period = history.periods[index]
-  versions = evidence.versions_in(period, history.sightings)
+  versions = versions_of(history, period)
   PeriodView {
-    event: events.event_at(history.periods, index),
+    event,
     began_after: history.periods.get(index - 1).map(previous => Timestamp.of(previous.last_seen)),
     first_seen: Timestamp.of(period.first_seen),
     last_seen: Timestamp.of(period.last_seen),
     version_count: versions.size,
-    versions: versions.first_items(max_listed)
-      .map(version => version_view(state, history, index, version, near else period.first_seen)),
+    versions: versions.first_items(max_listed).map(show),
   }
 }
 
-fn version_view(
+fn versions_of(history: History, period: Period) -> List<Version> {
+  evidence.versions_in(period, evidence.sightings_in(period, history.sightings))
+}
+
+// Shows a version without its lists of witnesses and sightings.
+pub fn brief_version(state: State, version: Version, moved: Moves) -> VersionView {
+  VersionView {
+    file: file_view(state, version.content),
+    witness_count: version.witness_handles.size,
+    sighting_count: version.sightings.size,
+    moved_to_count: moved.count,
+    moved_to: moved.earliest.map(move_view),
+  }
+}
+
+fn full_period(state: State, history: History, index: Size, near: Moment?) -> PeriodView {
+  listed_near = near else history.periods[index].first_seen
+  period_view(history, index, events.event_at(history.periods, index), version => {
+    full_version(state, history, index, version, listed_near)
+  })
+}
+
+fn full_version(
   state: State,
   history: History,
   index: Size,
   version: Version,
   near: Moment,
 ) -> VersionView {
-  destinations = moves.destinations(
+  moved = moves.destinations(
     state, history.periods, history.sightings, index, version.content, max_listed,
   )
   VersionView {
-    file: file_view(state, version.content),
-    witness_count: version.witness_handles.size,
-    witnesses: first_by_name(state, version.witness_handles),
-    sighting_count: version.sightings.size,
-    sightings: sighting_views(state, history.address, version.sightings, near),
-    moved_to_count: destinations.count,
-    moved_to: destinations.earliest.map(move_view),
+    ..brief_version(state, version, moved),
+    witnesses: some(first_by_name(state, version.witness_handles)),
+    sightings: some(sighting_views(state, history.address, version.sightings, near)),
   }
 }
 
@@ -259,15 +287,15 @@ pub proof fn pages_agree(
 
 proof fn periods_agree(a: State, b: State, history: History, index: Size, near: Moment?) {
   require a.agrees_with(b), a.has_same_names(b), index < history.periods.size
-  require period_view(a, history, index, near) returns _
-  require period_view(b, history, index, near) returns _
+  require full_period(a, history, index, near) returns _
+  require full_period(b, history, index, near) returns _
 
-  spec in_a = period_view(a, history, index, near)
-  spec in_b = period_view(b, history, index, near)
+  spec in_a = full_period(a, history, index, near)
+  spec in_b = full_period(b, history, index, near)
   claim in_a == in_b
 
   spec period = history.periods[index]
-  spec versions = evidence.versions_in(period, history.sightings)
+  spec versions = versions_of(history, period)
   prove every i in 0..in_a.versions.size { in_a.versions[i] == in_b.versions[i] } by {
     versions_agree(a, b, history, index, versions[i], near else period.first_seen)
   }
@@ -282,11 +310,11 @@ proof fn versions_agree(
   near: Moment,
 ) {
   require a.agrees_with(b), a.has_same_names(b)
-  require version_view(a, history, index, version, near) returns _
-  require version_view(b, history, index, version, near) returns _
+  require full_version(a, history, index, version, near) returns _
+  require full_version(b, history, index, version, near) returns _
 
-  claim version_view(a, history, index, version, near)
-    == version_view(b, history, index, version, near)
+  claim full_version(a, history, index, version, near)
+    == full_version(b, history, index, version, near)
 
   moves.moves_agree(a, b, history.periods, history.sightings, index, version.content, max_listed)
   witnesses_agree(a, b, version.witness_handles)
