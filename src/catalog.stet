@@ -3,12 +3,11 @@ import json { Json }
 import server/http { Anyone, Request }
 import server/verbs { Verbs }
 import ./address_walk
-import ./datasets
 import ./inputs { PageSize }
 import ./turns
 
 pub fn add_routes(edit router: http.Router<Text>) {
-  router.with(datasets.long_reads, group => group.read("GET /addresses", list))
+  router.with(turns.long_reads, group => group.read("GET /addresses", list))
 }
 
 // `from` is the previous page's `next`, which is its last address.

@@ -4,7 +4,6 @@ import json { Json }
 import server/http { Anyone, Request }
 import server/verbs { Verbs }
 import ./changes { Filter, Quorum, Window }
-import ./datasets
 import ./events { Event }
 import ./inputs { PageSize }
 import ./position { Position }
@@ -15,7 +14,7 @@ import ./turns
 import ./views { max_listed, PeriodView }
 
 pub fn add_routes(edit router: http.Router<Text>) {
-  router.with(datasets.long_reads, group => group.read("GET /changes", list))
+  router.with(turns.long_reads, group => group.read("GET /changes", list))
 }
 
 data ChangesQuery {

@@ -11,15 +11,8 @@ import ./state { database, State }
 import ./turns
 import ./views { FileView, PeriodView }
 
-// A read holds about 1 KB for each capture of its address, and only a few long ones run at once.
-pub const max_read_memory = 2 << 30
-
-// A read that ends just as it reaches `cpu` may get 500, so that's set beyond the 30 s that any
-// request may take. It's `turns` that keeps long reads from crowding out the rest.
-pub const long_reads = http.Options { cpu: 60s, memory: max_read_memory }
-
 pub fn add_routes(edit router: http.Router<Text>) {
-  router.with(long_reads, group => {
+  router.with(turns.long_reads, group => {
     group.read("GET /history", show_history)
     group.read("GET /dataset", show_dataset)
   })
@@ -33,7 +26,11 @@ HistoryReply is Json { writes_null = true }
 fn show_history(_: Anyone, request: Request, query: HistoryQuery) -> HistoryReply {
   inputs.refuse_other_parameters(request, ["address", "from", "limit"])
   address = inputs.address_in(query.address)
-  turns.read(request, address, state => history_reply(state, address, query.from, query.limit))
+  turns.read_history(
+    request,
+    address,
+    state => history_reply(state, address, query.from, query.limit),
+  )
 }
 
 fn history_reply(state: State, address: Address, from: Timestamp?, limit: Size) -> HistoryReply {
@@ -66,7 +63,7 @@ fn show_dataset(_: Anyone, request: Request, query: DatasetQuery) -> DatasetRepl
   inputs.refuse_other_parameters(request, ["address", "as_of", "from", "limit"])
   address = inputs.address_in(query.address)
   span = inputs.span_in(query.as_of, "as_of")
-  turns.read(
+  turns.read_history(
     request,
     address,
     state => dataset_reply(state, address, span, query.from, query.limit),

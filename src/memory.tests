@@ -3,10 +3,10 @@
 import json
 import tasks
 import ./address
-import ./datasets
 import ./samples { add_capture }
 import ./scenes { budget }
 import ./state { State }
+import ./turns
 import ./views { PeriodPage }
 
 // Returns the first page of the budget's history, or fails the test if that takes too much memory.
@@ -57,5 +57,5 @@ test "a read has room for a million captures of its address, however they fall i
     add_capture(edit shelf, budget, i % seconds, "{i % files}", longest_name)
   }
 
-  expect not read_within(datasets.max_read_memory / 1_000, shelf).periods.is_empty()
+  expect not read_within(turns.max_read_memory / 1_000, shelf).periods.is_empty()
 }

@@ -6,6 +6,13 @@ import ./address { Address }
 import ./prefixes { Prefix }
 import ./state { database, State }
 
+// A read holds about 1 KB for each capture of its address, and only a few long ones run at once.
+pub const max_read_memory = 2 << 30
+
+// A read that ends just as it reaches `cpu` may get 500, so that's set beyond the 30 s that any
+// request may take. It's the lines below that keep long reads from crowding out the rest.
+pub const long_reads = http.Options { cpu: 60s, memory: max_read_memory }
+
 // It takes a few milliseconds to go through this many captures.
 const max_cheap_captures = 5_000
 
@@ -14,18 +21,23 @@ const max_cheap_to_search = 500
 
 const max_wait = 20s
 
-// Each has turns of its own, so a crowd that asks for changes doesn't shut out long histories.
-// Together they leave one of four cores for uploads and short reads.
+// `histories` is for reads about one address, and `searches` for those that go through many, as
+// `/changes` and `/addresses` may. Each has turns of its own, so a crowd in one doesn't shut out
+// the other. Together they leave one of four cores for uploads and short reads.
 table Line  | max_running: Int {
   histories | 2
-  changes   | 1
+  searches  | 1
 }
 
 // A read that waits still holds one of the server's places for requests.
 const line_limit = slots.Limit { name: "costly reads", max_per_key: 100 }
 
-// Reads the State for an answer about `address`. Fails with 503 if it can't get a turn.
-pub fn read<T: Copy + Owned>(request: Request, address: Address, answer: pure fn(State) -> T) -> T {
+// Reads the State for an answer from `address`'s history. Fails with 503 if it can't get a turn.
+pub fn read_history<T: Copy + Owned>(
+  request: Request,
+  address: Address,
+  answer: pure fn(State) -> T,
+) -> T {
   if not database.read(request, state => is_costly(state, address)) {
     return database.read(request, answer)
   }
@@ -35,7 +47,7 @@ pub fn read<T: Copy + Owned>(request: Request, address: Address, answer: pure fn
 
 // The same for a list of changes, which may go through every capture on the shelf.
 pub fn read_changes<T: Copy + Owned>(request: Request, answer: pure fn(State) -> T) -> T {
-  read_in_turn(request, :changes, answer)
+  read_in_turn(request, :searches, answer)
 }
 
 // The same for a page of addresses. A prefix with a query may pass over very many to fill it, as a
@@ -46,7 +58,7 @@ pub fn read_addresses<T: Copy + Owned>(
   answer: pure fn(State) -> T,
 ) -> T {
   if prefix.has_query() and database.read(request, state => has_many_under(state, prefix.start)) {
-    return read_in_turn(request, :changes, answer)
+    return read_in_turn(request, :searches, answer)
   }
 
   database.read(request, answer)
