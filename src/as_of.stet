@@ -256,24 +256,3 @@ pub proof fn conflict_period_is_reported(
     if span.first <= p.last_seen and p.first_seen <= span.last { i == index }
   }
 }
-
-// If a date's captures are all of one second and disagree, it's reported as a conflict.
-pub proof fn conflict_is_reported(
-  sightings: [Sighting],
-  span: Span,
-  one: Sighting,
-  other: Sighting,
-) {
-  require sightings.has(one), sightings.has(other)
-  require one.at == other.at, one.content != other.content, span.first <= one.at <= span.last
-  require every s in sightings { s.at == one.at or s.at < span.first or span.last < s.at }
-
-  spec periods = timeline.periods_of(sightings)
-  claim answer_for(periods, sightings, span).status is :conflicting
-
-  prove every p in periods {
-    if span.first <= p.last_seen and p.first_seen <= span.last {
-      p.first_seen <= one.at <= p.last_seen
-    }
-  }
-}

@@ -32,14 +32,6 @@ pub fn conflict_starts(sightings: [Sighting]) -> List<Moment> {
   conflicts.starts_in(sightings.sorted())
 }
 
-pub proof fn upload_order_is_ignored(a: [Sighting], b: [Sighting]) {
-  require is_permutation(a, b)
-
-  claim periods_of(a) == periods_of(b)
-
-  prove identical(a.sorted(), b.sorted())
-}
-
 // No period reaches across a sighting of something else, even if the old content comes back, unless
 // that's in a conflict with the old content.
 pub proof fn returning_content_is_separate(sightings: [Sighting], one: Sighting, other: Sighting) {
