@@ -28,19 +28,18 @@ fn captures_fit(state: State, member_id: Str) -> Bool {
     <= settings.Given<Quotas>.get().max_captures
 }
 
-// These are among `State.rules`, so they hold for every route, even one that doesn't call `charge`.
-pub inline fn store_rules(before: State, after: State, edit tx: Tx) {
-  State { captures, files, charges, .. } = after
+// `State.rules` calls this and `guard_rules`, so they cover even a route that doesn't call
+// `charge`.
+pub fn are_charged(before: State, after: State, tx: Tx) -> Bool {
+  after.files.all_changes(before.files, (digest, was, now) => match (was, now) {
+    (none, some(file)) => after.charges.get(digest)
+      == Charge { member_id: tx.user_id, bytes: file.blob.size }
+    else => true
+  })
+}
 
-  is_charged = tx.keeps_rule(
-    "a new file counts in full against the member who saved it",
-    files.all_changes(before.files, (digest, was, now) => match (was, now) {
-      (none, some(file)) => charges.get(digest)
-        == Charge { member_id: tx.user_id, bytes: file.blob.size }
-      else => true
-    }),
-  )
-  proved require is_charged
+pub fn guard_rules(before: State, after: State, edit tx: Tx) {
+  State { captures, files, charges, .. } = after
 
   tx.guard_rule(
     "a file counts against the same member for good",

@@ -185,7 +185,7 @@ test "a file stays under its own digest for good" {
   expect not is_allowed("bo", (state, _) => state.files.remove(digest_of("a")))
 }
 
-test "a new file counts in full against the member who saved it" {
+test "a new file counts in full against its sender" {
   digest = digest_of("bb")
   expect is_allowed("bo", (state, people) => add_file(edit state, digest, "bb", people.bo, 2))
   expect not is_allowed("bo", (state, _) => state.files.insert(digest, attachments.fake_file("bb")))

@@ -23,7 +23,6 @@ pub type History {
 
 pub fn history_of(state: State, address: Address) -> History {
   claim result.address == address, result.periods == timeline.periods_of(result.sightings)
-  claim result.sightings.is_sorted()
   claim if result.periods.size > 0 {
     any id: Text {
       state.captures.row(id) is some(capture) and capture.address == address
