@@ -3,22 +3,17 @@
 
 Usage: slow/changes.py tmp/main [feeds] [outage] [one_feed] [one_conflict] [conflicts]
 """
-import http.client
-import json
-import os
-import socket
-import subprocess
 import sys
-import tempfile
 import time
 from collections import Counter
 from concurrent.futures import ThreadPoolExecutor, wait
-from datetime import datetime, timedelta, timezone
-from urllib.parse import urlencode
+from pathlib import Path
+
+sys.path.insert(0, str(Path(__file__).resolve().parents[1] / "test"))
+from shelf import connect, empty_shelf, fetch_query, get, join, report, report_all
 
 ADDRESSES = 5_000
 CAPTURES = 300_000
-WRITERS = 16
 DAY = 86_400
 
 
@@ -55,53 +50,22 @@ def conflicts():
     ]
 
 
-def connect():
-    return http.client.HTTPConnection("127.0.0.1", port, timeout=120)
-
-
-def call(connection, method, path, body=None, headers={}):
-    connection.request(method, path, body, headers)
-    reply = connection.getresponse()
-    return reply.status, json.loads(reply.read())
-
-
-def read(path, **query):
-    return call(connect(), "GET", f"{path}?{urlencode(query)}")
-
-
-def join(name):
-    login = json.dumps({"name": name, "password": "a long password"})
-    _, joined = call(connect(), "POST", "/join", login, {"content-type": "application/json"})
-    return {"authorization": f"Bearer {joined['token']}"}
-
-
 def address(number):
     return f"https://data.gov.tw/datasets/{number:04}/download.csv"
-
-
-def upload(connection, volunteer, number, second, file):
-    at = (datetime(1990, 1, 1, tzinfo=timezone.utc) + timedelta(seconds=second)).isoformat()
-    query = urlencode({"address": address(number), "fetched_at": at})
-    status, reply = call(connection, "POST", f"/captures?{query}", str(file), volunteer)
-    assert status == 201, (status, reply)
 
 
 def fill(captures):
     assert len(captures) == CAPTURES and len({capture[0] for capture in captures}) == ADDRESSES
     volunteers = [join(name) for name in ["ann", "bo", "cy", "di"]]
-
-    def write(first):
-        connection = connect()
-        for capture in captures[first::WRITERS]:
-            upload(connection, volunteers[first % len(volunteers)], *capture)
-
-    with ThreadPoolExecutor(WRITERS) as pool:
-        list(pool.map(write, range(WRITERS)))
+    report_all([
+        (volunteers[index % len(volunteers)], fetch_query(address(number), second), str(file))
+        for index, (number, second, file) in enumerate(captures)
+    ])
 
 
 def check_agrees_with_history(change):
     first_seen = (change["previous"] or change["period"])["first_seen"]
-    _, history = read("/history", address=change["address"], limit=2, **{"from": first_seen})
+    _, history = get("/history", address=change["address"], limit=2, **{"from": first_seen})
     for period in history["periods"]:
         for version in period["versions"]:
             del version["witnesses"], version["sightings"]
@@ -116,7 +80,7 @@ def check_pages():
     for query in [{}, {"latest": "true"}, {"min_witnesses": 2}] + [{"until": end} for end in early]:
         for _ in range(2):
             started = time.monotonic()
-            status, page = read("/changes", limit=100, **query)
+            status, page = get("/changes", limit=100, **query)
             slowest = max(slowest, time.monotonic() - started)
             assert status == 200, page
             for change in page["changes"][-1:]:
@@ -133,12 +97,12 @@ def check_crowd(readers):
     """Uploads and other reads go on, while a crowd waits for changes or is turned away."""
     volunteer, number, slowest = join("eve"), ADDRESSES, 0
     with ThreadPoolExecutor(readers) as pool:
-        crowd = [pool.submit(read, "/changes") for _ in range(readers)]
-        assert read("/history", address=address(0), limit=1)[0] == 200
+        crowd = [pool.submit(get, "/changes") for _ in range(readers)]
+        assert get("/history", address=address(0), limit=1)[0] == 200
         while wait(crowd, timeout=0.1).not_done:
             started = time.monotonic()
-            upload(connect(), volunteer, number, 0, "short")
-            assert read("/history", address=address(number))[0] == 200
+            report(connect(), volunteer, fetch_query(address(number), 0), "short")
+            assert get("/history", address=address(number))[0] == 200
             slowest = max(slowest, time.monotonic() - started)
             number += 1
 
@@ -153,23 +117,7 @@ def check_crowd(readers):
 SHAPES = {shape.__name__: shape for shape in [feeds, outage, one_feed, one_conflict, conflicts]}
 
 for name in sys.argv[2:] or SHAPES:
-    with socket.socket() as probe:
-        probe.bind(("127.0.0.1", 0))
-        port = probe.getsockname()[1]
-
-    with tempfile.TemporaryDirectory() as folder:
-        server = subprocess.Popen(
-            [os.path.abspath(sys.argv[1])],
-            cwd=folder,
-            env={"PORT": str(port)},
-            stdout=subprocess.PIPE,
-            stderr=subprocess.DEVNULL,
-        )
-        try:
-            assert server.stdout.readline(), "the server didn't start"
-            fill(SHAPES[name]())
-            print(f"{name}: a page took {check_pages():.2f} s at most")
-            check_crowd(700)
-        finally:
-            server.terminate()
-            server.wait()
+    with empty_shelf(sys.argv[1]):
+        fill(SHAPES[name]())
+        print(f"{name}: a page took {check_pages():.2f} s at most")
+        check_crowd(700)

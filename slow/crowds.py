@@ -3,53 +3,26 @@
 
 Usage: slow/crowds.py tmp/main [moves] [longest] [times]
 """
-import http.client
-import json
-import os
-import socket
-import subprocess
 import sys
-import tempfile
 import time
 from collections import Counter
 from concurrent.futures import ThreadPoolExecutor
-from datetime import datetime, timedelta, timezone
-from urllib.parse import urlencode
+from pathlib import Path
 
-WRITERS = 16
+sys.path.insert(0, str(Path(__file__).resolve().parents[1] / "test"))
+from shelf import empty_shelf, fetch_query, get, join, report_all
+
 SHORT = "https://data.gov.tw/short.csv"
 
 
-def connect():
-    return http.client.HTTPConnection("127.0.0.1", port, timeout=120)
-
-
-def call(connection, method, path, body=None, headers={}):
-    connection.request(method, path, body, headers)
-    reply = connection.getresponse()
-    return reply.status, json.loads(reply.read())
-
-
 def history(address, limit=50):
-    return call(connect(), "GET", "/history?" + urlencode({"address": address, "limit": limit}))
+    return get("/history", address=address, limit=limit)
 
 
 def join_and_upload(name, captures):
-    """Each capture is an address, a number of seconds since 1970, and the bytes."""
-    login = json.dumps({"name": name, "password": "a long password"})
-    _, joined = call(connect(), "POST", "/join", login, {"content-type": "application/json"})
-    headers = {"authorization": f"Bearer {joined['token']}"}
-
-    def write(first):
-        connection = connect()
-        for address, second, body in captures[first::WRITERS]:
-            at = (datetime(1990, 1, 1, tzinfo=timezone.utc) + timedelta(seconds=second)).isoformat()
-            query = urlencode({"address": address, "fetched_at": at})
-            status, reply = call(connection, "POST", f"/captures?{query}", body, headers)
-            assert status == 201, (status, reply)
-
-    with ThreadPoolExecutor(WRITERS) as pool:
-        list(pool.map(write, range(WRITERS)))
+    """Each capture is an address, a number of seconds since 1990, and the bytes."""
+    volunteer = join(name)
+    report_all([(volunteer, fetch_query(address, second), body) for address, second, body in captures])
 
 
 def check_crowd(address, readers):
@@ -81,7 +54,7 @@ def check_many_moves():
     version = reply["periods"][0]["versions"][0]
     assert version["moved_to_count"] == len(places)
     assert [move["address"] for move in version["moved_to"]] == sorted(places)[:20]
-    status, listed = call(connect(), "GET", "/changes")
+    status, listed = get("/changes")
     assert status == 200, listed
     assert listed["changes"][0]["previous"]["versions"][0]["moved_to"] == version["moved_to"]
     for readers in [64, 700]:
@@ -127,23 +100,7 @@ def check_read_times():
 
 CHECKS = {"moves": check_many_moves, "longest": check_longest_history, "times": check_read_times}
 
-with socket.socket() as probe:
-    probe.bind(("127.0.0.1", 0))
-    port = probe.getsockname()[1]
-
-with tempfile.TemporaryDirectory() as folder:
-    server = subprocess.Popen(
-        [os.path.abspath(sys.argv[1])],
-        cwd=folder,
-        env={"PORT": str(port)},
-        stdout=subprocess.PIPE,
-        stderr=subprocess.DEVNULL,
-    )
-    try:
-        assert server.stdout.readline(), "the server didn't start"
-        join_and_upload("ann", [(SHORT, 0, b"short")])
-        for name in sys.argv[2:] or CHECKS:
-            CHECKS[name]()
-    finally:
-        server.terminate()
-        server.wait()
+with empty_shelf(sys.argv[1]):
+    join_and_upload("ann", [(SHORT, 0, b"short")])
+    for name in sys.argv[2:] or CHECKS:
+        CHECKS[name]()

@@ -2,20 +2,18 @@
 """Runs the largest inputs that the limits allow through the built server, and prints the times."""
 import glob
 import hashlib
-import http.client
 import json
 import os
 import shutil
-import subprocess
 import sys
 import time
 from concurrent.futures import ThreadPoolExecutor, as_completed
-from datetime import datetime, timedelta, timezone
 from urllib.parse import urlencode
+
+from shelf import connect, expect, fetch_query, join, report_all, running, send_name
 
 MAX_CAPTURES = 100_000
 MAX_FILE_MIB = 1024
-WRITERS = 16
 READERS = 64
 CHANGE_READERS = 16
 SEARCHED = 2_000
@@ -23,49 +21,30 @@ ADDRESS = "https://data.gov.tw/air/quality.csv"
 LONGEST_ADDRESS = "https://data.gov.tw/" + "/" * 2028
 
 
-def connect():
-    return http.client.HTTPConnection("127.0.0.1", int(os.environ["PORT"]), timeout=120)
-
-
-def call(connection, status, method, path, body=None, headers={}):
-    connection.request(method, path, body, headers)
-    reply = connection.getresponse()
-    text = reply.read()
-    assert reply.status == status, (path[:80], reply.status, text[:200])
-    return json.loads(text)
-
-
 def read(path, **query):
     started = time.monotonic()
-    reply = call(connect(), 200, "GET", f"{path}?{urlencode(query)}")
+    reply = expect(connect(), 200, "GET", f"{path}?{urlencode(query)}")
     print(f"GET {path[:30]}: {time.monotonic() - started:.3f} s")
     return reply
 
 
-def join(name):
-    login = json.dumps({"name": name, "password": "a long password"})
-    reply = call(connect(), 200, "POST", "/join", login, {"content-type": "application/json"})
-    return {"authorization": f"Bearer {reply['token']}"}
-
-
-def fetch_query(address, hour, second=0):
-    at = datetime(2010, 1, 1, tzinfo=timezone.utc) + timedelta(hours=hour, seconds=second)
-    return urlencode({"address": address, "fetched_at": at.isoformat()})
+def query_at(address, hour, second=0):
+    return fetch_query(address, 3600 * hour + second, year=2010)
 
 
 def check_largest_file(volunteer):
-    path = "/captures?" + fetch_query(LONGEST_ADDRESS, 0)
+    path = "/captures?" + query_at(LONGEST_ADDRESS, 0)
     chunks = [os.urandom(1 << 20)] * MAX_FILE_MIB
     size = MAX_FILE_MIB << 20
-    capture = call(connect(), 201, "POST", path, chunks, {**volunteer, "content-length": size})
-    call(connect(), 413, "POST", path, None, {**volunteer, "content-length": size + 1})
+    capture = expect(connect(), 201, "POST", path, chunks, {**volunteer, "content-length": size})
+    expect(connect(), 413, "POST", path, None, {**volunteer, "content-length": size + 1})
 
     # A duplicate mends a copy whose damage is at its very end.
     [stored] = glob.glob("data/blobs/[0-9a-f]*")
     with open(stored, "r+b") as copy:
         copy.seek(-100, os.SEEK_END)
         copy.write(bytes(16))
-    call(connect(), 200, "POST", path, chunks, {**volunteer, "content-length": size})
+    expect(connect(), 200, "POST", path, chunks, {**volunteer, "content-length": size})
 
     file = read("/dataset", address=LONGEST_ADDRESS, as_of="2010-01-01")["file"]
     assert file == capture["file"] and file["size"] == size
@@ -80,13 +59,13 @@ def check_largest_file(volunteer):
 
 def check_downloads_during_duplicates(volunteer):
     """Each duplicate replaces the stored copy, and no download may fail for that."""
-    path, body = "/captures?" + fetch_query("https://a.tw/", 0), b"roads,120"
-    download = call(connect(), 201, "POST", path, body, volunteer)["file"]["download"]
+    path, body = "/captures?" + query_at("https://a.tw/", 0), b"roads,120"
+    download = expect(connect(), 201, "POST", path, body, volunteer)["file"]["download"]
 
     def upload():
         connection = connect()
         for _ in range(200):
-            call(connection, 200, "POST", path, body, volunteer)
+            expect(connection, 200, "POST", path, body, volunteer)
 
     def fetch():
         connection = connect()
@@ -103,17 +82,12 @@ def check_downloads_during_duplicates(volunteer):
 
 def check_longest_history(volunteer):
     """One volunteer spends their whole quota on one address, whose file goes missing each 50 hours."""
-
-    def write(first):
-        connection = connect()
-        for hour in range(first, MAX_CAPTURES, WRITERS):
-            route, body = ("/captures", b"pm2.5,12") if hour % 50 == 0 else ("/absences", None)
-            call(connection, 201, "POST", f"{route}?{fetch_query(ADDRESS, hour)}", body, volunteer)
-
-    with ThreadPoolExecutor(WRITERS) as pool:
-        list(pool.map(write, range(WRITERS)))
-    call(connect(), 409, "POST", "/absences?" + fetch_query(ADDRESS, -1), None, volunteer)
-    call(connect(), 200, "POST", "/absences?" + fetch_query(ADDRESS, 1), None, volunteer)
+    report_all([
+        (volunteer, query_at(ADDRESS, hour), b"pm2.5,12" if hour % 50 == 0 else None)
+        for hour in range(MAX_CAPTURES)
+    ])
+    expect(connect(), 409, "POST", "/absences?" + query_at(ADDRESS, -1), None, volunteer)
+    expect(connect(), 200, "POST", "/absences?" + query_at(ADDRESS, 1), None, volunteer)
 
     assert read("/history", address=ADDRESS, limit=100)["period_count"] == MAX_CAPTURES // 25
     file = read("/dataset", address=ADDRESS, as_of="2010-01-01T00:00:00Z")["file"]
@@ -126,14 +100,7 @@ def check_longest_history(volunteer):
 
 def check_many_conflicts(volunteer):
     """Each time that the longest history has its file, someone finds nothing five minutes later."""
-
-    def write(first):
-        connection = connect()
-        for hour in range(50 * first, MAX_CAPTURES, 50 * WRITERS):
-            call(connection, 201, "POST", "/absences?" + fetch_query(ADDRESS, hour, 300), None, volunteer)
-
-    with ThreadPoolExecutor(WRITERS) as pool:
-        list(pool.map(write, range(WRITERS)))
+    report_all([(volunteer, query_at(ADDRESS, hour, 300), None) for hour in range(0, MAX_CAPTURES, 50)])
 
     history = read("/history", address=ADDRESS, limit=100)
     assert history["period_count"] == MAX_CAPTURES // 25
@@ -145,9 +112,8 @@ def check_rename(volunteer):
     """The volunteer with the longest history takes the longest name, and their quota stays full."""
     name = "z" * 64
     before = read("/history", address=ADDRESS, limit=100)
-    login = json.dumps({"name": name, "password": "a long password"})
     started = time.monotonic()
-    reply = call(connect(), 200, "POST", "/rename", login, {**volunteer, "content-type": "application/json"})
+    reply = send_name("/rename", name, volunteer)
     print(f"POST /rename: {time.monotonic() - started:.3f} s")
     assert reply == {"name": name}
 
@@ -155,16 +121,16 @@ def check_rename(volunteer):
     assert json.dumps(after) == json.dumps(before).replace('"bo"', f'"{name}"')
     captures = read(f"/volunteers/{name}/captures", limit=100)["captures"]
     assert [capture["volunteer"] for capture in captures] == [name] * 100
-    call(connect(), 404, "GET", "/volunteers/bo/captures")
-    call(connect(), 409, "POST", "/absences?" + fetch_query(ADDRESS, -1), None, volunteer)
-    call(connect(), 200, "POST", "/absences?" + fetch_query(ADDRESS, 1), None, volunteer)
+    expect(connect(), 404, "GET", "/volunteers/bo/captures")
+    expect(connect(), 409, "POST", "/absences?" + query_at(ADDRESS, -1), None, volunteer)
+    expect(connect(), 200, "POST", "/absences?" + query_at(ADDRESS, 1), None, volunteer)
 
 
 def check_longest_address_with_key(volunteer):
     address = "https://data.gov.tw/?" + "a=1&" * 504 + "api_key=KEY"
     assert len(address) == len(LONGEST_ADDRESS)
     for route, body in [("/captures", b"pm2.5,12"), ("/absences", None)]:
-        refused = call(connect(), 400, "POST", f"{route}?{fetch_query(address, 0)}", body, volunteer)
+        refused = expect(connect(), 400, "POST", f"{route}?{query_at(address, 0)}", body, volunteer)
         assert refused["error"] == "has_key"
 
 
@@ -173,7 +139,7 @@ def check_changes(volunteer):
     page = read("/changes", limit=100, min_witnesses=2)
     assert [change["change_count"] for change in page["changes"]] == [MAX_CAPTURES // 50] * 100
 
-    call(connect(), 201, "POST", "/absences?" + fetch_query(LONGEST_ADDRESS, 1), None, volunteer)
+    expect(connect(), 201, "POST", "/absences?" + query_at(LONGEST_ADDRESS, 1), None, volunteer)
     query = {"prefix": LONGEST_ADDRESS, "event": "first_captured,vanished", "limit": 1}
     page = read("/changes", **query, **{"from": read("/changes", **query)["next"]})
     assert page["changes"][0]["period"]["event"] == "first_captured" and page["next"] is None
@@ -182,14 +148,7 @@ def check_changes(volunteer):
 def check_longest_search(volunteer):
     """A prefix with 500 parameters passes over long addresses that have all but its last."""
     common = "https://p.tw/api?" + "".join(f"{number:03}&" for number in range(500))
-
-    def write(first):
-        connection = connect()
-        for number in range(first, SEARCHED, WRITERS):
-            call(connection, 201, "POST", "/absences?" + fetch_query(f"{common}id={number}", 0), None, volunteer)
-
-    with ThreadPoolExecutor(WRITERS) as pool:
-        list(pool.map(write, range(WRITERS)))
+    report_all([(volunteer, query_at(f"{common}id={number}", 0), None) for number in range(SEARCHED)])
 
     last = f"{common}id={SEARCHED - 1}"
     assert [entry["address"] for entry in read("/addresses", prefix=last)["addresses"]] == [last]
@@ -200,9 +159,9 @@ def check_longest_search(volunteer):
 def check_crowd_for_changes(volunteer):
     """An upload, a short history and even a long one don't wait in line with a crowd for changes."""
     with ThreadPoolExecutor(CHANGE_READERS) as pool:
-        crowd = [pool.submit(call, connect(), 200, "GET", "/changes") for _ in range(CHANGE_READERS)]
+        crowd = [pool.submit(expect, connect(), 200, "GET", "/changes") for _ in range(CHANGE_READERS)]
         next(as_completed(crowd))  # By now the crowd has arrived.
-        call(connect(), 201, "POST", "/absences?" + fetch_query(LONGEST_ADDRESS, 2), None, volunteer)
+        expect(connect(), 201, "POST", "/absences?" + query_at(LONGEST_ADDRESS, 2), None, volunteer)
         for address in [LONGEST_ADDRESS, ADDRESS]:
             read("/history", address=address)
         waiting = sum(not reader.done() for reader in crowd)
@@ -217,7 +176,7 @@ def check_crowd_of_readers():
     """While a crowd reads the longest history, a short one's reader doesn't wait in line with them."""
 
     def read_quietly(address):
-        call(connect(), 200, "GET", "/history?" + urlencode({"address": address}))
+        expect(connect(), 200, "GET", "/history?" + urlencode({"address": address}))
 
     with ThreadPoolExecutor(READERS) as pool:
         long_reads = [pool.submit(read_quietly, ADDRESS) for _ in range(2 * READERS)]
@@ -237,9 +196,7 @@ if shutil.disk_usage(".").free < 4 << 30:
         skip.write("it needs 4 GiB of free disk")
     sys.exit(0)
 
-server = subprocess.Popen([os.environ["PROGRAM"]], stdout=subprocess.PIPE, stderr=subprocess.DEVNULL)
-try:
-    assert server.stdout.readline(), "the server didn't start"
+with running(os.environ["PROGRAM"], os.environ):
     check_largest_file(join("ann"))
     check_downloads_during_duplicates(join("al"))
     bo = join("bo")
@@ -251,6 +208,3 @@ try:
     check_changes(join("ed"))
     check_crowd_for_changes(join("fay"))
     check_longest_search(join("gus"))
-finally:
-    server.terminate()
-    server.wait()
