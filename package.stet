@@ -12,5 +12,5 @@ limits src/main.stet
   nobody may use members.remove_account, members.delete_account
   // A write's repeat mustn't show an old name, so a route saves through src/writes.stet.
   only src/writes may use saved_state.Database.write, attachments.receive, attachments.receive_only
-  // Either would get a change past the rules in src/state.stet, or past their proofs.
+  // Either would get a change past the rules in src/state_rules.stet, or past their proofs.
   nobody may use saved_state.Tx.act_for, saved_state.Tx.skip_proof

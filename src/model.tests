@@ -1,6 +1,6 @@
 // Runs generated uploads, rulings, changes of name and restarts on the real server, and compares
-// its replies with a plain model that's written from SPEC.md and NOTES.md and calls none of the
-// server's code.
+// its replies with a plain model that's written from SPEC.md, README.md and NOTES.md, and calls
+// none of the server's code.
 import json { Json }
 import random
 import time { Timestamp }

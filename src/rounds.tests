@@ -1,4 +1,4 @@
-// A plain model of conflicts, which is written from NOTES.md and calls none of the server's code.
+// A plain model of conflicts, which is written from README.md and calls none of the server's code.
 import ./samples { Found, Sample, second_of, Volunteer }
 
 pub data Look { second: Int, found: Found, volunteer: Volunteer }
